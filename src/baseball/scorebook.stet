@@ -1,0 +1,45 @@
+// One game as a scorer enters it, before anything has been checked but its shape.
+import json { Json }
+import time
+
+const capitals = ascii_set_where(c => c is 'A'..='Z')
+const player_characters = ascii_set_where(c => c is 'a'..='z' | '0'..='9' | '_')
+
+pub type TeamCode = Text
+  where 2 <= it.size <= 8 and it.skip(0, capitals) == it.size, "must be 2 to 8 capital letters"
+
+// A code names a player within his team. It has one spelling, so that "Peña" and "pena" can't end
+// up as two lines of the season totals.
+pub type PlayerCode = Text
+  where 1 <= it.size <= 32 and it.skip(0, player_characters) == it.size,
+    "must be 1 to 32 of a-z, 0-9 and _"
+
+pub type GameNumber = Int where 1 <= it <= 3
+pub type Innings = Int where 1 <= it <= 9
+pub type Line = Text where it.size <= 200
+pub type Lines = List<Line> where it.size <= 1_000
+
+pub type BattingOrder = List<PlayerCode>
+  where it.size == 9 and Set.of(it).size == 9, "must be nine different players"
+
+// If the pitcher isn't in the lineup, the team is using a designated hitter.
+pub data TeamSheet { team: TeamCode, lineup: BattingOrder, pitcher: PlayerCode }
+
+pub data Scorebook {
+  date: time.Date,
+  number: GameNumber = 1,  // 2 for the second game of a doubleheader
+  innings: Innings = 9,    // how many were scheduled
+  called: Bool = false,    // whether it was stopped early, as for rain or a curfew
+  visitor: TeamSheet,
+  home: TeamSheet,
+  plays: Lines,
+} where visitor.team != home.team, "must have two different teams"
+
+pub Scorebook is Json
+
+// Every version of a game has this id. The teams are in alphabetical order, so that a correction
+// of who was at home is still the same game.
+pub fn Scorebook.game_id(self) -> Text {
+  teams = [@visitor.team, @home.team].sorted().join("-")
+  "{@date}-{teams}-{@number}"
+}

@@ -1,0 +1,24 @@
+// The stored data, and the rules that every change to it has to keep.
+import server/saved_state { Tx }
+import server/store
+import ./baseball/scorebook { Scorebook }
+
+pub type State {
+  // Each version of each game, by its upload's id and its game's. Later uploads have greater ids.
+  pub versions: store.Table<(Text, Text), Scorebook> = store.Table(),
+}
+
+pub State is store.Tables
+
+pub const database = saved_state.Database<State>.new()
+
+pub State is saved_state.Stored {
+  keeps_members = true
+
+  fn rules(before: State, after: State, edit tx: Tx) {
+    State { versions } = after  // A new table won't compile until it's listed here.
+
+    is_unedited = versions.all_changes(before.versions, (_, was, now) => was is none or now is none)
+    tx.guard_rule("an uploaded game is never edited", is_unedited)
+  }
+}
