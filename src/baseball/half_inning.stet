@@ -1,0 +1,171 @@
+// The bases, outs and runs of a half inning, and how a play changes them.
+import ./fault { Fault }
+import ./notation { Move, Origin, Play, home_plate }
+import ./scorebook { PlayerCode }
+
+pub type HalfInning {
+  pub readonly bases: [PlayerCode?; 3] = [none, none, none],
+  pub readonly batters: Int = 0,  // those who have finished a turn
+  pub readonly outs: Int = 0,
+  pub readonly runs: Int = 0,
+}
+  claim 0 <= @outs <= 3, @runs >= 0
+  // Every batter who finishes a turn is out, has scored or is on base.
+  claim @batters == @outs + @runs + @bases.count(runner => runner is not none)
+
+pub fn HalfInning.new() -> HalfInning { HalfInning {} }
+
+pub fn HalfInning.is_over(self) -> Bool { @outs == 3 }
+
+pub fn HalfInning.left_on_base(self) -> Int { @bases.count(runner => runner is not none) }
+
+// What became of one player on a play. A runner who stayed has a move to his own base.
+pub data Advance { player: PlayerCode, move: Move }
+
+// Indexed by where each player began, with none for an empty base or a batter who is still up.
+pub type Advances = [Advance?; 4]
+
+// Makes the play, and returns what became of everyone in it.
+pub fn HalfInning.play(edit self, play: Play) -> Advances {
+  claim if (old @outs) == 3 { fails }
+  claim if fails { identical(self, old self) }
+
+  // No two players end up on one base, and each stands where the scorer wrote.
+  claim if succeeds {
+    every a in 0..4, b in 0..4 {
+      if a != b and safe_at(old self, play, a) is some(base) and base != home_plate {
+        safe_at(old self, play, b) != base
+      }
+    }
+  }
+
+  claim if succeeds {
+    every from in 0..4 {
+      if safe_at(old self, play, from) is some(base) and base != home_plate {
+        @bases[base - 1] == starter(old self, play, from)
+      }
+    }
+  }
+
+  // The counts are those of the line.
+  claim if succeeds {
+    @batters == old @batters + if play.result is none { 0 } else { 1 }
+  }
+
+  claim if succeeds {
+    @runs == old @runs + [0, 1, 2, 3].count(from => safe_at(old self, play, from) == home_plate)
+  }
+
+  if @is_over() {
+    fail Fault(:after_third_out, "the half inning already has three outs")
+  }
+
+  @check_written_moves(play)
+  advances: Advances = [@advance(play, 0), @advance(play, 1), @advance(play, 2), @advance(play, 3)]
+  for behind in 0..4 {
+    for ahead in behind + 1..4 { check_order(advances[behind], advances[ahead]) }
+  }
+
+  outs = @outs + advances.count(it => it is some(advance) and advance.move.is_out)
+  if outs > 3 {
+    fail Fault(:too_many_outs, "the play would make {outs} outs")
+  }
+
+  self = HalfInning {
+    bases: [holder(advances, 1), holder(advances, 2), holder(advances, 3)],
+    batters: @batters + if play.result is none { 0 } else { 1 },
+    outs,
+    runs: @runs + advances.count(it => it is some(advance) and advance.move.scores()),
+  }
+
+  advances
+}
+
+// Puts a pinch runner on base. It does nothing if the player who leaves isn't on one.
+pub fn HalfInning.replace_runner(edit self, leaving: Str, entering: PlayerCode) {
+  if @bases.find_where(runner => runner == leaving) is some(at) { @bases[at] = entering }
+}
+
+// Who begins the play at `from`, counting the batter only if he finishes his turn.
+spec fn starter(half: HalfInning, play: Play, from: Int) -> PlayerCode? {
+  if 1 <= from <= 3 {
+    half.bases[from - 1]
+  } else if play.result is none {
+    none
+  } else {
+    play.batter
+  }
+}
+
+// The base that the line leaves him safe on, if any.
+spec fn safe_at(half: HalfInning, play: Play, from: Int) -> Int? {
+  if starter(half, play, from) is none { return none }
+  match play.moves.first_where(move => move.from == from) {
+    some(move) => if move.is_out { none } else { move.to }
+    none => if from == 0 { play.result?.base } else { from }
+  }
+}
+
+fn HalfInning.check_written_moves(self, play: Play) {
+  for move in play.moves {
+    if move.from == 0 and play.result is none {
+      fail Fault(:no_such_runner, "the batter can't run until he has finished his turn")
+    }
+
+    if move.from > 0 and @bases[move.from - 1] is none {
+      fail Fault(:no_such_runner, "nobody is on {place_name(move.from)}")
+    }
+
+    if play.moves.count(other => other.from == move.from) > 1 {
+      fail Fault(:bad_move, "there are two moves from {place_name(move.from)}")
+    }
+
+    if move.to < move.from {
+      fail Fault(:bad_move, "a runner can't go back from {place_name(move.from)}")
+    }
+  }
+}
+
+fn HalfInning.advance(self, play: Play, from: Origin) -> Advance? {
+  written = play.moves.first_where(move => move.from == from)
+  if from > 0 {
+    return Advance { player: try @bases[from - 1], move: written else Move { from, to: from } }
+  }
+
+  base = (try play.result).base
+  implied = Move { from, to: base else 1, is_out: base is none }
+  Advance { player: play.batter, move: written else implied }
+}
+
+// Of two players who are both safe, the one who began behind stays behind, unless both score.
+fn check_order(behind: Advance?, ahead: Advance?) {
+  (some(trail), some(lead)) = (behind, ahead) else return
+  if trail.move.is_out or lead.move.is_out or lead.move.scores() { return }
+
+  if trail.move.to == lead.move.to {
+    place = place_name(lead.move.to)
+    fail Fault(:two_runners_on_base, "{trail.player} and {lead.player} are both on {place}")
+  }
+
+  if trail.move.to > lead.move.to {
+    fail Fault(:runner_passed, "{trail.player} passes {lead.player} on the bases")
+  }
+}
+
+fn holder(advances: Advances, base: Int) -> PlayerCode? {
+  for each in advances {
+    if each is some(advance) and advance.move.to == base and not advance.move.is_out {
+      return advance.player
+    }
+  }
+
+  none
+}
+
+table place_name(place: Int) -> Str {
+  0    => "the batter's box"
+  1    => "first"
+  2    => "second"
+  3    => "third"
+  else => "home"
+}
