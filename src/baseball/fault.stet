@@ -8,6 +8,11 @@ pub type FaultKind =
   | bad_move
   | two_runners_on_base
   | runner_passed
+  | wrong_result
+  | run_does_not_count
+  | out_of_order
+  | bad_substitution
+  | no_pitcher
 
 // `kind` is for programs, and `reason` is for the scorer.
 pub data Fault { kind: FaultKind, reason: Text }

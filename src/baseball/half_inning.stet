@@ -25,6 +25,11 @@ pub data Advance { player: PlayerCode, move: Move }
 // Indexed by where each player began, with none for an empty base or a batter who is still up.
 pub type Advances = [Advance?; 4]
 
+// Whether the player who began at `from` had a batter or a runner at every place behind him.
+pub fn is_forced(advances: Advances, from: Origin) -> Bool {
+  advances[..from].all(advance => advance is not none)
+}
+
 // Makes the play, and returns what became of everyone in it.
 pub fn HalfInning.play(edit self, play: Play) -> Advances {
   claim if (old @outs) == 3 { fails }

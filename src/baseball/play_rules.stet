@@ -1,0 +1,94 @@
+// Whether a play's result fits what its runners did. A half inning only checks that the moves
+// themselves are possible.
+import ./fault { Fault }
+import ./half_inning { Advances }
+import ./notation { BatterResult, Move, Play, RunningEvent }
+
+// `outs` is how many there were before the play.
+pub fn check(play: Play, advances: Advances, outs: Int) {
+  moves = advances.filter_map(advance => advance?.move)
+  if play.result is some(result) {
+    batter = advances[0] else panic("a batter who finishes his turn has an advance")
+    check_batter(result, batter.move, moves, outs)
+  } else if moves.any(move => move.marks.has(:rbi)) {
+    fail Fault(:wrong_result, "a run can't be batted in before the batter's turn ends")
+  }
+
+  if play.running is some(event) { check_running(event, play.moves, moves) }
+
+  outs_made = moves.filter(move => move.is_out)
+  if outs + outs_made.size == 3
+      and moves.any(move => move.scores())
+      and outs_made.all(move => cancels_runs(play, advances, move)) {
+    fail Fault(
+      :run_does_not_count,
+      "no run scores if the third out is a force, or the batter before he reaches first",
+    )
+  }
+}
+
+fn check_batter(result: BatterResult, batter: Move, moves: [Move], outs: Int) {
+  is_retired = batter.is_out and batter.to == 1
+  runners = moves.filter(move => move.from > 0)
+
+  (fits, rule) = match result {
+    :home_run => (batter.scores(), "the batter scores on a home run")
+    :double | :triple => (
+      result.base is some(base) and batter.to >= base,
+      "the batter has to reach the base that his hit is worth",
+    )
+    :ground_out | :fly_out | :line_out | :pop_out => (is_retired, "the batter is already out")
+    :strikeout => (
+      is_retired or outs == 2 or runners.all(move => move.from != 1),
+      "the batter can only run on a third strike if first is open or there are two outs",
+    )
+    :sacrifice_bunt => (
+      outs < 2 and runners.any(move => move.gains_base()),
+      "a sacrifice bunt advances a runner with fewer than two outs",
+    )
+    :sacrifice_fly => (
+      outs < 2 and runners.any(move => move.scores()),
+      "a sacrifice fly scores a runner with fewer than two outs",
+    )
+    :single | :walk | :intentional_walk | :hit_by_pitch | :interference | :error
+      | :fielders_choice => return
+  }
+
+  if not fits { fail Fault(:wrong_result, rule) }
+}
+
+fn check_running(event: RunningEvent, written: [Move], moves: [Move]) {
+  (fits, rule) = match event {
+    :stolen_base => (written.any(move => move.could_be_steal()), "nobody steals a base")
+    :caught_stealing | :pickoff => (
+      written.any(move => move.from > 0 and (move.is_out or move.marks.has(:on_error))),
+      "no runner is put out, or safe on an error",
+    )
+    :balk => (
+      not moves.is_empty() and moves.all(move => move.to > move.from),
+      "a balk advances every runner",
+    )
+    :wild_pitch | :passed_ball | :other_advance =>
+      (written.any(move => move.is_out or move.gains_base()), "nobody advances or is put out")
+  }
+
+  if not fits { fail Fault(:wrong_result, rule) }
+}
+
+// Whether no run could score on a play that ended with this out (Official Rule 5.08(a)). A line
+// doesn't say which of its outs came last, so a run stands if any of them allows it.
+fn cancels_runs(play: Play, advances: Advances, out: Move) -> Bool {
+  (some(result), some(batter)) = (play.result, advances[0]) else return false
+  if out.from == 0 { return result.base is none and out.to == 1 }
+
+  batter_ran = match result.kind {
+    :hit | :reached | :grounded => true
+    :strikeout => not batter.move.is_out
+    :award | :caught => false
+  }
+
+  batter_ran
+    and half_inning.is_forced(advances, out.from)
+    and out.to == out.from + 1
+    and not out.marks.has(:tagged)
+}
