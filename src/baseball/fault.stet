@@ -13,6 +13,9 @@ pub type FaultKind =
   | out_of_order
   | bad_substitution
   | no_pitcher
+  | wrong_half_inning
+  | game_over
+  | unfinished
 
 // `kind` is for programs, and `reason` is for the scorer.
 pub data Fault { kind: FaultKind, reason: Text }

@@ -1,0 +1,129 @@
+// Replays a scorebook line by line, to its end or to the first line that's impossible.
+import ./fault { Fault }
+import ./half_inning { HalfInning }
+import ./lineup { Lineup }
+import ./notation { Entry, Frame, Play }
+import ./play_rules
+import ./scorebook { Scorebook }
+
+// `line` counts from 1. It's one past the last line if the scorebook stops too soon.
+pub data ImpossiblePlay { line: Int, fault: Fault }
+
+// The half innings are in order, beginning with the top of the first.
+pub data Replay { halves: List<HalfInning> }
+
+pub fn replay(book: Scorebook) -> Replay {
+  claim if succeeds {
+    every half in result.halves[..result.halves.size - 1] { half.outs == 3 }
+  }
+
+  var game = Game { innings: book.innings, lineups: [Lineup(book.visitor), Lineup(book.home)] }
+  for index, line in book.plays {
+    game.enter(read(line)) catch fault { fail ImpossiblePlay { line: index + 1, fault } }
+  }
+
+  if not game.is_over() and not (book.called and not book.plays.is_empty()) {
+    fault = Fault(:unfinished, "the plays stop in {game.frame()}, before the game is over")
+    fail ImpossiblePlay { line: book.plays.size + 1, fault }
+  }
+
+  Replay { halves: game.finished + [game.current] }
+}
+
+fn read(line: Str) -> Entry {
+  notation.read(line) catch e { fail Fault(:unreadable, e.reason) }
+}
+
+// An index into `lineups`, which is also the half of each inning that the team bats in.
+pub type Side = Int where 0 <= it <= 1
+
+pub const visitor = 0
+pub const home = 1
+
+pub fn runs_of(side: Side, halves: [HalfInning]) -> Int {
+  var runs = 0
+  for index in side..halves.size by 2 { runs += halves[index].runs }
+  runs
+}
+
+type Game {
+  innings: Int,
+  lineups: [Lineup; 2],
+  finished: List<HalfInning> = [],
+  current: HalfInning = HalfInning.new(),  // It stays here until a line begins the next.
+}
+  claim every half in @finished { half.outs == 3 }
+
+fn frame_at(index: Size) -> Frame {
+  Frame { inning: index / 2 + 1, is_bottom: index % 2 == home }
+}
+
+fn Game.frame(self) -> Frame { frame_at(@finished.size) }
+
+fn Game.batting_side(self) -> Side { @finished.size % 2 }
+
+fn Game.home_lead(self) -> Int {
+  earlier = runs_of(home, @finished) - runs_of(visitor, @finished)
+  if @batting_side() == home { earlier + @current.runs } else { earlier - @current.runs }
+}
+
+fn Game.is_over(self) -> Bool {
+  if @frame().inning < @innings { return false }
+  if @batting_side() == visitor { return @current.is_over() and @home_lead() > 0 }
+  @home_lead() > 0 or (@current.is_over() and @home_lead() < 0)
+}
+
+fn Game.enter(edit self, entry: Entry) {
+  @go_to(entry.frame)
+  match entry.event {
+    :play(play) => @play(play)
+    :substitution(change) => {
+      side = @side_of(change.team)
+      @lineups[side].substitute(change.entering, change.leaving)
+      if side == @batting_side() { @current.replace_runner(change.leaving, change.entering) }
+    }
+    :pitching_change(change) => @lineups[@side_of(change.team)].change_pitcher(change.pitcher)
+  }
+}
+
+// Checks that a line can belong to this half inning, and begins it if it's the next.
+fn Game.go_to(edit self, frame: Frame) {
+  if frame == @frame() and @current.is_over() {
+    fail Fault(:after_third_out, "{frame} already has three outs")
+  }
+
+  if @is_over() { fail Fault(:game_over, "the game ended in {@frame()}") }
+  if frame == @frame() { return }
+
+  if not @current.is_over() {
+    outs = @current.outs.with_noun("out", "outs")
+    fail Fault(:wrong_half_inning, "{@frame()} has only {outs}, so it can't be {frame}")
+  }
+
+  next = frame_at(@finished.size + 1)
+  if frame != next {
+    fail Fault(:wrong_half_inning, "{next} comes next, not {frame}")
+  }
+
+  @finished.push(replace(edit @current, HalfInning.new()))
+}
+
+fn Game.side_of(self, team: Str) -> Side {
+  @lineups.find_where(lineup => lineup.team == team)
+    else fail Fault(:bad_substitution, "{team} isn't playing in this game")
+}
+
+fn Game.play(edit self, play: Play) {
+  side = @batting_side()
+  @lineups[side].check_batter(play.batter)
+  _ = @lineups[1 - side].current_pitcher()
+
+  outs_before = @current.outs
+  advances = @current.play(play)
+  play_rules.check(play, advances, outs_before)
+  if side == home and @is_over() and @home_lead() > 1 and play.result != :home_run {
+    fail Fault(:run_does_not_count, "the game ends with the winning run, except on a home run")
+  }
+
+  if play.result is not none { @lineups[side].finish_turn() }
+}
