@@ -5,12 +5,14 @@ import ./lineup { Lineup }
 import ./notation { Entry, Frame, Play }
 import ./play_rules
 import ./scorebook { Scorebook }
+import ./scoring { Scoresheet }
+import ./tally { Player, Tally }
 
 // `line` counts from 1. It's one past the last line if the scorebook stops too soon.
 pub data ImpossiblePlay { line: Int, fault: Fault }
 
 // The half innings are in order, beginning with the top of the first.
-pub data Replay { halves: List<HalfInning> }
+pub data Replay { halves: List<HalfInning>, tally: Tally }
 
 pub fn replay(book: Scorebook) -> Replay {
   claim if succeeds {
@@ -27,7 +29,12 @@ pub fn replay(book: Scorebook) -> Replay {
     fail ImpossiblePlay { line: book.plays.size + 1, fault }
   }
 
-  Replay { halves: game.finished + [game.current] }
+  var figures = game.sheet.tally
+  for lineup in game.lineups {
+    for code in lineup.appeared { figures.credit(Player { team: lineup.team, code }, :games) }
+  }
+
+  Replay { halves: game.finished + [game.current], tally: figures }
 }
 
 fn read(line: Str) -> Entry {
@@ -51,6 +58,7 @@ type Game {
   lineups: [Lineup; 2],
   finished: List<HalfInning> = [],
   current: HalfInning = HalfInning.new(),  // It stays here until a line begins the next.
+  sheet: Scoresheet = Scoresheet.new(),
 }
   claim every half in @finished { half.outs == 3 }
 
@@ -106,6 +114,7 @@ fn Game.go_to(edit self, frame: Frame) {
   }
 
   @finished.push(replace(edit @current, HalfInning.new()))
+  @sheet.begin_half_inning()
 }
 
 fn Game.side_of(self, team: Str) -> Side {
@@ -116,7 +125,7 @@ fn Game.side_of(self, team: Str) -> Side {
 fn Game.play(edit self, play: Play) {
   side = @batting_side()
   @lineups[side].check_batter(play.batter)
-  _ = @lineups[1 - side].current_pitcher()
+  pitcher = Player { team: @lineups[1 - side].team, code: @lineups[1 - side].current_pitcher() }
 
   outs_before = @current.outs
   advances = @current.play(play)
@@ -125,5 +134,6 @@ fn Game.play(edit self, play: Play) {
     fail Fault(:run_does_not_count, "the game ends with the winning run, except on a home run")
   }
 
+  @sheet.record(play, advances, @lineups[side].team, pitcher)
   if play.result is not none { @lineups[side].finish_turn() }
 }

@@ -1,0 +1,67 @@
+import ./replay
+import ./samples
+import ./scorebook { Scorebook }
+import ./tally { Section }
+
+// Replays the start of a game, and returns one player's figures that aren't 0, apart from games.
+fn figures(plays: Str, player: Player, section: Section) -> Text {
+  book = samples.game(plays.split(',').map(line => "T1 {line}"))
+  counts = replay.replay(Scorebook { ..book, called: true }).tally
+  shown = section.stats().filter(stat => stat.column != "G" and counts.count(player, stat) > 0)
+  shown.map(stat => "{counts.count(player, stat)} {stat.column}").join(", ")
+}
+
+fn batting(code: Str, plays: Str) -> Text { figures(plays, Player { team: "AGU", code }, :batting) }
+
+fn pitching(code: Str, plays: Str) -> Text {
+  figures(plays, Player { team: "LIC", code }, :pitching)
+}
+
+test batting {
+  "a1", "a1 HR"                             => "1 PA, 1 AB, 1 R, 1 H, 1 HR, 1 RBI"
+  "a1", "a1 T B-H"                          => "1 PA, 1 AB, 1 R, 1 H, 1 3B"
+  "a1", "a1 D BX3"                          => "1 PA, 1 AB, 1 H, 1 2B"
+  "a1", "a1 K+PB B-1"                       => "1 PA, 1 AB, 1 SO"
+  "a1", "a1 IBB,a2 SB 1-2,a2 K+CS 2X3"      => "1 PA, 1 BB, 1 SB, 1 CS"
+  "a1", "a1 CI,a2 PO 1X1"                   => "1 PA"
+  "a1", "a1 T,a2 BB,a3 SB 1-2 3-H(E)"       => "1 PA, 1 AB, 1 R, 1 H, 1 3B"
+  "a2", "a1 T,a2 BB,a3 CS 1-2(E) 3-H(E)"    => "1 PA, 1 BB, 1 CS"
+  "a1", "a1 T,a2 BB,a3 CS 1-2(E) 3-H(E)"    => "1 PA, 1 AB, 1 R, 1 H, 1 3B"
+  "x", "a1 S,SUB AGU x for a1,a2 HR 1-H"    => "1 R"
+
+  // Runs batted in.
+  "a2", "a1 T,a2 SF8 3-H"                   => "1 PA, 1 RBI, 1 SF"
+  "a2", "a1 T,a2 SH1 3-H"                   => "1 PA, 1 RBI, 1 SH"
+  "a2", "a1 T,a2 G43 3-H"                   => "1 PA, 1 AB, 1 RBI"
+  "a2", "a1 T,a2 FC6 3-H"                   => "1 PA, 1 AB, 1 RBI"
+  "a2", "a1 T,a2 E6 3-H"                    => "1 PA, 1 AB"
+  "a2", "a1 T,a2 E6 3-H(RBI)"               => "1 PA, 1 AB, 1 RBI"
+  "a2", "a1 D,a2 S 2-H(E)"                  => "1 PA, 1 AB, 1 H"
+  "a2", "a1 D,a2 S 2-H(NR)"                 => "1 PA, 1 AB, 1 H"
+  "a2", "a1 T,a2 BB+WP 3-H"                 => "1 PA, 1 BB"
+  "a2", "a1 T,a2 WP 3-H"                    => ""
+  "a3", "a1 T,a2 BB,a3 G643 1X2 3-H"        => "1 PA, 1 AB"
+  "a3", "a1 T,a2 D,a3 G635 2X3 3-H"         => "1 PA, 1 AB, 1 RBI"
+  "a4", "a1 T,a2 D,a3 S,a4 HBP 1-2 2-3 3-H" => "1 PA, 1 RBI, 1 HBP"
+}
+
+test pitching {
+  "lp", "a1 BB,a2 HR 1-H(UR),a3 K"               => "1 OUTS, 3 BF, 1 H, 2 R, 1 ER, 1 HR, 1 BB, 1 SO"
+  "lp", "a1 HBP,a2 WP 1-2,a2 BK 2-3,a2 PO 3X3"   => "1 OUTS, 1 BF, 1 HBP, 1 WP, 1 BK"
+
+  // A reliever isn't charged with a runner whom he inherits, nor with one who takes his place.
+  "lp", "a1 BB,PITCHER LIC r,a2 HR 1-H"          => "1 BF, 1 R, 1 ER, 1 BB"
+  "r", "a1 BB,PITCHER LIC r,a2 HR 1-H"           => "1 BF, 1 H, 1 R, 1 ER, 1 HR"
+  "lp", "a1 BB,PITCHER LIC r,a2 FC 1X2,a3 T 1-H" => "1 BF, 1 R, 1 ER, 1 BB"
+  "r", "a1 BB,PITCHER LIC r,a2 FC 1X2,a3 T 1-H"  => "1 OUTS, 2 BF, 1 H"
+  "lp", "a1 BB,PITCHER LIC r,a2 S 1X3,a3 T 1-H"  => "1 BF, 1 BB"
+}
+
+test "everyone who appears has played a game, and a pitcher has pitched just one" {
+  book = samples.game(["T1 SUB LIC x for l9"] + samples.short_game().plays)
+  counts = replay.replay(book).tally
+  expect counts.players().size == 21
+  expect counts.players().all(player => counts.count(player, :games) == 1)
+  expect counts.players().filter(player => counts.count(player, :games_pitched) == 1)
+    == [Player { team: "AGU", code: "ap" }, Player { team: "LIC", code: "lp" }]
+}

@@ -1,0 +1,54 @@
+// Players' figures, for one game or for many.
+
+pub type Section = batting | pitching
+
+// `column` is the figure's heading in its section of a box score.
+pub table Stat       | section: Section | column: Str {
+  games              | :batting         | "G"
+  plate_appearances  | :batting         | "PA"
+  at_bats            | :batting         | "AB"
+  runs               | :batting         | "R"
+  hits               | :batting         | "H"
+  doubles            | :batting         | "2B"
+  triples            | :batting         | "3B"
+  home_runs          | :batting         | "HR"
+  runs_batted_in     | :batting         | "RBI"
+  walks              | :batting         | "BB"
+  strikeouts         | :batting         | "SO"
+  hit_by_pitch       | :batting         | "HBP"
+  sacrifice_bunts    | :batting         | "SH"
+  sacrifice_flies    | :batting         | "SF"
+  stolen_bases       | :batting         | "SB"
+  caught_stealing    | :batting         | "CS"
+  games_pitched      | :pitching        | "G"
+  outs_pitched       | :pitching        | "OUTS"
+  batters_faced      | :pitching        | "BF"
+  hits_allowed       | :pitching        | "H"
+  runs_allowed       | :pitching        | "R"
+  earned_runs        | :pitching        | "ER"
+  home_runs_allowed  | :pitching        | "HR"
+  walks_allowed      | :pitching        | "BB"
+  batters_struck_out | :pitching        | "SO"
+  batters_hit        | :pitching        | "HBP"
+  wild_pitches       | :pitching        | "WP"
+  balks              | :pitching        | "BK"
+}
+
+pub fn Section.stats(self) -> List<Stat> { Stat.all.filter(stat => stat.section == self) }
+
+// Two teams may use the same code for different people.
+pub data Player { team: Text, code: Text }
+
+pub type Tally { counts: Map<(Player, Stat), Int> = Map() }
+
+pub fn Tally.new() -> Tally { Tally {} }
+
+pub fn Tally.count(self, player: Player, stat: Stat) -> Int { @counts.get((player, stat)) else 0 }
+
+pub fn Tally.credit(edit self, player: Player, stat: Stat) { @counts.increment((player, stat)) }
+
+// Everyone who has played, in the order of their teams and codes.
+pub fn Tally.players(self) -> List<Player> {
+  played = @counts.keys().filter_map(((player, stat)) => if stat == :games { player } else { none })
+  played.sorted_by(player => (player.team[..], player.code[..]))
+}
