@@ -1,6 +1,7 @@
 // One game as a scorer enters it, before anything has been checked but its shape.
 import json { Json }
 import time
+import ./tally { Section }
 
 const capitals = ascii_set_where(c => c is 'A'..='Z')
 const player_characters = ascii_set_where(c => c is 'a'..='z' | '0'..='9' | '_')
@@ -22,8 +23,32 @@ pub type Lines = List<Line> where it.size <= 1_000
 pub type BattingOrder = List<PlayerCode>
   where it.size == 9 and Set.of(it).size == 9, "must be nine different players"
 
+pub type Figure = Int where 0 <= it <= 9_999
+
+// One player's printed figures, by column. Old box scores print only a few of the columns.
+pub type PrintedLine = Map<Text, Figure>
+
+pub type PrintedLines = Map<PlayerCode, PrintedLine>
+
+type BattingLines = PrintedLines
+  where has_only_columns_of(it, :batting), "has a column that isn't one of batting's",
+    it.all((_, line) => line.has("AB") and line.has("R") and line.has("H")),
+    "must have AB, R and H for each player"
+
+type PitchingLines = PrintedLines
+  where has_only_columns_of(it, :pitching), "has a column that isn't one of pitching's",
+    it.all((_, line) => line.has("OUTS")), "must have OUTS for each player"
+
+fn has_only_columns_of(lines: PrintedLines, section: Section) -> Bool {
+  columns = section.stats().map(stat => stat.column)
+  lines.all((_, line) => line.all((column, _) => columns.has(column)))
+}
+
+// One team's part of the box score. `pitching` is empty if none was printed.
+pub data BoxScore { batting: BattingLines, pitching: PitchingLines = Map() }
+
 // If the pitcher isn't in the lineup, the team is using a designated hitter.
-pub data TeamSheet { team: TeamCode, lineup: BattingOrder, pitcher: PlayerCode }
+pub data TeamSheet { team: TeamCode, lineup: BattingOrder, pitcher: PlayerCode, box: BoxScore }
 
 pub data Scorebook {
   date: time.Date,

@@ -18,6 +18,11 @@ test "a scorebook of the wrong shape isn't read" {
     (`"AGU"`, `"LIC"`),
     (`"AGU"`, `"agu"`),
     ("11-02", "11-31"),
+    (`"AB":1,`, ""),
+    (`"AB":1,`, `"AB":-1,`),
+    (`"AB":1,`, `"AB":1,"ER":0,`),
+    (`"AB":1,`, `"AB":1,"AB":2,`),
+    (`"a2":`, `"a1":`),
   )
   expect json.try_decode<Scorebook>(text.replace(right, wrong)) is none
 }

@@ -1,0 +1,114 @@
+// Compares a printed box score with the figures that the replay gives.
+import ./scorebook { PrintedLine, PrintedLines, TeamSheet }
+import ./tally { Player, Section, Stat, Tally }
+
+pub type Difference =
+  | figure(stat: Stat, printed: Int, replayed: Int)
+  | missing_line  // He did something in the game, and the box score leaves him out.
+  | did_not_play
+
+pub data Disagreement { player: Player, section: Section, difference: Difference }
+
+pub fn disagreements(sheet: TeamSheet, replayed: Tally) -> List<Disagreement> {
+  claim if result.is_empty() { team_agrees(sheet, replayed) }
+
+  compare_section(sheet.box.batting, sheet.team, :batting, replayed)
+    + compare_section(sheet.box.pitching, sheet.team, :pitching, replayed)
+    + missing_lines(sheet, replayed)
+}
+
+// Everyone with a printed line was in the game, and each of his printed figures is the replay's.
+pub spec fn team_agrees(sheet: TeamSheet, replayed: Tally) -> Bool {
+  section_agrees(sheet.box.batting, sheet.team, :batting, replayed)
+    and section_agrees(sheet.box.pitching, sheet.team, :pitching, replayed)
+}
+
+spec fn section_agrees(lines: PrintedLines, team: Text, section: Section, replayed: Tally) -> Bool {
+  every code, line in lines { agrees(line, Player { team, code }, section, replayed) }
+}
+
+spec fn agrees(line: PrintedLine, player: Player, section: Section, replayed: Tally) -> Bool {
+  replayed.count(player, :games) != 0 and every stat: Stat {
+    column_agrees(line, section, stat, replayed.count(player, stat))
+  }
+}
+
+spec fn column_agrees(line: PrintedLine, section: Section, stat: Stat, count: Int) -> Bool {
+  if stat.section == section and line.get(stat.column) is some(printed) {
+    printed == count
+  } else {
+    true
+  }
+}
+
+fn compare_section(
+  lines: PrintedLines,
+  team: Text,
+  section: Section,
+  replayed: Tally,
+) -> List<Disagreement> {
+  claim if result.is_empty() { section_agrees(lines, team, section, replayed) }
+
+  var found = List<Disagreement>()
+  for code, line in lines {
+    invariant if found.is_empty() {
+      every done, printed in lines {
+        _rest.has(done) or agrees(printed, Player { team, code: done }, section, replayed)
+      }
+    }
+
+    found.append(compare_line(line, Player { team, code }, section, replayed))
+  }
+
+  found
+}
+
+fn compare_line(
+  line: PrintedLine,
+  player: Player,
+  section: Section,
+  replayed: Tally,
+) -> List<Disagreement> {
+  claim result.is_empty() == agrees(line, player, section, replayed)
+
+  if replayed.count(player, :games) == 0 {
+    return [Disagreement { player, section, difference: :did_not_play }]
+  }
+
+  var found = List<Disagreement>()
+  for done, stat in Stat.all {
+    invariant found.is_empty() == every other: Stat {
+      if Int(other) < done {
+        column_agrees(line, section, other, replayed.count(player, other))
+      }
+    }
+
+    count = replayed.count(player, stat)
+    if stat.section == section and line.get(stat.column) is some(printed) and printed != count {
+      found.push(Disagreement { player, section, difference: :figure(stat, printed, count) })
+    }
+  }
+
+  found
+}
+
+// Box scores often leave out a substitute who only fielded, so just appearing doesn't need a line.
+fn missing_lines(sheet: TeamSheet, replayed: Tally) -> List<Disagreement> {
+  var found = List<Disagreement>()
+  for player in replayed.players() {
+    if player.team != sheet.team { continue }
+
+    batted_or_ran =
+      Section.batting.stats().any(stat => stat != :games and replayed.count(player, stat) > 0)
+    if batted_or_ran and not sheet.box.batting.has(player.code) {
+      found.push(Disagreement { player, section: :batting, difference: :missing_line })
+    }
+
+    pitched = replayed.count(player, :games_pitched) > 0
+    if pitched and not sheet.box.pitching.is_empty() and not sheet.box.pitching.has(player.code) {
+      found.push(Disagreement { player, section: :pitching, difference: :missing_line })
+    }
+  }
+
+  found
+}
