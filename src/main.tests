@@ -34,3 +34,37 @@ test "an upload needs a scorer, a game, and no game twice" with scenarios {
     expect upload(ana, [samples.short_game(), samples.game([])]).status() == 400
   })
 }
+
+// The second game of a doubleheader, with an impossible second play.
+fn impossible_game() -> Scorebook {
+  Scorebook { ..samples.game(["T1 a1 S", "T1 a2 BB", "T1 a9 K"]), number: 2 }
+}
+
+// A third game, in whose box score a1 has a hit that the plays don't give him.
+fn misprinted_game() -> Scorebook {
+  var book = Scorebook { ..samples.short_game(), number: 3 }
+  book.visitor.box.batting["a1"] = samples.batting_line(1, 0, 1)
+  book
+}
+
+test "each game of an upload gets its own report" with scenarios {
+  with_server(() => {
+    var misprinted = misprinted_game()
+    misprinted.home.box.batting.clear()
+    reply = upload(scorer("ana"), [samples.short_game(), impossible_game(), misprinted])
+
+    expect reply.text_at("games.0.verdict") == "sound"
+    expect reply.json_at("games.0.score") == `{"AGU":0,"LIC":1}`
+
+    expect reply.text_at("games.1.verdict") == "impossible_play"
+    expect reply.json_at("games.1.impossible_play")
+      == `{"line":2,"text":"T1 a2 BB","kind":"two_runners_on_base",`
+        + `"reason":"a2 and a1 are both on first"}`
+
+    expect reply.text_at("games.2.verdict") == "totals_disagree"
+    expect reply.json_at("games.2.disagreements")
+      == `[{"team":"AGU","player":"a1","section":"batting","kind":"wrong_figure",`
+        + `"column":"H","printed":1,"replayed":0},`
+        + `{"team":"LIC","player":"l1","section":"batting","kind":"missing_line"}]`
+  })
+}

@@ -1,11 +1,11 @@
 // The stored data, and the rules that every change to it has to keep.
 import server/saved_state { Tx }
 import server/store
-import ./baseball/scorebook { Scorebook }
+import ./baseball/checked_game { CheckedGame }
 
 pub type State {
   // Each version of each game, by its upload's id and its game's. Later uploads have greater ids.
-  pub versions: store.Table<(Text, Text), Scorebook> = store.Table(),
+  pub versions: store.Table<(Text, Text), CheckedGame> = store.Table(),
 }
 
 pub State is store.Tables

@@ -2,6 +2,10 @@
 // would notice if a rule were weakened or removed.
 import ./baseball/samples
 
+fn sound_game() -> CheckedGame { checked_game.check(samples.short_game()) }
+
+fn unsound_game() -> CheckedGame { checked_game.check(samples.game([])) }
+
 fn is_allowed(before: State, make_edit: fn(edit State)) -> Bool {
   var after = copy before, tx = saved_state.fake_tx("ana", Moment.epoch())
   make_edit(edit after)
@@ -11,7 +15,7 @@ fn is_allowed(before: State, make_edit: fn(edit State)) -> Bool {
 
 test "an uploaded game is never edited" {
   var before = State {}
-  before.versions.insert(("u1", "g"), samples.short_game())
-  expect is_allowed(before, state => state.versions.put(("u2", "g"), samples.game([])))
-  expect not is_allowed(before, state => state.versions.put(("u1", "g"), samples.game([])))
+  before.versions.insert(("u1", "g"), sound_game())
+  expect is_allowed(before, state => state.versions.put(("u2", "g"), unsound_game()))
+  expect not is_allowed(before, state => state.versions.put(("u1", "g"), unsound_game()))
 }

@@ -1,4 +1,5 @@
 // The bases, outs and runs of a half inning, and how a play changes them.
+import server/store
 import ./fault { Fault }
 import ./notation { Move, Origin, Play, home_plate }
 import ./scorebook { PlayerCode }
@@ -12,6 +13,8 @@ pub type HalfInning {
   claim 0 <= @outs <= 3, @runs >= 0
   // Every batter who finishes a turn is out, has scored or is on base.
   claim @batters == @outs + @runs + @bases.count(runner => runner is not none)
+
+pub HalfInning is store.Row
 
 pub fn HalfInning.new() -> HalfInning { HalfInning {} }
 

@@ -1,4 +1,5 @@
 // Players' figures, for one game or for many.
+import server/store
 
 pub type Section = batting | pitching
 
@@ -40,6 +41,7 @@ pub fn Section.stats(self) -> List<Stat> { Stat.all.filter(stat => stat.section 
 pub data Player { team: Text, code: Text }
 
 pub type Tally { counts: Map<(Player, Stat), Int> = Map() }
+pub Tally is store.Row
 
 pub fn Tally.new() -> Tally { Tally {} }
 
