@@ -10,7 +10,7 @@ import server/http
 import server/members
 import server/saved_state
 import ./accounts
-import ./state { database }
+import ./state { database, statistician_role }
 import ./uploads
 
 fn add_routes(edit router: http.Router<Text>) {
@@ -27,11 +27,17 @@ fn main() {
   system.private_file_modes()  // so that this machine's other users can't read what it saves
   host = settings.host("HOST") else "127.0.0.1"
   port = settings.port("PORT") else 8080
-  http_config = http.Config { max_body: 65_536 }
+  http_config = http.Config { max_body: 65_536, staff_role: statistician_role }
 
   // Check the settings first, since opening the data may upgrade it, and that can't be undone.
   http_config.validate(host)
   with saved_state.Store = database.open() {
+    members.add_admin_from_env(
+      "STATISTICIAN_NAME",
+      "STATISTICIAN_PASSWORD",
+      database,
+      statistician_role,
+    )
     cores.each(config.core_count(port), _ => {
       http.serve(
         host,

@@ -4,10 +4,27 @@ import server/scenarios { Reply, TestClient, anonymous, as_user, kill, start }
 import ./baseball/samples
 import ./baseball/scorebook { Scorebook }
 
-fn with_server(scene: fn()) { scenarios.run(main, scene) }
+fn with_server(scene: fn()) {
+  scenarios.run(
+    main,
+    settings: ["STATISTICIAN_NAME=head", "STATISTICIAN_PASSWORD=head password"],
+    scene,
+  )
+}
+
+fn credentials(name: Str) -> Text {
+  json.object().put("name", name).put("password", "{name} password").finish()
+}
+
+fn log_in(name: Str) -> TestClient {
+  as_user(name).with_login(anonymous().post("/login", credentials(name)))
+}
+
+fn statistician() -> TestClient { log_in("head") }
 
 fn scorer(name: Str) -> TestClient {
-  as_user(name).with_login(anonymous().post("/join", "name={name}&password={name}+password", :form))
+  expect statistician().post("/scorers", credentials(name)).status() == 201
+  log_in(name)
 }
 
 fn upload(client: TestClient, games: [Scorebook]) -> Reply {
@@ -66,5 +83,28 @@ test "each game of an upload gets its own report" with scenarios {
       == `[{"team":"AGU","player":"a1","section":"batting","kind":"wrong_figure",`
         + `"column":"H","printed":1,"replayed":0},`
         + `{"team":"LIC","player":"l1","section":"batting","kind":"missing_line"}]`
+  })
+}
+
+test "only the head statistician adds and disables scorers" with scenarios {
+  with_server(() => {
+    (head, ana) = (statistician(), scorer("ana"))
+    id = head.get("/scorers").text_at("scorers.0.id")
+    expect anonymous().post("/scorers", credentials("beto")).status() == 401
+    expect ana.post("/scorers", credentials("beto")).status() == 403
+    expect ana.delete("/scorers/{id}").status() == 403
+
+    expect head.delete("/scorers/{id}").status() == 204
+    expect upload(ana, [samples.short_game()]).status() == 401
+    expect anonymous().post("/login", credentials("ana")).status() == 403
+  })
+}
+
+test "a scorer can replace the password that she was given" with scenarios {
+  with_server(() => {
+    change = `{"password":"ana password","new_password":"one of her own"}`
+    expect scorer("ana").post("/password", change).status() == 200
+    expect anonymous().post("/login", credentials("ana")).status() == 401
+    expect anonymous().post("/login", `{"name":"ana","password":"one of her own"}`).status() == 200
   })
 }

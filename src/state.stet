@@ -3,6 +3,9 @@ import server/saved_state { Tx }
 import server/store
 import ./baseball/checked_game { CheckedGame }
 
+// A scorer's role is 0.
+pub const statistician_role = 1
+
 pub type State {
   // Each version of each game, by its upload's id and its game's. Later uploads have greater ids.
   pub versions: store.Table<(Text, Text), CheckedGame> = store.Table(),
