@@ -108,3 +108,38 @@ test "a scorer can replace the password that she was given" with scenarios {
     expect anonymous().post("/login", `{"name":"ana","password":"one of her own"}`).status() == 200
   })
 }
+
+const first_game = "1985-11-02-AGU-LIC-1"
+
+test "anyone on the team can read an upload again, and see how a game was replayed" with scenarios {
+  with_server(() => {
+    created = upload(scorer("ana"), [samples.short_game(), impossible_game()])
+    (id, beto) = (created.text_at("id"), scorer("beto"))
+    expect beto.get("/uploads/{id}").body == created.body
+    expect anonymous().get("/uploads/{id}").status() == 401
+    expect beto.get("/uploads/nothing").status() == 404
+    expect beto.get("/uploads/{id}/games/nothing").status() == 404
+
+    game = beto.get("/uploads/{id}/games/{first_game}")
+    expect game.json_at("scorebook") == json.encode(samples.short_game())
+    expect game.json_at("half_innings")
+      == `[{"half":"T1","batters":3,"outs":3,"runs":0,"left_on_base":0},`
+        + `{"half":"B1","batters":1,"outs":0,"runs":1,"left_on_base":0}]`
+    expect game.text_at("players.10.player") == "l1" and game.int_at("players.10.batting.HR") == 1
+    expect game.text_at("players.19.player") == "lp" and game.int_at("players.19.pitching.SO") == 1
+  })
+}
+
+test "uploads are listed in pages, with the newest first" with scenarios {
+  with_server(() => {
+    ana = scorer("ana")
+    older = upload(ana, [samples.short_game(), impossible_game(), misprinted_game()]).text_at("id")
+    newer = upload(ana, [samples.short_game()]).text_at("id")
+
+    first = ana.get("/uploads?limit=1")
+    expect first.int_at("uploads.size") == 1 and first.text_at("uploads.0.id") == newer
+    second = ana.get("/uploads?limit=1&from={first.text_at("next")}")
+    expect second.text_at("uploads.0.id") == older and second.text_at("uploads.0.scorer") == "ana"
+    expect second.int_at("uploads.0.games") == 3 and second.int_at("uploads.0.sound") == 1
+  })
+}

@@ -5,7 +5,8 @@ import ./baseball/box_score { Disagreement }
 import ./baseball/checked_game { CheckedGame }
 import ./baseball/fault { FaultKind }
 import ./baseball/replay
-import ./baseball/tally { Section }
+import ./baseball/scorebook { Scorebook }
+import ./baseball/tally { Player, Section, Tally }
 
 pub type Verdict = sound | impossible_play | totals_disagree
 
@@ -77,4 +78,63 @@ fn disagreement_report(found: Disagreement) -> DisagreementReport {
     :missing_line => DisagreementReport { ..report, kind: :missing_line }
     :did_not_play => DisagreementReport { ..report, kind: :did_not_play }
   }
+}
+
+pub data HalfInningReport { half: Text, batters: Int, outs: Int, runs: Int, left_on_base: Int }
+
+// The figures are by column. `pitching` is left out for someone who didn't pitch.
+pub data PlayerReport {
+  team: Text,
+  player: Text,
+  batting: Map<Text, Int>,
+  pitching: Map<Text, Int>?,
+}
+
+pub PlayerReport is Json
+
+// It has the scorebook as it was uploaded, for a scorer to correct.
+pub data GameDetails {
+  report: GameReport,
+  half_innings: List<HalfInningReport> = [],
+  players: List<PlayerReport> = [],
+  scorebook: Scorebook,
+}
+
+pub GameDetails is Json
+
+pub fn game_details(checked: CheckedGame) -> GameDetails {
+  var details = GameDetails { report: game_report(checked), scorebook: checked.book }
+  :replayed(played, _) = checked.findings else return details
+
+  details.players = player_reports(played.tally)
+  for index, half in played.halves {
+    details.half_innings.push(HalfInningReport {
+      half: "{replay.frame_at(index)}",
+      batters: half.batters,
+      outs: half.outs,
+      runs: half.runs,
+      left_on_base: half.left_on_base(),
+    })
+  }
+
+  details
+}
+
+pub fn player_reports(figures: Tally) -> List<PlayerReport> {
+  figures.players().map(player => PlayerReport {
+    team: player.team,
+    player: player.code,
+    batting: columns(figures, player, :batting),
+    pitching: if figures.count(player, :games_pitched) > 0 {
+      columns(figures, player, :pitching)
+    } else {
+      none
+    },
+  })
+}
+
+fn columns(figures: Tally, player: Player, section: Section) -> Map<Text, Int> {
+  var counts = Map<Text, Int>()
+  for stat in section.stats() { counts[stat.column] = figures.count(player, stat) }
+  counts
 }

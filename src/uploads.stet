@@ -1,15 +1,19 @@
-// The routes by which scorers upload games.
+// The routes by which scorers upload games, and anyone on the team reads what was found.
+import error
 import json { Json }
 import server/http { Created, Reply, Request, Response, SignedIn }
 import server/verbs { Verbs }
 import ./baseball/checked_game
 import ./baseball/scorebook { Scorebook }
-import ./reports { GameReport }
-import ./state { database }
+import ./reports { GameDetails, GameReport }
+import ./state { database, Upload }
 
 pub fn add_routes(edit router: http.Router<Text>) {
   // allow(mass-assignment): a Scorebook is just what the scorer enters.
   router.with(http.Options { max_body: 2_000_000 }, group => group.write("POST /uploads", create))
+  router.read("GET /uploads", list)
+  router.read("GET /uploads/:id", show)
+  router.read("GET /uploads/:id/games/:game", show_game)
 }
 
 type Games = List<Scorebook>
@@ -17,14 +21,62 @@ type Games = List<Scorebook>
     Set.of(it.map(book => book.game_id())).size == it.size, "must not have the same game twice"
 
 data NewUpload is Json { games: Games }
-data UploadReply is Json { id: Text, games: List<GameReport> }
+data UploadReply is Json { id: Text, scorer: Text, uploaded_at: Moment, games: List<GameReport> }
 
 // A game that isn't sound is saved too, so that its report can be read again.
 fn create(caller: SignedIn<Text>, request: Request, new: NewUpload) -> Response {
   games = request.compute(() => Frozen.of(new.games.map(book => checked_game.check(book))))
   database.write(request, caller, (state, tx) => {
+    scorer = tx.members.get(tx.user_id) else panic("a signed-in caller is a member")
     id = tx.new_id()
+    upload = Upload { scorer_id: scorer.id, scorer_name: scorer.name, uploaded_at: tx.now }
+    state.uploads.insert(id, upload)
     for game in games.value { state.versions.insert((id, game.book.game_id()), game) }
-    Created(UploadReply { id, games: games.map(reports.game_report) }).respond()
+    Created(upload_reply(id, upload, games.map(reports.game_report))).respond()
+  })
+}
+
+fn upload_reply(id: Str, upload: Upload, take games: List<GameReport>) -> UploadReply {
+  UploadReply { id, scorer: upload.scorer_name, uploaded_at: upload.uploaded_at, games }
+}
+
+fn show(_: SignedIn<Text>, request: Request, id: Str) -> UploadReply {
+  database.read(request, state => {
+    upload = error.found(state.uploads.get(id))
+    upload_reply(
+      id,
+      upload,
+      state.versions.all().under(id).map(row => row.read(reports.game_report)),
+    )
+  })
+}
+
+fn show_game(_: SignedIn<Text>, request: Request, id: Str, game: Str) -> GameDetails {
+  database.read(
+    request,
+    state => error.found(state.versions.read((id, game), reports.game_details)),
+  )
+}
+
+type PageSize = Int where 1 <= it <= 200
+data Wanted is http.Query { from: Text = "", limit: PageSize = 50 }
+data UploadSummary { id: Text, scorer: Text, uploaded_at: Moment, games: Int, sound: Int }
+data UploadsReply is Json { uploads: List<UploadSummary>, next: Text? }
+
+// The newest come first.
+fn list(_: SignedIn<Text>, request: Request, wanted: Wanted) -> UploadsReply {
+  database.read(request, state => {
+    page = state.uploads.all().reversed().page(wanted.from, wanted.limit, (id, upload) => {
+      are_sound = state.versions.all().under(id).map(row => row.read(game => game.is_sound()))
+      UploadSummary {
+        id,
+        scorer: upload.scorer_name,
+        uploaded_at: upload.uploaded_at,
+        games: are_sound.size,
+        sound: are_sound.count(it => it),
+      }
+    })
+
+    UploadsReply { uploads: page.items, next: page.next }
   })
 }

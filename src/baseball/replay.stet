@@ -62,7 +62,7 @@ type Game {
 }
   claim every half in @finished { half.outs == 3 }
 
-fn frame_at(index: Size) -> Frame {
+pub fn frame_at(index: Size) -> Frame {
   Frame { inning: index / 2 + 1, is_bottom: index % 2 == home }
 }
 
