@@ -9,6 +9,7 @@ import server/config
 import server/http
 import server/members
 import server/saved_state
+import ./acceptance
 import ./accounts
 import ./state { database, statistician_role }
 import ./uploads
@@ -16,6 +17,7 @@ import ./uploads
 fn add_routes(edit router: http.Router<Text>) {
   accounts.add_routes(edit router)
   uploads.add_routes(edit router)
+  acceptance.add_routes(edit router)
   router.health("/healthz", () => true)
 }
 

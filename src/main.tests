@@ -143,3 +143,38 @@ test "uploads are listed in pages, with the newest first" with scenarios {
     expect second.int_at("uploads.0.games") == 3 and second.int_at("uploads.0.sound") == 1
   })
 }
+
+// Accepts an upload, and returns the outcome for each of its games.
+fn accept(head: TestClient, id: Str) -> List<Text> {
+  reply = head.post("/uploads/{id}/accept", "")
+  List.filled_by(reply.int_at("games.size"), index => reply.text_at("games.{index}.outcome"))
+}
+
+test "the head statistician accepts an upload's sound games, and no others" with scenarios {
+  with_server(() => {
+    (head, ana) = (statistician(), scorer("ana"))
+    id = upload(ana, [samples.short_game(), impossible_game(), misprinted_game()]).text_at("id")
+    expect ana.post("/uploads/{id}/accept", "").status() == 403
+    expect ana.post("/uploads/{id}/games/{first_game}/accept", "").status() == 403
+    expect head.post("/uploads/nothing/accept", "").status() == 404
+
+    expect accept(head, id) == ["accepted", "not_sound", "not_sound"]
+    expect accept(head, id) == ["already_accepted", "not_sound", "not_sound"]
+    refused = head.post("/uploads/{id}/games/1985-11-02-AGU-LIC-3/accept", "")
+    expect refused.status() == 409 and refused.text_at("error") == "not_sound"
+  })
+}
+
+test "a corrected game replaces its earlier version, and not the other way around" with scenarios {
+  with_server(() => {
+    (head, ana) = (statistician(), scorer("ana"))
+    first = upload(ana, [samples.short_game()]).text_at("id")
+    corrected = upload(ana, [samples.short_game("pena")]).text_at("id")
+
+    expect head.post("/uploads/{first}/games/{first_game}/accept", "").text_at("outcome")
+      == "accepted"
+    expect accept(head, corrected) == ["replaced"]
+    expect accept(head, first) == ["superseded"]
+    expect head.post("/uploads/{first}/games/{first_game}/accept", "").status() == 409
+  })
+}

@@ -8,11 +8,16 @@ pub const statistician_role = 1
 
 pub data Upload { scorer_id: Text, scorer_name: Text, uploaded_at: Moment }
 
+// Says which upload has the version of a game that counts.
+pub data Acceptance { upload: Text, accepted_at: Moment }
+
 pub type State {
   // Later uploads have greater ids.
   pub uploads: store.Table<Text, Upload> = store.Table(),
   // Each version of each game, by its upload's id and its game's.
   pub versions: store.Table<(Text, Text), CheckedGame> = store.Table(),
+  // By season and game id, so that one version of a game counts at most.
+  pub accepted: store.Table<(Int, Text), Acceptance> = store.Table(),
 }
 
 pub State is store.Tables
@@ -23,9 +28,32 @@ pub State is saved_state.Stored {
   keeps_members = true
 
   fn rules(before: State, after: State, edit tx: Tx) {
-    State { uploads: _, versions } = after  // A new table won't compile until it's listed here.
+    // A new table won't compile until it's listed here.
+    State { uploads: _, versions, accepted } = after
 
     is_unedited = versions.all_changes(before.versions, (_, was, now) => was is none or now is none)
     tx.guard_rule("an uploaded game is never edited", is_unedited)
+
+    by_statistician =
+      accepted.all_changes(before.accepted, (_, _, _) => tx.role >= statistician_role)
+    tx.guard_rule("only the head statistician changes which games are accepted", by_statistician)
+
+    only_sound = accepted.all_changes(before.accepted, ((season, game), _, now) => {
+      acceptance = now else return true
+      versions.get((acceptance.upload, game)) is some(version)
+        and version.is_sound()
+        and version.book.season() == season
+    })
+
+    kept_only_sound = tx.keeps_rule("an accepted game is sound, and in its own season", only_sound)
+    proved require kept_only_sound
+
+    only_later = accepted.all_changes(before.accepted, (_, was, now) => {
+      (some(earlier), some(later)) = (was, now) else return true
+      earlier.upload < later.upload
+    })
+
+    kept_only_later = tx.keeps_rule("a game is replaced only by a later upload", only_later)
+    proved require kept_only_later
   }
 }

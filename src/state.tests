@@ -6,8 +6,8 @@ fn sound_game() -> CheckedGame { checked_game.check(samples.short_game()) }
 
 fn unsound_game() -> CheckedGame { checked_game.check(samples.game([])) }
 
-fn is_allowed(before: State, make_edit: fn(edit State)) -> Bool {
-  var after = copy before, tx = saved_state.fake_tx("ana", Moment.epoch())
+fn is_allowed(before: State, make_edit: fn(edit State), role: Int = statistician_role) -> Bool {
+  var after = copy before, tx = saved_state.fake_tx("ana", Moment.epoch(), role)
   make_edit(edit after)
   saved_state.run_rules(before, after, edit tx)
   tx.broken_rule is none
@@ -18,4 +18,32 @@ test "an uploaded game is never edited" {
   before.versions.insert(("u1", "g"), sound_game())
   expect is_allowed(before, state => state.versions.put(("u2", "g"), unsound_game()))
   expect not is_allowed(before, state => state.versions.put(("u1", "g"), unsound_game()))
+}
+
+// Uploads u1 to u3 each have a sound version of game "g", and u4 an unsound one. u2's is accepted.
+fn with_accepted_game() -> State {
+  var state = State {}
+  for upload in ["u1", "u2", "u3"] { state.versions.insert((upload, "g"), sound_game()) }
+  state.versions.insert(("u4", "g"), unsound_game())
+  accept(edit state, "u2")
+  state
+}
+
+fn accept(edit state: State, upload: Str, season: Int = 1985) {
+  state.accepted.put((season, "g"), Acceptance { upload, accepted_at: Moment.epoch() })
+}
+
+test "only the head statistician changes which games are accepted" {
+  expect is_allowed(with_accepted_game(), state => accept(edit state, "u3"))
+  expect not is_allowed(with_accepted_game(), state => accept(edit state, "u3"), role: 0)
+  expect not is_allowed(with_accepted_game(), state => state.accepted.remove((1985, "g")), role: 0)
+}
+
+test "an accepted game is sound, and in its own season" {
+  expect not is_allowed(with_accepted_game(), state => accept(edit state, each("u4", "u5")))
+  expect not is_allowed(with_accepted_game(), state => accept(edit state, "u3", 1986))
+}
+
+test "a game is replaced only by a later upload" {
+  expect not is_allowed(with_accepted_game(), state => accept(edit state, "u1"))
 }

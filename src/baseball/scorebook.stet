@@ -68,3 +68,8 @@ pub fn Scorebook.game_id(self) -> Text {
   teams = [@visitor.team, @home.team].sorted().join("-")
   "{@date}-{teams}-{@number}"
 }
+
+// A season runs from July to June, and is known by the year in which it begins.
+pub fn Scorebook.season(self) -> Int {
+  if @date.month >= 7 { @date.year } else { @date.year - 1 }
+}

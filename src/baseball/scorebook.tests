@@ -26,3 +26,14 @@ test "a scorebook of the wrong shape isn't read" {
   )
   expect json.try_decode<Scorebook>(text.replace(right, wrong)) is none
 }
+
+fn season_of(date: Str) -> Int {
+  Scorebook { ..samples.short_game(), date: samples.date(date) }.season()
+}
+
+test season_of {
+  "1985-06-30" => 1984
+  "1985-07-01" => 1985
+  "1985-12-31" => 1985
+  "1986-01-01" => 1985
+}
