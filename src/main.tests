@@ -178,3 +178,43 @@ test "a corrected game replaces its earlier version, and not the other way aroun
     expect head.post("/uploads/{first}/games/{first_game}/accept", "").status() == 409
   })
 }
+
+// Those who have home runs in a season's totals, as in "pena 2".
+fn home_runs(client: TestClient, season: Int) -> List<Text> {
+  totals = json.parse(client.get("/seasons/{season}").body)
+  totals.at("totals").items().filter_map(line => {
+    count = line.at("batting").at("HR").int()
+    if count > 0 { "{line.at("player").text()} {count}" } else { none }
+  })
+}
+
+fn game_on(date: Str, hero: Str) -> Scorebook {
+  Scorebook { ..samples.short_game(hero), date: samples.date(date) }
+}
+
+test "a season's totals are those of its accepted games, as last corrected" with scenarios {
+  with_server(() => {
+    (head, ana) = (statistician(), scorer("ana"))
+    games = [
+      game_on("1985-11-02", "pena"),
+      game_on("1986-01-09", "pena"),
+      game_on("1986-10-30", "mota"),
+    ]
+    id = upload(ana, games + [misprinted_game()]).text_at("id")
+    expect ana.get("/seasons/1985").body == `{"season":1985,"games":[],"totals":[]}`
+
+    _ = accept(head, id)
+    expect home_runs(ana, 1985) == ["pena 2"] and home_runs(ana, 1986) == ["mota 1"]
+
+    corrected = upload(ana, [game_on("1986-01-09", "alou")]).text_at("id")
+    expect home_runs(ana, 1985) == ["pena 2"]
+    _ = accept(head, corrected)
+    expect home_runs(ana, 1985) == ["alou 1", "pena 1"]
+
+    season = ana.get("/seasons/1985")
+    expect season.text_at("games.0.upload") == id and season.text_at("games.1.upload") == corrected
+    expect season.text_at("totals.0.player") == "a1" and season.int_at("totals.0.batting.G") == 2
+    expect ana.get("/seasons").json_at("seasons")
+      == `[{"season":1985,"games":2},{"season":1986,"games":1}]`
+  })
+}

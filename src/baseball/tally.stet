@@ -49,6 +49,21 @@ pub fn Tally.count(self, player: Player, stat: Stat) -> Int { @counts.get((playe
 
 pub fn Tally.credit(edit self, player: Player, stat: Stat) { @counts.increment((player, stat)) }
 
+pub fn Tally.add(edit self, other: Tally) {
+  claim every player: Player, stat: Stat {
+    @count(player, stat) == (old self).count(player, stat) + other.count(player, stat)
+  }
+
+  for key, count in other.counts {
+    invariant every player: Player, stat: Stat {
+      added = if _rest.has((player, stat)) { 0 } else { other.count(player, stat) }
+      @count(player, stat) == (old self).count(player, stat) + added
+    }
+
+    @counts.get_or_insert(key, 0) += count
+  }
+}
+
 // Everyone who has played, in the order of their teams and codes.
 pub fn Tally.players(self) -> List<Player> {
   played = @counts.keys().filter_map(((player, stat)) => if stat == :games { player } else { none })
