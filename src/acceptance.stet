@@ -1,4 +1,4 @@
-// The routes by which the head statistician accepts sound games.
+// The routes by which the head statistician accepts sound games, and withdraws them.
 import error
 import json { Json }
 import server/http { Request, Response, Staff }
@@ -8,6 +8,7 @@ import ./state { Acceptance, database, State }
 pub fn add_routes(edit router: http.Router<Text>) {
   router.write("POST /uploads/:id/accept", accept_upload)
   router.write("POST /uploads/:id/games/:game/accept", accept_game)
+  router.write("DELETE /seasons/:season/games/:game", withdraw)
 }
 
 // `superseded` means that a later upload's version of the game is already accepted.
@@ -54,4 +55,14 @@ fn accept(edit state: State, upload: Str, game: Str, now: Moment) -> Outcome {
 
   state.accepted.put(key, Acceptance { upload, accepted_at: now })
   if current is none { :accepted } else { :replaced }
+}
+
+// This is for a game that was entered under the wrong date or teams, whose correction has another
+// id and so can't replace it.
+fn withdraw(caller: Staff<Text>, request: Request, season: Int, game: Str) -> Response {
+  database.write(request, caller, (state, _) => {
+    if not state.accepted.has((season, game)) { fail error.not_found() }
+    state.accepted.remove((season, game))
+    http.empty(204)
+  })
 }

@@ -218,3 +218,23 @@ test "a season's totals are those of its accepted games, as last corrected" with
       == `[{"season":1985,"games":2},{"season":1986,"games":1}]`
   })
 }
+
+test "a withdrawn game leaves the totals, and its upload can then be discarded" with scenarios {
+  with_server(() => {
+    (head, ana, beto) = (statistician(), scorer("ana"), scorer("beto"))
+    id = upload(ana, [samples.short_game(), impossible_game()]).text_at("id")
+    _ = accept(head, id)
+    expect ana.get("/uploads").int_at("uploads.0.accepted") == 1
+    expect ana.delete("/uploads/{id}").text_at("error") == "has_accepted_games"
+    expect ana.delete("/seasons/1985/games/{first_game}").status() == 403
+    expect home_runs(ana, 1985) == ["l1 1"]
+
+    expect head.delete("/seasons/1985/games/{first_game}").status() == 204
+    expect head.delete("/seasons/1985/games/{first_game}").status() == 404
+    expect ana.get("/seasons/1985").int_at("totals.size") == 0
+
+    expect beto.delete("/uploads/{id}").status() == 403
+    expect ana.delete("/uploads/{id}").status() == 204
+    expect ana.get("/uploads/{id}/games/{first_game}").status() == 404
+  })
+}

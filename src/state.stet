@@ -6,14 +6,24 @@ import ./baseball/checked_game { CheckedGame }
 // A scorer's role is 0.
 pub const statistician_role = 1
 
-pub data Upload { scorer_id: Text, scorer_name: Text, uploaded_at: Moment }
+pub data Upload { scorer_id: Text, scorer_name: Text, uploaded_at: Moment, games: Int }
+
+pub fn Upload.may_be_discarded_in(self, tx: Tx) -> Bool {
+  @scorer_id == tx.user_id or tx.role >= statistician_role
+}
+
+pub data UploadIndexes { scorer: store.Index<Text> }
+
+pub UploadIndexes is store.Indexes<Text, Upload> {
+  fn add_keys(edit self, _id: Text, upload: Upload) { @scorer.add(upload.scorer_id) }
+}
 
 // Says which upload has the version of a game that counts.
 pub data Acceptance { upload: Text, accepted_at: Moment }
 
 pub type State {
   // Later uploads have greater ids.
-  pub uploads: store.Table<Text, Upload> = store.Table(),
+  pub uploads: store.Table<Text, Upload, store.InMemory, UploadIndexes> = store.Table(),
   // Each version of each game, by its upload's id and its game's.
   pub versions: store.Table<(Text, Text), CheckedGame> = store.Table(),
   // By season and game id, so that one version of a game counts at most.
@@ -22,6 +32,11 @@ pub type State {
 
 pub State is store.Tables
 
+// Whether this upload's version of the game is the one that counts.
+pub fn State.is_accepted(self, upload: Str, game: Str, version: CheckedGame) -> Bool {
+  @accepted.get((version.book.season(), game))?.upload == upload
+}
+
 pub const database = saved_state.Database<State>.new()
 
 pub State is saved_state.Stored {
@@ -29,7 +44,7 @@ pub State is saved_state.Stored {
 
   fn rules(before: State, after: State, edit tx: Tx) {
     // A new table won't compile until it's listed here.
-    State { uploads: _, versions, accepted } = after
+    State { uploads, versions, accepted } = after
 
     is_unedited = versions.all_changes(before.versions, (_, was, now) => was is none or now is none)
     tx.guard_rule("an uploaded game is never edited", is_unedited)
@@ -55,5 +70,28 @@ pub State is saved_state.Stored {
 
     kept_only_later = tx.keeps_rule("a game is replaced only by a later upload", only_later)
     proved require kept_only_later
+
+    keeps_accepted = versions.all_changes(before.versions, ((upload, game), was, _) => {
+      version = was else return true
+      not after.is_accepted(upload, game, version)
+    })
+
+    tx.guard_rule("an accepted version is never discarded", keeps_accepted)
+
+    own_uploads = uploads.all_old_rows(before.uploads, upload => upload.may_be_discarded_in(tx))
+    tx.guard_rule("only its scorer or the head statistician discards an upload", own_uploads)
+
+    within_quota = uploads.all_new_values(
+      before.uploads,
+      upload => upload.scorer_id,
+      id => {
+        uploads.all_with_key(it => it.scorer, id).values().sum(upload => upload.games) <= 20_000
+      },
+    )
+    tx.guard_rule(
+      "a scorer's uploads hold at most 20,000 games",
+      within_quota,
+      message: "Your uploads hold too many games. Discard some that aren't needed.",
+    )
   }
 }

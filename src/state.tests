@@ -47,3 +47,29 @@ test "an accepted game is sound, and in its own season" {
 test "a game is replaced only by a later upload" {
   expect not is_allowed(with_accepted_game(), state => accept(edit state, "u1"))
 }
+
+test "an accepted version is never discarded" {
+  expect is_allowed(with_accepted_game(), state => state.versions.remove(("u1", "g")))
+  expect not is_allowed(with_accepted_game(), state => state.versions.remove(("u2", "g")))
+}
+
+fn upload_by(scorer: Str, games: Int) -> Upload {
+  Upload { scorer_id: scorer, scorer_name: scorer, uploaded_at: Moment.epoch(), games }
+}
+
+fn with_uploads() -> State {
+  var state = State {}
+  for scorer in ["ana", "beto"] { state.uploads.insert(scorer, upload_by(scorer, 19_999)) }
+  state
+}
+
+test "only its scorer or the head statistician discards an upload" {
+  expect is_allowed(with_uploads(), state => state.uploads.remove("ana"), role: 0)
+  expect is_allowed(with_uploads(), state => state.uploads.remove("beto"))
+  expect not is_allowed(with_uploads(), state => state.uploads.remove("beto"), role: 0)
+}
+
+test "a scorer's uploads hold at most 20,000 games" {
+  expect is_allowed(with_uploads(), state => state.uploads.insert("new", upload_by("ana", 1)))
+  expect not is_allowed(with_uploads(), state => state.uploads.insert("new", upload_by("ana", 2)))
+}

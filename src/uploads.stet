@@ -14,6 +14,7 @@ pub fn add_routes(edit router: http.Router<Text>) {
   router.read("GET /uploads", list)
   router.read("GET /uploads/:id", show)
   router.read("GET /uploads/:id/games/:game", show_game)
+  router.write("DELETE /uploads/:id", discard)
 }
 
 type Games = List<Scorebook>
@@ -29,7 +30,13 @@ fn create(caller: SignedIn<Text>, request: Request, new: NewUpload) -> Response 
   database.write(request, caller, (state, tx) => {
     scorer = tx.members.get(tx.user_id) else panic("a signed-in caller is a member")
     id = tx.new_id()
-    upload = Upload { scorer_id: scorer.id, scorer_name: scorer.name, uploaded_at: tx.now }
+    upload = Upload {
+      scorer_id: scorer.id,
+      scorer_name: scorer.name,
+      uploaded_at: tx.now,
+      games: games.size,
+    }
+
     state.uploads.insert(id, upload)
     for game in games.value { state.versions.insert((id, game.book.game_id()), game) }
     Created(upload_reply(id, upload, games.map(reports.game_report))).respond()
@@ -60,23 +67,54 @@ fn show_game(_: SignedIn<Text>, request: Request, id: Str, game: Str) -> GameDet
 
 type PageSize = Int where 1 <= it <= 200
 data Wanted is http.Query { from: Text = "", limit: PageSize = 50 }
-data UploadSummary { id: Text, scorer: Text, uploaded_at: Moment, games: Int, sound: Int }
+
+data UploadSummary {
+  id: Text,
+  scorer: Text,
+  uploaded_at: Moment,
+  games: Int,
+  sound: Int,
+  accepted: Int,
+}
+
 data UploadsReply is Json { uploads: List<UploadSummary>, next: Text? }
 
 // The newest come first.
 fn list(_: SignedIn<Text>, request: Request, wanted: Wanted) -> UploadsReply {
   database.read(request, state => {
     page = state.uploads.all().reversed().page(wanted.from, wanted.limit, (id, upload) => {
-      are_sound = state.versions.all().under(id).map(row => row.read(game => game.is_sound()))
+      var sound = 0, accepted = 0
+      for row in state.versions.all().under(id) {
+        if row.read(version => version.is_sound()) { sound += 1 }
+        if row.read(version => state.is_accepted(id, row.key().1, version)) { accepted += 1 }
+      }
+
       UploadSummary {
         id,
         scorer: upload.scorer_name,
         uploaded_at: upload.uploaded_at,
-        games: are_sound.size,
-        sound: are_sound.count(it => it),
+        games: upload.games,
+        sound,
+        accepted,
       }
     })
 
     UploadsReply { uploads: page.items, next: page.next }
+  })
+}
+
+fn discard(caller: SignedIn<Text>, request: Request, id: Str) -> Response {
+  database.write(request, caller, (state, tx) => {
+    upload = error.found(state.uploads.get(id))
+    if not upload.may_be_discarded_in(tx) { fail error.forbidden("it's another scorer's upload") }
+
+    for ((_, game), version) in state.versions.remove_range(:under(id)) {
+      if state.is_accepted(id, game, version.value) {
+        fail error.conflict("it has a game that's accepted", code: "has_accepted_games")
+      }
+    }
+
+    state.uploads.remove(id)
+    http.empty(204)
   })
 }
