@@ -1,5 +1,8 @@
 // These tests run the real server on a simulated network, disk and clock.
 import json
+import tasks
+import server/access_test { Customer }
+import server/request_search
 import server/scenarios { Reply, TestClient, anonymous, as_user, kill, start }
 import ./baseball/samples
 import ./baseball/scorebook { Scorebook }
@@ -237,4 +240,145 @@ test "a withdrawn game leaves the totals, and its upload can then be discarded" 
     expect ana.delete("/uploads/{id}").status() == 204
     expect ana.get("/uploads/{id}/games/{first_game}").status() == 404
   })
+}
+
+test "a correction wins, whichever acceptance comes first" with scenarios {
+  with_server(() => {
+    (head, ana) = (statistician(), scorer("ana"))
+    ids = ["pena", "alou"].map(hero => upload(ana, [samples.short_game(hero)]).text_at("id"))
+    outcomes = simulate(only: [], () => tasks.map_index(2, index => accept(head, ids[index])[0]))
+    expect outcomes == ["accepted", "replaced"] or outcomes == ["superseded", "accepted"]
+    expect home_runs(ana, 1985) == ["alou 1"]
+  })
+}
+
+test "an upload is either accepted or discarded when both are asked at once" with scenarios {
+  with_server(() => {
+    (head, ana) = (statistician(), scorer("ana"))
+    id = upload(ana, [samples.short_game()]).text_at("id")
+    statuses = simulate(only: [], () => tasks.map_index(2, index => {
+      reply = if index == 0 {
+        head.post("/uploads/{id}/accept", "")
+      } else {
+        ana.delete("/uploads/{id}")
+      }
+
+      reply.status()
+    }))
+
+    expect statuses == [200, 409] or statuses == [404, 204]
+    expect home_runs(ana, 1985).size == if statuses[0] == 200 { 1 } else { 0 }
+  })
+}
+
+// This runs many times, with a crash, a power loss or a disk fault at each write in turn.
+test "whatever fails, a set of corrections counts wholly or not at all" with scenarios {
+  with_server(() => {
+    (head, ana) = (statistician(), scorer("ana"))
+    ids = ["pena", "alou"].map(hero => {
+      upload(ana, [game_on("1985-11-02", hero), game_on("1985-11-03", hero)]).text_at("id")
+    })
+
+    _ = accept(head, ids[0])
+    reply = simulate(() => head.post("/uploads/{ids[1]}/accept", ""))
+    expect home_runs(ana, 1985) == ["alou 2"]
+      or (home_runs(ana, 1985) == ["pena 2"] and reply.end is not :status(200))
+
+    _ = accept(head, ids[1])
+    expect home_runs(ana, 1985) == ["alou 2"]
+  })
+}
+
+type Day = Int where 1 <= it <= 2
+type Hero = alou | mota | pena
+type Pick = Int where 0 <= it <= 3
+
+type Action =
+  | upload(Day, Hero, is_sound: Bool)
+  | accept(Pick)
+  | withdraw(Day)
+  | discard(Pick)
+  | crash
+
+type Actions = List<Action> where it.size <= 16
+data ModelUpload { id: Text, day: Day, hero: Hero, is_sound: Bool, is_discarded: Bool = false }
+
+test "the totals agree with a plain list of accepted games" (actions: Actions) with scenarios {
+  with_server(() => {
+    head = statistician()
+    var uploads = List<ModelUpload>(), counted = Map<Int, Int>()  // from a day to an upload's index
+    start_with: List<Action> = [
+      :upload(1, :alou, true),
+      :upload(1, :mota, true),
+      :upload(2, :mota, true),
+    ]
+    for action in start_with + actions {
+      match action {
+        :upload(day, hero, is_sound) => {
+          var book = game_on("1985-11-0{day}", hero.name)
+          if not is_sound { book.visitor.box.batting.clear() }
+          uploads.push(ModelUpload { id: upload(head, [book]).text_at("id"), day, hero, is_sound })
+        }
+        :accept(pick) => {
+          index = max(uploads.size - 1 - pick, 0)
+          it = uploads[index]
+          _ = head.post("/uploads/{it.id}/accept", "")
+          if it.is_sound and not it.is_discarded {
+            counted[it.day] = max(index, counted.get(it.day) else index)
+          }
+        }
+        :withdraw(day) => {
+          _ = head.delete("/seasons/1985/games/1985-11-0{day}-AGU-LIC-1")
+          _ = counted.swap_remove(day)
+        }
+        :discard(pick) => {
+          index = max(uploads.size - 1 - pick, 0)
+          _ = head.delete("/uploads/{uploads[index].id}")
+          if not counted.values().has(index) { uploads[index].is_discarded = true }
+        }
+        :crash => {
+          kill()
+          start([])
+        }
+      }
+
+      expected = Hero.all.filter_map(hero => {
+        count = counted.count((_, index) => uploads[index].hero == hero)
+        if count > 0 { "{hero.name} {count}" } else { none }
+      })
+
+      expect home_runs(head, 1985) == expected
+    }
+  })
+}
+
+// Everyone is on one team and reads the same games, so the next two tests are about roles. They
+// find each route by themselves.
+fn set_up_scorer(name: Str) -> Customer {
+  (head, person) = (statistician(), scorer(name))
+  id = upload(person, [samples.short_game(name), impossible_game()]).text_at("id")
+  _ = accept(head, id)
+  _ = upload(person, [samples.short_game("pena")])
+  Customer {
+    people: [person],
+    staff: [head],
+    staff_only: [
+      "/scorers/*",
+      "POST /uploads/:id/accept",
+      "POST /uploads/:id/games/:game/accept",
+      "DELETE /seasons/:season/games/:game",
+    ],
+  }
+}
+
+test "scorers can't use the head statistician's routes, and strangers see nothing" with scenarios {
+  set_time_limit(5m)
+  access_test.run(with_server, set_up_scorer, [
+    :shared("GET /uploads/*"),
+    :shared("GET /seasons/*"),
+  ])
+}
+
+test "no sequence of requests breaks a rule" (seed: request_search.Seed) with scenarios {
+  request_search.run(with_server, seed, set_up_scorer)
 }
