@@ -24,7 +24,8 @@ pub fn replay(book: Scorebook) -> Replay {
     game.enter(read(line)) catch fault { fail ImpossiblePlay { line: index + 1, fault } }
   }
 
-  if not game.is_over() and not (book.called and not book.plays.is_empty()) {
+  has_begun = not game.finished.is_empty() or game.current.batters > 0
+  if not game.is_over() and not (book.called and has_begun) {
     fault = Fault(:unfinished, "the plays stop in {game.frame()}, before the game is over")
     fail ImpossiblePlay { line: book.plays.size + 1, fault }
   }

@@ -62,4 +62,6 @@ test "a home team that leads doesn't bat in the last inning" {
 test "a called game may stop anywhere once it has begun" {
   expect outcome_of(Scorebook { ..book_of("top,B1 l1 D"), called: true }) == "0-0, left 0 1"
   expect outcome_of(Scorebook { ..samples.game([]), called: true }) == "line 1: unfinished"
+  expect outcome_of(Scorebook { ..book_of("T1 PITCHER LIC x"), called: true })
+    == "line 2: unfinished"
 }
