@@ -64,6 +64,13 @@ pub fn HalfInning.play(edit self, play: Play) -> Advances {
     @runs == old @runs + [0, 1, 2, 3].count(from => safe_at(old self, play, from) == home_plate)
   }
 
+  claim if succeeds {
+    @outs
+      == old @outs + [0, 1, 2, 3].count(from => {
+        starter(old self, play, from) is not none and safe_at(old self, play, from) is none
+      })
+  }
+
   if @is_over() {
     fail Fault(:after_third_out, "the half inning already has three outs")
   }
