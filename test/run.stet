@@ -1,0 +1,76 @@
+// Runs the built server on its largest uploads, and kills it to see that what it accepted is kept.
+import exec
+import json
+import settings
+import time
+import web
+import /src/baseball/scorebook { Scorebook }
+
+const example: [u8] = embed "../examples/upload.json"
+const password = "a long password"
+
+// Starts the server, and waits until it says that it's ready.
+fn start() -> exec.Child {
+  program = settings.program("PROGRAM") else panic("PROGRAM isn't set")
+  options = exec.Start {
+    output: :pipe,
+    error: :inherit,
+    env: [
+      exec.Variable { name: "STATISTICIAN_NAME", value: "head" },
+      exec.Variable { name: "STATISTICIAN_PASSWORD", value: password },
+    ],
+    overrides: exec.any_environment(),
+  }
+
+  :started(server) = exec.start(program, options) else panic("the server didn't start")
+  if Exec.stream(server, :output)?.next() is none { panic("the server didn't start") }
+  server
+}
+
+// A called game of 1,000 lines, nearly all of which bring in a player, with the example's box
+// score.
+fn longest_game(take book: Scorebook) -> Scorebook {
+  book.called = true
+  book.plays = ["T1 SUB AGU p0 for abreu"]
+  for number in 1..1_000 { book.plays.push("T1 SUB AGU p{number} for p{number - 1}") }
+  book
+}
+
+// Uploads copies of a game, one a day, and accepts those that are sound.
+fn import_games(api: web.Client, book: Scorebook, count: Int) -> json.Tree {
+  first = time.Date.of(1985, 10, 1) else panic("that's a date")
+  games = List.filled_by(count, day => {
+    Scorebook { ..book, date: first.plus_days(day) else panic("that's a date") }
+  })
+
+  id = api.post_json<json.Tree>("/uploads", json.object().put("games", games).finish())
+    .at("id")
+    .text()
+  api.post_json<json.Tree>("/uploads/{id}/accept", json.object().finish())
+}
+
+fn main() {
+  url = settings.url("URL") else panic("URL isn't set")
+  var api = web.Client { site: web.site(url) }, server = start()
+  login = json.object().put("name", "head").put("password", password).finish()
+  api.auth =
+    web.bearer_from_secret(api.post_json<json.Tree>("/login", login).at("token").text(), url)
+
+  book = json.parse(example).at("games").item(0).decode<Scorebook>()
+  expect_outcomes(import_games(api, book, 200), "accepted")
+  expect_outcomes(import_games(api, book, 200), "replaced")
+  expect_outcomes(import_games(api, longest_game(book), 68), "not_sound")  // This is nearly 2 MB.
+
+  _ = exec.stop(server, :kill, 0s)
+  server = start()
+  abreu = api.get_json<json.Tree>("/seasons/1985").at("totals").item(0).at("batting")
+  if abreu.at("G").int() != 200 or abreu.at("H").int() != 400 { panic("the totals are wrong") }
+
+  if exec.stop(server, :term, 10s) is not :exited(0) { panic("the server didn't stop cleanly") }
+}
+
+fn expect_outcomes(reply: json.Tree, outcome: Str) {
+  for game in reply.at("games").items() {
+    if game.at("outcome").text() != outcome { panic("a game has the wrong outcome") }
+  }
+}
