@@ -14,3 +14,20 @@
 5. A game is accepted only if all of its plays are possible and its box score agrees with them.
 6. A corrected game replaces its earlier version. It's never counted twice, and the earlier version never displaces it.
 7. Only the head statistician changes which games are accepted.
+
+## Other rules
+- An upload whose JSON has the wrong shape, or that has the same game twice, is refused whole with 400. A line that can't be read only makes its own game unsound.
+- Totals are compared only if every play is possible.
+- A box score needs a batting line for everyone with a batting or running figure, but not for someone who only fielded. If it has any pitching for a team, it needs all of that team's pitchers.
+- A player is his team and his code, so one who changes teams has a line of totals for each.
+- A run doesn't count if the third out is a force, or the batter before he reaches first. If a play has several outs, the run stands when any of them could have been a later tag.
+- A game ends with the winning run, except on a home run. A tie has to be marked `called`, and a called game needs at least one finished turn.
+- The runners on base when a game ends are left on base.
+- Nobody comes back after leaving the game. A team loses its designated hitter once its pitcher is in the batting order.
+- A substitution between half innings belongs to the one that follows.
+- A turn belongs wholly to the batter and the pitcher who finish it, since the lines have no ball-strike counts.
+- A run is charged to the pitcher who put the runner on, or who put on the runner whom he replaced by a fielder's choice. It's earned unless it's marked `(UR)`.
+- There's no RBI on a strikeout, an error, a force double play, or a walk that doesn't force the run in, unless the run is marked `(RBI)`.
+- Every game is scored by today's rules, whatever its year. So a sacrifice fly is never an at-bat.
+- A withdrawn game can be accepted again in any sound version, and accepting its whole upload again does that.
+- A scorer's uploads hold at most 20,000 games. A disabled scorer's uploads stay.

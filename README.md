@@ -1,3 +1,79 @@
 # Winter League Scorebook Import
 
-An HTTP service that replays uploaded baseball scorebooks and compares them with their box scores. SPEC.md describes it.
+An HTTP service that replays baseball scorebooks play by play, and compares the results with their printed box scores. Scorers upload games, and get back each one's first impossible play, or the totals that disagree. The head statistician accepts the sound games into the season totals, and a corrected game replaces its earlier version.
+
+## Running it
+
+    stet build
+    STATISTICIAN_NAME=head STATISTICIAN_PASSWORD='a long password' tmp/main
+
+That makes the head statistician's account. It listens on `HOST` and `PORT` (127.0.0.1:8080), and saves its data in `DATA` (data/). Each uploaded game takes about 30 KB of memory. In another shell:
+
+    api=127.0.0.1:8080
+    field() { python3 -c "import json, sys; print(json.load(sys.stdin)['$1'])"; }
+    log_in() { echo "Authorization: Bearer $(curl -s $api/login --json "$1" | field token)"; }
+
+    head=$(log_in '{"name": "head", "password": "a long password"}')
+    curl -s $api/scorers -H "$head" --json '{"name": "ana", "password": "another long one"}'
+    ana=$(log_in '{"name": "ana", "password": "another long one"}')
+
+    id=$(curl -s $api/uploads -H "$ana" --json @examples/upload.json | field id)
+    curl -s $api/uploads/$id -H "$ana"
+    curl -s -X POST $api/uploads/$id/accept -H "$head"
+    curl -s $api/seasons/1985 -H "$ana"
+
+| Route | Who | What it does |
+|-|-|-|
+| `POST /uploads` | anyone signed in | Checks and saves up to 200 games, in 2 MB, and reports on each |
+| `GET /uploads` | anyone signed in | Lists uploads, newest first. Pass `limit`, and a page's `next` as `from` |
+| `GET /uploads/:id` | anyone signed in | The same reports again |
+| `GET /uploads/:id/games/:game` | anyone signed in | One game's report, half innings, replayed figures and scorebook |
+| `DELETE /uploads/:id` | its scorer, or the statistician | Discards an upload, unless one of its games is the accepted version |
+| `POST /uploads/:id/accept` | the statistician | Accepts its sound games, and gives each game's outcome: `accepted`, `replaced`, `already_accepted`, `not_sound` or `superseded` |
+| `POST /uploads/:id/games/:game/accept` | the statistician | Accepts one game. The last two outcomes get 409 |
+| `GET /seasons`, `GET /seasons/:year` | anyone signed in | The seasons, or one season's accepted games and players' totals. 1985 is July 1985 to June 1986 |
+| `DELETE /seasons/:year/games/:game` | the statistician | Withdraws an accepted game |
+| `POST /scorers`, `GET /scorers`, `DELETE /scorers/:id` | the statistician | Adds, lists and disables scorers |
+| `POST /login` | anyone | Takes `name` and `password`, and returns a `token` |
+| `POST /logout`, `POST /password` | anyone signed in | The second takes `password` and `new_password` |
+
+## A game
+[examples/upload.json](examples/upload.json) has a whole one. A game has a `date`, a `visitor`, a `home` and up to 1,000 lines of `plays`. It may also have a `number` (2 for a doubleheader's second game), its scheduled `innings` (if not 9), and `called` (true if it was stopped early).
+
+Its id is its date, teams and number, as in `1985-11-02-AGU-LIC-1`. To correct a game, upload it again and have that accepted. If the date, a team or the number was wrong, the id changes, so the old game has to be withdrawn too.
+
+Each team has a code in capitals, a `lineup` of nine, a starting `pitcher` and a `box`. A player's code is made of a-z, 0-9 and _, and has to be the same all season. Only the columns that you enter are compared:
+- `batting` needs `AB`, `R` and `H`, and may have `G PA 2B 3B HR RBI BB SO HBP SH SF SB CS`.
+- `pitching` may be left out. It needs `OUTS` (25 for 8⅓ innings), and may have `G BF H R ER HR BB SO HBP WP BK`.
+
+A game's `verdict` is `sound`, `impossible_play` (with the line, counted from 1, and the reason) or `totals_disagree` (with each disagreement).
+
+## The code for a line
+A play is the half inning, the batter, the result and the runners' moves. `T3 pena S8 2-H 1X3` says that in the top of the third, Peña singled to center, the runner on second scored, and the one on first was out at third.
+
+| Part | Codes |
+|-|-|
+| The batter reaches | `S` `D` `T` `HR`, `BB` `IBB` `HBP`, `CI` (interference), `E` (error), `FC` (fielder's choice) |
+| The batter is out | `K`, `G` (ground ball), `F` (fly), `L` (liner), `P` (pop-up), `SH` (sacrifice bunt), `SF` (sacrifice fly) |
+| The batter is still up | `SB` `CS` `PO` (pickoff), `WP` `PB` `BK`, `OA` (another advance or out). One can follow a strikeout or a walk, as in `K+CS` |
+| A move | From `B` (the batter), `1`, `2` or `3`, then `-` for safe or `X` for out, then `1`, `2`, `3` or `H` |
+| Marks after a move | `(E)` on an error, `(UR)` unearned run, `(NR)` no RBI, `(RBI)` an RBI after all, `(TAG)` tagged when the force was off |
+| A substitution | `T7 SUB AGU diaz for pena` gives Díaz that place in the batting order, and Peña's base if he's on one |
+| A pitching change | `T7 PITCHER LIC rijo`. With no designated hitter, he also needs a `SUB` line, unless he's already in the order |
+
+Fielders may follow a batter's result, as in `G643`. A runner with no move stays where he is, so write forced moves too, even on a walk or a third out. The batter needs a move only if he doesn't end up where his result puts him, as in `S8 BX2` or `K+WP B-1`.
+
+## What's proved and what's tested
+Proved, for every input:
+- A play that a half inning takes never leaves two runners on a base. Each runner stands where the play says, and the outs and runs are those that it gives.
+- A half inning takes no play after three outs, and never has more than three. Every half inning of a replayed game has exactly three, except perhaps the last.
+- In every half inning, the batters who finished a turn equal the outs, plus the runs, plus the runners left on base.
+- In a sound game, every printed figure equals the replay's.
+- No route accepts a game that isn't sound, or replaces a game's accepted version with an earlier upload's.
+- Each player's season figure is the sum of his figures in that season's accepted games.
+
+The last two take the store's word for how its tables behave.
+
+Checked on every change, which is refused otherwise: only the head statistician changes which games are accepted, an uploaded game is never edited, and an accepted version is never discarded.
+
+Only tested: reading the lines and feeding them to the half innings, that possible plays aren't refused, the batting order and substitutions, when a run counts and a game ends, which player is credited with what, finding players whom a box score leaves out, and writing the replies. Other tests compare the server with a plain model, and put it through races, crashes and disk faults.
