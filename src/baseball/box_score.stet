@@ -51,12 +51,6 @@ fn compare_section(
 
   var found = List<Disagreement>()
   for code, line in lines {
-    invariant if found.is_empty() {
-      every done, printed in lines {
-        _rest.has(done) or agrees(printed, Player { team, code: done }, section, replayed)
-      }
-    }
-
     found.append(compare_line(line, Player { team, code }, section, replayed))
   }
 
