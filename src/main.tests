@@ -380,5 +380,6 @@ test "scorers can't use the head statistician's routes, and strangers see nothin
 }
 
 test "no sequence of requests breaks a rule" (seed: request_search.Seed) with scenarios {
+  set_time_limit(5m)
   request_search.run(with_server, seed, set_up_scorer)
 }
