@@ -70,9 +70,9 @@ fn is_batted_in(play: Play, advances: Advances, move: Move) -> Bool {
   match result.kind {
     :hit => move.from > 0 or result == :home_run
     :award => move.from == 3 and half_inning.is_forced(advances, 3)
-    :reached => move.from > 0 and result != :error
+    :reached | :grounded =>
+      move.from > 0 and result != :error and not is_force_double_play(advances)
     :strikeout => false
-    :grounded => move.from > 0 and not is_force_double_play(advances)
     :caught => move.from > 0
   }
 }
@@ -84,11 +84,12 @@ fn is_force_double_play(advances: Advances) -> Bool {
   })
 }
 
-// If nobody is out, then an error saved the runner who is written first.
+// If nobody is out, then it's the first runner whom the line marks as safe on an error.
 fn is_caught_stealing(play: Play, move: Move) -> Bool {
   if play.running != :caught_stealing or move.from == 0 { return false }
   runners = play.moves.filter(it => it.from > 0)
-  if runners.any(it => it.is_out) { move.is_out } else { runners.first() == move }
+  if runners.any(it => it.is_out) { return move.is_out }
+  runners.first_where(it => it.marks.has(:on_error)) == move
 }
 
 // A run is charged to the pitcher who put the runner on. But if a batter's ground ball costs a

@@ -27,6 +27,8 @@ test batting {
   "a1", "a1 T,a2 BB,a3 SB 1-2 3-H(E)"       => "1 PA, 1 AB, 1 R, 1 H, 1 3B"
   "a2", "a1 T,a2 BB,a3 CS 1-2(E) 3-H(E)"    => "1 PA, 1 BB, 1 CS"
   "a1", "a1 T,a2 BB,a3 CS 1-2(E) 3-H(E)"    => "1 PA, 1 AB, 1 R, 1 H, 1 3B"
+  "a2", "a1 T,a2 BB,a3 CS 3-H 1-2(E)"       => "1 PA, 1 BB, 1 CS"
+  "a1", "a1 T,a2 BB,a3 CS 3-H 1-2(E)"       => "1 PA, 1 AB, 1 R, 1 H, 1 3B"
   "x", "a1 S,SUB AGU x for a1,a2 HR 1-H"    => "1 R"
 
   // Runs batted in.
@@ -42,6 +44,8 @@ test batting {
   "a2", "a1 T,a2 WP 3-H"                    => ""
   "a3", "a1 T,a2 BB,a3 G643 1X2 3-H"        => "1 PA, 1 AB"
   "a3", "a1 T,a2 D,a3 G635 2X3 3-H"         => "1 PA, 1 AB, 1 RBI"
+  "a4", "a1 T,a2 D,a3 S,a4 FC6 1X2 2-3 3-H" => "1 PA, 1 AB, 1 RBI"
+  "a4", "a1 T,a2 D,a3 S,a4 FC5 1X2 2X3 3-H" => "1 PA, 1 AB"
   "a4", "a1 T,a2 D,a3 S,a4 HBP 1-2 2-3 3-H" => "1 PA, 1 RBI, 1 HBP"
 }
 
