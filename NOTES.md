@@ -28,6 +28,7 @@
 - A turn belongs wholly to the batter and the pitcher who finish it, since the lines have no ball-strike counts.
 - A run is charged to the pitcher who put the runner on, or who put on the runner whom he replaced by a fielder's choice. It's earned unless it's marked `(UR)`.
 - There's no RBI on a strikeout, an error, a force double play, or a walk that doesn't force the run in, unless the run is marked `(RBI)`.
+- A runner whom a walk forces ahead doesn't steal that base, so `BB+SB` needs a runner who does more.
 - On a `CS` with nobody out, the first runner who is marked `(E)` is the one caught stealing.
 - Every game is scored by today's rules, whatever its year. So a sacrifice fly is never an at-bat.
 - A withdrawn game can be accepted again in any sound version, and accepting its whole upload again does that.

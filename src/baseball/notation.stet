@@ -68,10 +68,6 @@ pub fn Move.scores(self) -> Bool { @to == home_plate and not @is_out }
 
 pub fn Move.gains_base(self) -> Bool { @to > @from and not @is_out }
 
-pub fn Move.could_be_steal(self) -> Bool {
-  @from > 0 and @gains_base() and not @marks.has(:on_error)
-}
-
 // `result` is none if the batter is still up afterward.
 pub data Play {
   batter: PlayerCode,

@@ -14,7 +14,7 @@ pub fn check(play: Play, advances: Advances, outs: Int) {
     fail Fault(:wrong_result, "a run can't be batted in before the batter's turn ends")
   }
 
-  if play.running is some(event) { check_running(event, play.moves, moves) }
+  if play.running is some(event) { check_running(event, play, advances) }
 
   outs_made = moves.filter(move => move.is_out)
   if outs + outs_made.size == 3
@@ -57,15 +57,31 @@ fn check_batter(result: BatterResult, batter: Move, moves: [Move], outs: Int) {
   if not fits { fail Fault(:wrong_result, rule) }
 }
 
-fn check_running(event: RunningEvent, written: [Move], moves: [Move]) {
+// A runner whom a walk forces ahead is given that base, and doesn't steal it.
+pub fn is_steal(play: Play, advances: Advances, move: Move) -> Bool {
+  is_given = play.result?.kind == :award
+    and half_inning.is_forced(advances, move.from)
+    and move.to == move.from + 1
+
+  play.running == :stolen_base
+    and move.from > 0
+    and move.gains_base()
+    and not move.marks.has(:on_error)
+    and not is_given
+}
+
+fn check_running(event: RunningEvent, play: Play, advances: Advances) {
+  written = play.moves
+  runners = advances[1..].filter_map(advance => advance?.move)
+
   (fits, rule) = match event {
-    :stolen_base => (written.any(move => move.could_be_steal()), "nobody steals a base")
+    :stolen_base => (written.any(move => is_steal(play, advances, move)), "nobody steals a base")
     :caught_stealing | :pickoff => (
       written.any(move => move.from > 0 and (move.is_out or move.marks.has(:on_error))),
       "no runner is put out, or safe on an error",
     )
     :balk => (
-      not moves.is_empty() and moves.all(move => move.to > move.from),
+      not runners.is_empty() and runners.all(move => move.to > move.from),
       "a balk advances every runner",
     )
     :wild_pitch | :passed_ball | :other_advance =>

@@ -33,11 +33,15 @@ test verdict {
   2, "3", "SF8 3-H"             => "wrong_result"
   0, "1", "SB 1-2"              => "ok"
   0, "1", "SB 1X2"              => "wrong_result"
+  0, "1", "BB+SB 1-2"           => "wrong_result"
+  0, "1", "BB+SB 1-3"           => "ok"
+  0, "2", "BB+SB 2-3"           => "ok"
   0, "1", "CS 1-2"              => "wrong_result"
   0, "1", "CS 1-2(E)"           => "ok"
   0, "13", "BK 1-2 3-H"         => "ok"
   0, "13", "BK 1-2"             => "wrong_result"
   0, "", "BK"                   => "wrong_result"
+  0, "", "BB+BK"                => "wrong_result"
   0, "1", "WP"                  => "wrong_result"
   0, "3", "WP 3-H(RBI)"         => "wrong_result"
 

@@ -1,6 +1,7 @@
 // The official scorer's job: which players each play is credited or charged to.
 import ./half_inning { Advances }
 import ./notation { BatterResult, Move, Play, RunningEvent }
+import ./play_rules
 import ./tally { Player, Stat, Tally }
 
 pub type Scoresheet {
@@ -36,10 +37,7 @@ pub fn Scoresheet.record(edit self, play: Play, advances: Advances, team: Str, p
     if move.is_out { @tally.credit(pitcher, :outs_pitched) }
     if move.scores() { @tally.credit(runner, :runs) }
     if is_batted_in(play, advances, move) { @tally.credit(batter, :runs_batted_in) }
-    if play.running == :stolen_base and move.could_be_steal() {
-      @tally.credit(runner, :stolen_bases)
-    }
-
+    if play_rules.is_steal(play, advances, move) { @tally.credit(runner, :stolen_bases) }
     if is_caught_stealing(play, move) { @tally.credit(runner, :caught_stealing) }
   }
 

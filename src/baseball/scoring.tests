@@ -29,6 +29,8 @@ test batting {
   "a1", "a1 T,a2 BB,a3 CS 1-2(E) 3-H(E)"    => "1 PA, 1 AB, 1 R, 1 H, 1 3B"
   "a2", "a1 T,a2 BB,a3 CS 3-H 1-2(E)"       => "1 PA, 1 BB, 1 CS"
   "a1", "a1 T,a2 BB,a3 CS 3-H 1-2(E)"       => "1 PA, 1 AB, 1 R, 1 H, 1 3B"
+  "a1", "a1 T,a2 S,a3 BB+SB 1-2 3-H"        => "1 PA, 1 AB, 1 R, 1 H, 1 3B, 1 SB"
+  "a2", "a1 T,a2 S,a3 BB+SB 1-2 3-H"        => "1 PA, 1 AB, 1 H"
   "x", "a1 S,SUB AGU x for a1,a2 HR 1-H"    => "1 R"
 
   // Runs batted in.
