@@ -1,7 +1,10 @@
 import json
 import random
+import ./drawn { Refused }
+import ./fault { FaultKind }
 import ./notation { BatterResult, RunningEvent }
 import ./samples
+import ./scorebook { Innings, Lines }
 import ./tally { Stat }
 
 // A nine-inning game, whose box score was worked out by hand.
@@ -81,4 +84,49 @@ test "whatever lines get through, every batter is out, has scored or is left on 
     ]
     if played.halves[half].is_over() { half += 1 }
   }
+}
+
+fn first_impossible(book: Scorebook, take plays: Lines) -> ImpossiblePlay? {
+  if check(Scorebook { ..book, plays }).findings is :impossible(play) { play } else { none }
+}
+
+// The box score is the model's, with every column, so this compares each player's every figure.
+test "a drawn game is sound, with the model's half innings" (seed: u32, innings: Innings) {
+  game = drawn.game(seed, innings)
+  expect first_impossible(game.book, game.book.plays) == none
+  :replayed(played, disagreements) = check(game.book).findings else return
+
+  expect disagreements == []
+  expect played.halves.map(it => (it.batters, it.outs, it.runs, it.left_on_base()))
+    == game.model.halves.map(it => (it.batters, it.outs, it.runs, it.left_on_base))
+  expect_balance(played, 0, "AGU", "LIC")
+  expect_balance(played, 1, "LIC", "AGU")
+}
+
+fn with_refused_line(book: Scorebook, refused: Refused) -> ImpossiblePlay? {
+  (before, after) = (book.plays[..refused.after], book.plays[refused.after..])
+  first_impossible(book, before + [refused.line] + after)
+}
+
+test "a line that the model refuses is reported as the first impossible one" (seed: u32) {
+  game = drawn.game(seed, 2)
+  for refused in game.refused {
+    expect (refused.line, with_refused_line(game.book, refused)?.line)
+      == (refused.line, refused.after + 1)
+  }
+}
+
+// Without this, the last two tests could go on passing on games that had become too plain.
+test "the drawn games have every figure, and every fault of a play or a substitution" {
+  var stats = Set<Stat>(), kinds = Set<FaultKind>()
+  for seed in 0..20 {
+    game = drawn.game(u32(seed), 2)
+    figures = replay.replay(game.book).tally
+    stats.extend(Stat.all.filter(stat => figures.players().any(it => figures.count(it, stat) > 0)))
+    kinds.extend(game.refused.filter_map(it => with_refused_line(game.book, it)?.fault.kind))
+  }
+
+  expect Stat.all.filter(stat => not stats.has(stat)) == []
+  expect FaultKind.all.filter(kind => not kinds.has(kind))
+    == [:unreadable, :wrong_half_inning, :game_over, :unfinished]
 }
