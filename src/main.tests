@@ -1,9 +1,11 @@
 // These tests run the real server on a simulated network, disk and clock.
-import json
+import json { Json }
 import tasks
 import server/access_test { Customer }
 import server/request_search
-import server/scenarios { Reply, TestClient, anonymous, as_user, kill, start }
+import server/scenarios { Reply, TestClient, anonymous, as_user, kill, move_clock, start }
+import ./baseball/drawn
+import ./baseball/model { Figures }
 import ./baseball/samples
 import ./baseball/scorebook { Scorebook }
 
@@ -182,6 +184,18 @@ test "a corrected game replaces its earlier version, and not the other way aroun
   })
 }
 
+test "a correction still replaces its earlier version after the clock is set back" with scenarios {
+  with_server(() => {
+    _ = accept(statistician(), upload(statistician(), [samples.short_game()]).text_at("id"))
+    kill()
+    move_clock(-24h)
+    start([])
+
+    head = statistician()
+    expect accept(head, upload(head, [samples.short_game("pena")]).text_at("id")) == ["replaced"]
+  })
+}
+
 // Those who have home runs in a season's totals, as in "pena 2".
 fn home_runs(client: TestClient, season: Int) -> List<Text> {
   totals = json.parse(client.get("/seasons/{season}").body)
@@ -289,52 +303,123 @@ test "whatever fails, a set of corrections counts wholly or not at all" with sce
   })
 }
 
-type Day = Int where 1 <= it <= 2
-type Hero = alou | mota | pena
+// Games at the edges of two seasons, against two opponents.
+table Fixture | date: Str    | season: Int | visitor: Str | id: Str {
+  opener      | "1985-07-01" | 1985        | "AGU"        | "1985-07-01-AGU-LIC-1"
+  closer      | "1986-06-30" | 1985        | "TOR"        | "1986-06-30-LIC-TOR-1"
+  next_opener | "1986-07-01" | 1986        | "AGU"        | "1986-07-01-AGU-LIC-1"
+}
+
 type Pick = Int where 0 <= it <= 3
 
 type Action =
-  | upload(Day, Hero, is_sound: Bool)
+  | upload(Fixture, is_sound: Bool)
   | accept(Pick)
-  | withdraw(Day)
+  | withdraw(Fixture)
   | discard(Pick)
   | crash
 
 type Actions = List<Action> where it.size <= 16
-data ModelUpload { id: Text, day: Day, hero: Hero, is_sound: Bool, is_discarded: Bool = false }
 
-test "the totals agree with a plain list of accepted games" (actions: Actions) with scenarios {
+data ModelUpload {
+  id: Text,
+  fixture: Fixture,
+  figures: Figures,
+  is_sound: Bool,
+  is_discarded: Bool = false,
+}
+
+fn upload_drawn(client: TestClient, fixture: Fixture, seed: u32, is_sound: Bool) -> ModelUpload {
+  game = drawn.game(seed, 1, fixture.visitor)
+  var book = Scorebook { ..game.book, date: samples.date(fixture.date) }
+  if not is_sound { book.visitor.box.batting.clear() }
+  id = upload(client, [book]).text_at("id")
+  ModelUpload { id, fixture, figures: game.model.figures, is_sound }
+}
+
+data ShownLine is Json {
+  team: Text,
+  player: Text,
+  batting: Map<Text, Int>,
+  pitching: Map<Text, Int> = Map(),
+}
+
+// Every figure of a reply's players that isn't 0. Nobody may have two lines.
+fn shown_figures(players: json.Node) -> Figures {
+  lines = players.decode<List<ShownLine>>()
+  expect Set.of(lines.map(line => (line.team, line.player))).size == lines.size
+
+  var figures: Figures = Map()
+  for line in lines {
+    for (section, columns) in [("batting", line.batting), ("pitching", line.pitching)] {
+      for column, count in columns {
+        if count != 0 { figures[(line.team, line.player, section, column)] = count }
+      }
+    }
+  }
+
+  figures
+}
+
+// `counted` is in the order of the games' dates.
+fn expect_seasons(client: TestClient, counted: [ModelUpload]) {
+  var summaries = List<Text>()
+  for season in [1985, 1986] {
+    games = counted.filter(it => it.fixture.season == season)
+    var sums: Figures = Map()
+    for game in games {
+      for key, count in game.figures { sums.get_or_insert(key, 0) += count }
+    }
+
+    reply = json.parse(client.get("/seasons/{season}").body)
+    expect shown_figures(reply.at("totals")) == sums
+    expect reply.at("games").items().map(it => "{it.at("game").text()} {it.at("upload").text()}")
+      == games.map(it => "{it.fixture.id} {it.id}")
+    if games.size > 0 {
+      summaries.push("\{\"season\":{season},\"games\":{games.size}}")
+    }
+  }
+
+  expect client.get("/seasons").json_at("seasons") == "[{summaries.join(",")}]"
+}
+
+test "the seasons agree with a plain list of accepted games" (seed: u32, actions: Actions)
+    with scenarios {
+  set_time_limit(5m)
   with_server(() => {
     head = statistician()
-    var uploads = List<ModelUpload>(), counted = Map<Int, Int>()  // from a day to an upload's index
+    var uploads = List<ModelUpload>(), counted = Map<Fixture, Int>()  // to an upload's index
     start_with: List<Action> = [
-      :upload(1, :alou, true),
-      :upload(1, :mota, true),
-      :upload(2, :mota, true),
+      :upload(:opener, true),
+      :accept(0),
+      :upload(:closer, true),
+      :accept(0),
+      :upload(:opener, true),
+      :upload(:next_opener, true),
     ]
-    for action in start_with + actions {
+    for step, action in start_with + actions {
       match action {
-        :upload(day, hero, is_sound) => {
-          var book = game_on("1985-11-0{day}", hero.name)
-          if not is_sound { book.visitor.box.batting.clear() }
-          uploads.push(ModelUpload { id: upload(head, [book]).text_at("id"), day, hero, is_sound })
-        }
+        :upload(fixture, is_sound) =>
+          uploads.push(upload_drawn(head, fixture, seed +% u32(step), is_sound))
         :accept(pick) => {
-          index = max(uploads.size - 1 - pick, 0)
+          index = uploads.size - 1 - pick
           it = uploads[index]
-          _ = head.post("/uploads/{it.id}/accept", "")
+          status = head.post("/uploads/{it.id}/accept", "").status()
+          expect status == if it.is_discarded { 404 } else { 200 }
           if it.is_sound and not it.is_discarded {
-            counted[it.day] = max(index, counted.get(it.day) else index)
+            counted[it.fixture] = max(index, counted.get(it.fixture) else index)
           }
         }
-        :withdraw(day) => {
-          _ = head.delete("/seasons/1985/games/1985-11-0{day}-AGU-LIC-1")
-          _ = counted.swap_remove(day)
+        :withdraw(fixture) => {
+          status = head.delete("/seasons/{fixture.season}/games/{fixture.id}").status()
+          expect status == if counted.swap_remove(fixture) is none { 404 } else { 204 }
         }
         :discard(pick) => {
-          index = max(uploads.size - 1 - pick, 0)
-          _ = head.delete("/uploads/{uploads[index].id}")
-          if not counted.values().has(index) { uploads[index].is_discarded = true }
+          index = uploads.size - 1 - pick
+          is_counted = counted.values().has(index)
+          expect head.delete("/uploads/{uploads[index].id}").status()
+            == if uploads[index].is_discarded { 404 } else if is_counted { 409 } else { 204 }
+          if not is_counted { uploads[index].is_discarded = true }
         }
         :crash => {
           kill()
@@ -342,13 +427,19 @@ test "the totals agree with a plain list of accepted games" (actions: Actions) w
         }
       }
 
-      expected = Hero.all.filter_map(hero => {
-        count = counted.count((_, index) => uploads[index].hero == hero)
-        if count > 0 { "{hero.name} {count}" } else { none }
-      })
-
-      expect home_runs(head, 1985) == expected
+      expect_seasons(head, Fixture.all.filter_map(it => uploads[try counted.get(it)]))
     }
+  })
+}
+
+test "a game's replay shows the model's figures and score" with scenarios {
+  with_server(() => {
+    (head, game) = (statistician(), drawn.game(1, 9))
+    id = upload(head, [game.book]).text_at("id")
+    reply = json.parse(head.get("/uploads/{id}/games/{first_game}").body)
+    expect shown_figures(reply.at("players")) == game.model.figures
+    expect reply.at("report").at("score").decode<Map<Text, Int>>()
+      == Map.of(game.model.clubs, club => (club.team, club.score))
   })
 }
 
