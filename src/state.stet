@@ -37,6 +37,20 @@ pub fn State.is_accepted(self, upload: Str, game: Str, version: CheckedGame) -> 
   @accepted.get((version.book.season(), game))?.upload == upload
 }
 
+// The rules each look at one change. This is what they add up to, and what the totals rely on:
+// every accepted game is still there, is sound, and is in its own season.
+pub spec fn State.has_accepted_games(self) -> Bool {
+  every season: Int, game: Text {
+    if @accepted.row((season, game)) is some(acceptance) {
+      @versions.row((acceptance.upload, game)) is some(version)
+        and version.is_sound()
+        and version.book.season() == season
+    }
+  }
+}
+
+pub proof fn new_state_has_accepted_games() { claim State {}.has_accepted_games() }
+
 pub const database = saved_state.Database<State>.new()
 
 pub State is saved_state.Stored {
@@ -47,11 +61,23 @@ pub State is saved_state.Stored {
     State { uploads, versions, accepted } = after
 
     is_unedited = versions.all_changes(before.versions, (_, was, now) => was is none or now is none)
-    tx.guard_rule("an uploaded game is never edited", is_unedited)
+    kept_unedited = tx.keeps_rule("an uploaded game is never edited", is_unedited)
+    proved require kept_unedited
+
+    // Otherwise one game could be accepted under two ids, and be counted twice.
+    under_own_id = versions.all_changes(before.versions, ((_, game), _, now) => {
+      version = now else return true
+      version.book.game_id() == game
+    })
+
+    kept_own_id = tx.keeps_rule("a version is saved under its own game's id", under_own_id)
+    proved require kept_own_id
 
     by_statistician =
       accepted.all_changes(before.accepted, (_, _, _) => tx.role >= statistician_role)
-    tx.guard_rule("only the head statistician changes which games are accepted", by_statistician)
+    kept_by_statistician =
+      tx.keeps_rule("only the head statistician changes which games are accepted", by_statistician)
+    proved require kept_by_statistician
 
     only_sound = accepted.all_changes(before.accepted, ((season, game), _, now) => {
       acceptance = now else return true
@@ -76,10 +102,13 @@ pub State is saved_state.Stored {
       not after.is_accepted(upload, game, version)
     })
 
-    tx.guard_rule("an accepted version is never discarded", keeps_accepted)
+    kept_accepted = tx.keeps_rule("an accepted version is never discarded", keeps_accepted)
+    proved require kept_accepted
 
     own_uploads = uploads.all_old_rows(before.uploads, upload => upload.may_be_discarded_in(tx))
-    tx.guard_rule("only its scorer or the head statistician discards an upload", own_uploads)
+    kept_own_uploads =
+      tx.keeps_rule("only its scorer or the head statistician discards an upload", own_uploads)
+    proved require kept_own_uploads
 
     within_quota = uploads.all_new_values(
       before.uploads,
@@ -93,5 +122,9 @@ pub State is saved_state.Stored {
       within_quota,
       message: "Your uploads hold too many games. Discard some that aren't needed.",
     )
+
+    if not tx.skips_proof {
+      proved require if before.has_accepted_games() { after.has_accepted_games() }
+    }
   }
 }

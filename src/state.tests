@@ -2,6 +2,8 @@
 // would notice if a rule were weakened or removed.
 import ./baseball/samples
 
+const game_id = "1985-11-02-AGU-LIC-1"
+
 fn sound_game() -> CheckedGame { checked_game.check(samples.short_game()) }
 
 fn unsound_game() -> CheckedGame { checked_game.check(samples.game([])) }
@@ -15,28 +17,37 @@ fn is_allowed(before: State, make_edit: fn(edit State), role: Int = statistician
 
 test "an uploaded game is never edited" {
   var before = State {}
-  before.versions.insert(("u1", "g"), sound_game())
-  expect is_allowed(before, state => state.versions.put(("u2", "g"), unsound_game()))
-  expect not is_allowed(before, state => state.versions.put(("u1", "g"), unsound_game()))
+  before.versions.insert(("u1", game_id), sound_game())
+  expect is_allowed(before, state => state.versions.put(("u2", game_id), unsound_game()))
+  expect not is_allowed(before, state => state.versions.put(("u1", game_id), unsound_game()))
 }
 
-// Uploads u1 to u3 each have a sound version of game "g", and u4 an unsound one. u2's is accepted.
+test "a version is saved under its own game's id" {
+  expect is_allowed(State {}, state => state.versions.insert(("u1", game_id), sound_game()))
+  expect not is_allowed(State {}, state => state.versions.insert(("u1", "another"), sound_game()))
+}
+
+// Uploads u1 to u3 each have a sound version of the game, and u4 an unsound one. u2's is accepted.
 fn with_accepted_game() -> State {
   var state = State {}
-  for upload in ["u1", "u2", "u3"] { state.versions.insert((upload, "g"), sound_game()) }
-  state.versions.insert(("u4", "g"), unsound_game())
+  for upload in ["u1", "u2", "u3"] { state.versions.insert((upload, game_id), sound_game()) }
+  state.versions.insert(("u4", game_id), unsound_game())
   accept(edit state, "u2")
   state
 }
 
 fn accept(edit state: State, upload: Str, season: Int = 1985) {
-  state.accepted.put((season, "g"), Acceptance { upload, accepted_at: Moment.epoch() })
+  state.accepted.put((season, game_id), Acceptance { upload, accepted_at: Moment.epoch() })
 }
 
 test "only the head statistician changes which games are accepted" {
   expect is_allowed(with_accepted_game(), state => accept(edit state, "u3"))
   expect not is_allowed(with_accepted_game(), state => accept(edit state, "u3"), role: 0)
-  expect not is_allowed(with_accepted_game(), state => state.accepted.remove((1985, "g")), role: 0)
+  expect not is_allowed(
+    with_accepted_game(),
+    state => state.accepted.remove((1985, game_id)),
+    role: 0,
+  )
 }
 
 test "an accepted game is sound, and in its own season" {
@@ -49,8 +60,8 @@ test "a game is replaced only by a later upload" {
 }
 
 test "an accepted version is never discarded" {
-  expect is_allowed(with_accepted_game(), state => state.versions.remove(("u1", "g")))
-  expect not is_allowed(with_accepted_game(), state => state.versions.remove(("u2", "g")))
+  expect is_allowed(with_accepted_game(), state => state.versions.remove(("u1", game_id)))
+  expect not is_allowed(with_accepted_game(), state => state.versions.remove(("u2", game_id)))
 }
 
 fn upload_by(scorer: Str, games: Int) -> Upload {

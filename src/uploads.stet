@@ -108,10 +108,12 @@ fn discard(caller: SignedIn<Text>, request: Request, id: Str) -> Response {
     upload = error.found(state.uploads.get(id))
     if not upload.may_be_discarded_in(tx) { fail error.forbidden("it's another scorer's upload") }
 
-    for ((_, game), version) in state.versions.remove_range(:under(id)) {
-      if state.is_accepted(id, game, version.value) {
+    for key in state.versions.keys_in(:under(id)) {
+      if state.versions.read(key, version => state.is_accepted(key.0, key.1, version)) == true {
         fail error.conflict("it has a game that's accepted", code: "has_accepted_games")
       }
+
+      state.versions.remove(key)
     }
 
     state.uploads.remove(id)
