@@ -132,6 +132,7 @@ test "anyone on the team can read an upload again, and see how a game was replay
         + `{"half":"B1","batters":1,"outs":0,"runs":1,"left_on_base":0}]`
     expect game.text_at("players.10.player") == "l1" and game.int_at("players.10.batting.HR") == 1
     expect game.text_at("players.19.player") == "lp" and game.int_at("players.19.pitching.SO") == 1
+    expect not game.json_at("players.10").contains("pitching")
   })
 }
 

@@ -6,7 +6,7 @@ import ./baseball/checked_game { CheckedGame }
 import ./baseball/fault { FaultKind }
 import ./baseball/replay
 import ./baseball/scorebook { Scorebook }
-import ./baseball/tally { Player, Section, Tally }
+import ./baseball/tally { Player, Section, Stat, Tally }
 
 pub type Verdict = sound | impossible_play | totals_disagree
 
@@ -120,21 +120,64 @@ pub fn game_details(checked: CheckedGame) -> GameDetails {
   details
 }
 
+pub spec fn PlayerReport.is_of(self, player: Player) -> Bool {
+  @team == player.team and @player == player.code
+}
+
+// What a client reads under a figure's heading, taking a section that's left out as all 0.
+pub spec fn PlayerReport.shown(self, stat: Stat) -> Int? {
+  match stat.section {
+    :batting => @batting.get(stat.column)
+    :pitching => if @pitching is some(columns) { columns.get(stat.column) } else { 0 }
+  }
+}
+
 pub fn player_reports(figures: Tally) -> List<PlayerReport> {
-  figures.players().map(player => PlayerReport {
+  claim every line in result {
+    every stat: Stat {
+      line.shown(stat) == figures.count(Player { team: line.team, code: line.player }, stat)
+    }
+  }
+
+  claim every player: Player, stat: Stat {
+    if figures.count(player, stat) != 0 {
+      any line in result { line.is_of(player) }
+    }
+  }
+
+  claim result.all_distinct(line => (line.team, line.player))
+
+  figures.players().map(player => player_report(figures, player))
+}
+
+fn player_report(figures: Tally, player: Player) -> PlayerReport {
+  claim result.is_of(player)
+  claim every stat: Stat { result.shown(stat) == figures.count(player, stat) }
+
+  has_pitched = Stat.all.any(stat => stat.section == :pitching and figures.count(player, stat) != 0)
+  PlayerReport {
     team: player.team,
     player: player.code,
     batting: columns(figures, player, :batting),
-    pitching: if figures.count(player, :games_pitched) > 0 {
-      columns(figures, player, :pitching)
-    } else {
-      none
-    },
-  })
+    pitching: if has_pitched { columns(figures, player, :pitching) } else { none },
+  }
 }
 
 fn columns(figures: Tally, player: Player, section: Section) -> Map<Text, Int> {
+  claim every stat: Stat {
+    if stat.section == section { result.get(stat.column) == figures.count(player, stat) }
+  }
+
   var counts = Map<Text, Int>()
-  for stat in section.stats() { counts[stat.column] = figures.count(player, stat) }
+  for done, stat in Stat.all {
+    invariant every other: Stat {
+      if Int(other) < done and other.section == section {
+        counts.get(other.column) == figures.count(player, other)
+      }
+    }
+
+    if stat.section == section { counts[stat.column] = figures.count(player, stat) }
+  }
+
   counts
 }

@@ -2,8 +2,9 @@
 import json { Json }
 import server/http { Request, SignedIn }
 import server/verbs { Verbs }
+import ./baseball/tally { Player, Stat }
 import ./reports { PlayerReport }
-import ./state { database }
+import ./state { database, State }
 import ./totals
 
 pub fn add_routes(edit router: http.Router<Text>) {
@@ -27,15 +28,49 @@ data SeasonReply is Json { season: Int, games: List<AcceptedGame>, totals: List<
 
 // The games and the totals come from one read, so they always match.
 fn show(_: SignedIn<Text>, request: Request, season: Int) -> SeasonReply {
-  database.read(request, state => {
-    games = state.accepted.all().under(season).to_list().map((((_, game), acceptance)) => {
-      AcceptedGame { game, upload: acceptance.upload, accepted_at: acceptance.accepted_at }
-    })
+  database.read(request, state => season_reply(state, season))
+}
 
-    SeasonReply {
-      season,
-      games,
-      totals: reports.player_reports(totals.season_totals(state, season)),
+fn season_reply(state: State, season: Int) -> SeasonReply {
+  claim result.season == season
+
+  // It lists the season's accepted games, each once, and no others.
+  claim every listed in result.games {
+    state.accepted.row((season, listed.game))?.upload == listed.upload
+  }
+
+  claim every game: Text {
+    if state.accepted.row((season, game)) is not none {
+      any listed in result.games { listed.game == game }
     }
+  }
+
+  claim result.games.all_distinct(listed => listed.game)
+
+  // Every figure that's shown is the sum of those games.
+  claim every line in result.totals {
+    every stat: Stat {
+      player = Player { team: line.team, code: line.player }
+      line.shown(stat) == totals.sum_of_games(state, season, player, stat)
+    }
+  }
+
+  // Nobody with a figure is left out, and nobody has two lines.
+  claim every player: Player, stat: Stat {
+    if totals.sum_of_games(state, season, player, stat) != 0 {
+      any line in result.totals { line.is_of(player) }
+    }
+  }
+
+  claim result.totals.all_distinct(line => (line.team, line.player))
+
+  rows = state.accepted.all().under(season).to_list()
+  prove every row in rows { row.0.0 == season }
+  prove rows.all_distinct(row => row.0)
+  prove rows.all_distinct(row => row.0.1)
+  games = rows.map((((_, game), acceptance)) => {
+    AcceptedGame { game, upload: acceptance.upload, accepted_at: acceptance.accepted_at }
   })
+
+  SeasonReply { season, games, totals: reports.player_reports(totals.season_totals(state, season)) }
 }

@@ -5,8 +5,7 @@ import ./state { Acceptance, State }
 
 pub fn season_totals(state: State, season: Int) -> Tally {
   claim every player: Player, stat: Stat {
-    result.count(player, stat)
-      == state.accepted.entries().sum(row => contribution(state, row, season, player, stat))
+    result.count(player, stat) == sum_of_games(state, season, player, stat)
   }
 
   var totals = Tally.new()
@@ -24,6 +23,11 @@ pub fn season_totals(state: State, season: Int) -> Tally {
   }
 
   totals
+}
+
+// One of a player's figures, added up over the season's accepted games.
+pub spec fn sum_of_games(state: State, season: Int, player: Player, stat: Stat) -> Int {
+  state.accepted.entries().sum(row => contribution(state, row, season, player, stat))
 }
 
 type AcceptedRow = ((Int, Text), Acceptance)

@@ -55,6 +55,28 @@ pub fn HalfInning.play(edit self, play: Play) -> Advances {
     }
   }
 
+  // Nobody else is on base.
+  claim if succeeds {
+    every base in 1..=3 {
+      if @bases[base - 1] is not none {
+        any from in 0..4 { safe_at(old self, play, from) == base }
+      }
+    }
+  }
+
+  // The result names the players who were in the play, and says what the line says of each.
+  claim if succeeds {
+    every from in 0..4 {
+      match result[from] {
+        some(advance) => advance.player == starter(old self, play, from)
+          and advance.move.from == from
+          and safe_at(old self, play, from)
+            == if advance.move.is_out { none } else { advance.move.to }
+        none => starter(old self, play, from) is none
+      }
+    }
+  }
+
   // The counts are those of the line.
   claim if succeeds {
     @batters == old @batters + if play.result is none { 0 } else { 1 }
@@ -98,6 +120,17 @@ pub fn HalfInning.play(edit self, play: Play) -> Advances {
 
 // Puts a pinch runner on base. It does nothing if the player who leaves isn't on one.
 pub fn HalfInning.replace_runner(edit self, leaving: Str, entering: PlayerCode) {
+  claim @batters == old @batters, @outs == old @outs, @runs == old @runs
+
+  // No other runner is moved, added or lost.
+  claim every at in 0..3 {
+    @bases[at] == (old @bases)[at] or ((old @bases)[at] == leaving and @bases[at] == entering)
+  }
+
+  // The newcomer takes one base, and only if the other had one.
+  claim [0, 1, 2].count(at => @bases[at] != (old @bases)[at])
+    == if entering != leaving and (old @bases).any(runner => runner == leaving) { 1 } else { 0 }
+
   if @bases.find_where(runner => runner == leaving) is some(at) { @bases[at] = entering }
 }
 

@@ -64,8 +64,15 @@ pub fn Tally.add(edit self, other: Tally) {
   }
 }
 
-// Everyone who has played, in the order of their teams and codes.
+// Everyone who has any figure, in the order of their teams and codes.
 pub fn Tally.players(self) -> List<Player> {
-  played = @counts.keys().filter_map(((player, stat)) => if stat == :games { player } else { none })
-  played.sorted_by(player => (player.team[..], player.code[..]))
+  claim every player: Player, stat: Stat {
+    if @count(player, stat) != 0 { result.has(player) }
+  }
+
+  claim result.all_distinct(player => player)
+
+  var players = Set<Player>()
+  for (player, _), _ in @counts { players.add(player) }
+  players.keys().sorted_by(player => (player.team[..], player.code[..]))
 }
