@@ -28,6 +28,14 @@ pub data Advance { player: PlayerCode, move: Move }
 // Indexed by where each player began, with none for an empty base or a batter who is still up.
 pub type Advances = [Advance?; 4]
 
+pub spec fn runs_in(advances: Advances) -> Int {
+  advances.count(it => it is some(advance) and advance.move.scores())
+}
+
+pub spec fn outs_in(advances: Advances) -> Int {
+  advances.count(it => it is some(advance) and advance.move.is_out)
+}
+
 // Whether the player who began at `from` had a batter or a runner at every place behind him.
 pub fn is_forced(advances: Advances, from: Origin) -> Bool {
   advances[..from].all(advance => advance is not none)
@@ -75,6 +83,10 @@ pub fn HalfInning.play(edit self, play: Play) -> Advances {
         none => starter(old self, play, from) is none
       }
     }
+  }
+
+  claim if succeeds {
+    @runs == old @runs + runs_in(result) and @outs == old @outs + outs_in(result)
   }
 
   // The counts are those of the line.

@@ -1,12 +1,13 @@
 // Replays a scorebook line by line, to its end or to the first line that's impossible.
 import ./fault { Fault }
+import ./game_facts { balances, both_add_up, counts_of }
 import ./half_inning { HalfInning }
 import ./lineup { Lineup }
 import ./notation { Entry, Frame, Play }
 import ./play_rules
 import ./scorebook { Scorebook }
 import ./scoring { Scoresheet }
-import ./tally { Player, Tally }
+import ./tally { Group, Player, Stat, Tally }
 
 // `line` counts from 1. It's one past the last line if the scorebook stops too soon.
 pub data ImpossiblePlay { line: Int, fault: Fault }
@@ -19,8 +20,23 @@ pub fn replay(book: Scorebook) -> Replay {
     every half in result.halves[..result.halves.size - 1] { half.outs == 3 }
   }
 
+  // The players' figures are those of the half innings.
+  claim if succeeds {
+    both_add_up(result.tally, book.visitor.team, book.home.team, result.halves)
+  }
+
+  // So in those figures too, every batter who finishes a turn is out, has scored or is left on
+  // base.
+  claim if succeeds {
+    (visitors, hosts) = (book.visitor.team, book.home.team)
+    balances(result.tally, visitors, hosts, counts_of(visitor, result.halves).left_on_base)
+      and balances(result.tally, hosts, visitors, counts_of(home, result.halves).left_on_base)
+  }
+
   var game = Game { innings: book.innings, lineups: [Lineup(book.visitor), Lineup(book.home)] }
   for index, line in book.plays {
+    invariant game.teams() == (book.visitor.team, book.home.team) and game.is_in_step()
+
     game.enter(read(line)) catch fault { fail ImpossiblePlay { line: index + 1, fault } }
   }
 
@@ -30,12 +46,28 @@ pub fn replay(book: Scorebook) -> Replay {
     fail ImpossiblePlay { line: book.plays.size + 1, fault }
   }
 
+  spec of_plays = game.sheet.tally
+  halves = game.finished + [game.current]
+  prove both_add_up(of_plays, book.visitor.team, book.home.team, halves)
   var figures = game.sheet.tally
-  for lineup in game.lineups {
-    for code in lineup.appeared { figures.credit(Player { team: lineup.team, code }, :games) }
+  credit_games(edit figures, game.lineups[visitor])
+  credit_games(edit figures, game.lineups[home])
+  prove every team: Text, stat: Stat {
+    if stat != :games {
+      figures.total(:team(team), stat) == of_plays.total(:team(team), stat)
+    }
   }
 
-  Replay { halves: game.finished + [game.current], tally: figures }
+  prove both_add_up(figures, book.visitor.team, book.home.team, halves)
+  Replay { halves, tally: figures }
+}
+
+fn credit_games(edit figures: Tally, lineup: Lineup) {
+  claim every group: Group, stat: Stat {
+    if stat != :games { figures.gain(old figures, group, stat) == 0 }
+  }
+
+  for code in lineup.appeared { figures.credit(Player { team: lineup.team, code }, :games) }
 }
 
 fn read(line: Str) -> Entry {
@@ -63,6 +95,19 @@ type Game {
 }
   claim every half in @finished { half.outs == 3 }
 
+spec fn Game.teams(self) -> (Text, Text) { (@lineups[visitor].team, @lineups[home].team) }
+
+spec fn Game.halves(self) -> [HalfInning] { @finished + [@current] }
+
+// The scoresheet has kept up with the half innings. This can't be a claim of the type, since a line
+// that's refused may leave them apart.
+spec fn Game.is_in_step(self) -> Bool {
+  (visitors, hosts) = @teams()
+  visitors != hosts
+    and both_add_up(@sheet.tally, visitors, hosts, @halves())
+    and @sheet.charges_only(if @finished.size % 2 == visitor { hosts } else { visitors })
+}
+
 pub fn frame_at(index: Size) -> Frame {
   Frame { inning: index / 2 + 1, is_bottom: index % 2 == home }
 }
@@ -83,6 +128,9 @@ fn Game.is_over(self) -> Bool {
 }
 
 fn Game.enter(edit self, entry: Entry) {
+  proved require @is_in_step()
+  claim if succeeds { @is_in_step() and @teams() == (old self).teams() }
+
   @go_to(entry.frame)
   match entry.event {
     :play(play) => @play(play)
@@ -97,6 +145,9 @@ fn Game.enter(edit self, entry: Entry) {
 
 // Checks that a line can belong to this half inning, and begins it if it's the next.
 fn Game.go_to(edit self, frame: Frame) {
+  proved require @is_in_step()
+  claim if succeeds { @is_in_step() and @teams() == (old self).teams() }
+
   if frame == @frame() and @current.is_over() {
     fail Fault(:after_third_out, "{frame} already has three outs")
   }
@@ -124,6 +175,9 @@ fn Game.side_of(self, team: Str) -> Side {
 }
 
 fn Game.play(edit self, play: Play) {
+  proved require @is_in_step()
+  claim if succeeds { @is_in_step() and @teams() == (old self).teams() }
+
   side = @batting_side()
   @lineups[side].check_batter(play.batter)
   pitcher = Player { team: @lineups[1 - side].team, code: @lineups[1 - side].current_pitcher() }
@@ -135,6 +189,10 @@ fn Game.play(edit self, play: Play) {
     fail Fault(:run_does_not_count, "the game ends with the winning run, except on a home run")
   }
 
+  proof game_facts.one_more_half(visitor, @finished, old @current)
+  proof game_facts.one_more_half(home, @finished, old @current)
+  proof game_facts.one_more_half(visitor, @finished, @current)
+  proof game_facts.one_more_half(home, @finished, @current)
   @sheet.record(play, advances, @lineups[side].team, pitcher)
   if play.result is not none { @lineups[side].finish_turn() }
 }

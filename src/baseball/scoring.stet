@@ -1,8 +1,8 @@
 // The official scorer's job: which players each play is credited or charged to.
-import ./half_inning { Advances }
+import ./half_inning { Advance, Advances, outs_in, runs_in }
 import ./notation { BatterResult, Move, Play, RunningEvent }
 import ./play_rules
-import ./tally { Player, Stat, Tally }
+import ./tally { Group, Player, Stat, Tally, one_if }
 
 pub type Scoresheet {
   pub tally: Tally = Tally.new(),
@@ -14,34 +14,134 @@ pub fn Scoresheet.new() -> Scoresheet { Scoresheet {} }
 
 pub fn Scoresheet.begin_half_inning(edit self) { @responsible.clear() }
 
-// `team` is the one at bat.
-pub fn Scoresheet.record(edit self, play: Play, advances: Advances, team: Str, pitcher: Player) {
-  if @tally.count(pitcher, :games_pitched) == 0 { @tally.credit(pitcher, :games_pitched) }
+// Whether every runner is charged to one of this team's pitchers.
+pub spec fn Scoresheet.charges_only(self, team: Text) -> Bool {
+  every pitcher in @responsible { pitcher.team == team }
+}
 
-  batter = Player { team, code: play.batter }
-  if play.result is some(result) {
-    @tally.credit(batter, :plate_appearances)
-    @tally.credit(pitcher, :batters_faced)
-    if result.is_at_bat { @tally.credit(batter, :at_bats) }
-    for stat in stats_for(result) {
-      @tally.credit(if stat.section == :batting { batter } else { pitcher }, stat)
+// The figures by which a box score balances.
+pub spec fn is_balancing(stat: Stat) -> Bool {
+  stat is :plate_appearances | :runs | :batters_faced | :runs_allowed | :outs_pitched
+}
+
+// `team` is the one at bat.
+pub fn Scoresheet.record(edit self, play: Play, advances: Advances, team: Text, pitcher: Player) {
+  proved require @charges_only(pitcher.team)
+  claim @charges_only(pitcher.team)
+
+  // A finished turn is the batter's and the pitcher's, an out is the pitcher's, and a run is that
+  // of the runner who scored it. Nobody else gets any.
+  claim every group: Group, stat: Stat {
+    if is_balancing(stat) and stat != :runs_allowed {
+      @tally.gain(old @tally, group, stat)
+        == for_turn(play, team, pitcher, group, stat)
+          + advances.sum(advance => for_advance(advance, team, pitcher, group, stat))
     }
   }
 
-  if play.running == :wild_pitch { @tally.credit(pitcher, :wild_pitches) }
-  if play.running == :balk { @tally.credit(pitcher, :balks) }
+  // So the teams gain what the half inning does, and each run is charged once.
+  claim every club: Text {
+    (bats, pitches, finishes) = (club == team, club == pitcher.team, play.result is not none)
+    (before, group) = (old @tally, Group.team(club))
+    @tally.gain(before, group, :plate_appearances) == one_if(bats and finishes)
+      and @tally.gain(before, group, :batters_faced) == one_if(pitches and finishes)
+      and @tally.gain(before, group, :runs) == (if bats { runs_in(advances) } else { 0 })
+      and @tally.gain(before, group, :runs_allowed) == (if pitches { runs_in(advances) } else { 0 })
+      and @tally.gain(before, group, :outs_pitched) == (if pitches { outs_in(advances) } else { 0 })
+  }
 
-  for each in advances {
+  credit_turn(edit @tally, play, team, pitcher)
+  spec after_turn = @tally
+  for done, each in advances {
+    invariant every group: Group, stat: Stat {
+      if is_balancing(stat) {
+        @tally.gain(after_turn, group, stat)
+          == advances[..done].sum(advance => for_advance(advance, team, pitcher, group, stat))
+      }
+    }
+
     advance = each else continue
-    (runner, move) = (Player { team, code: advance.player }, advance.move)
-    if move.is_out { @tally.credit(pitcher, :outs_pitched) }
-    if move.scores() { @tally.credit(runner, :runs) }
-    if is_batted_in(play, advances, move) { @tally.credit(batter, :runs_batted_in) }
-    if play_rules.is_steal(play, advances, move) { @tally.credit(runner, :stolen_bases) }
-    if is_caught_stealing(play, move) { @tally.credit(runner, :caught_stealing) }
+    credit_advance(edit @tally, play, advances, advance, team, pitcher)
   }
 
   @charge_runs(play, advances, pitcher)
+}
+
+pub spec fn for_turn(play: Play, team: Text, pitcher: Player, group: Group, stat: Stat) -> Int {
+  one_if(
+    play.result is not none and match stat {
+      :plate_appearances => group.has(Player { team, code: play.batter })
+      :batters_faced => group.has(pitcher)
+      else => false
+    }
+  )
+}
+
+pub spec fn for_advance(
+  each: Advance?,
+  team: Text,
+  pitcher: Player,
+  group: Group,
+  stat: Stat,
+) -> Int {
+  one_if(
+    each is some(advance) and match stat {
+      :runs => advance.move.scores() and group.has(Player { team, code: advance.player })
+      :outs_pitched => advance.move.is_out and group.has(pitcher)
+      else => false
+    }
+  )
+}
+
+// Credits what a line gives the batter and the pitcher, whatever the runners do.
+fn credit_turn(edit tally: Tally, play: Play, team: Text, pitcher: Player) {
+  claim every group: Group, stat: Stat {
+    if is_balancing(stat) {
+      tally.gain(old tally, group, stat) == for_turn(play, team, pitcher, group, stat)
+    }
+  }
+
+  if tally.count(pitcher, :games_pitched) == 0 { tally.credit(pitcher, :games_pitched) }
+  if play.running == :wild_pitch { tally.credit(pitcher, :wild_pitches) }
+  if play.running == :balk { tally.credit(pitcher, :balks) }
+
+  outcome = play.result else return
+  batter = Player { team, code: play.batter }
+  if outcome.is_at_bat { tally.credit(batter, :at_bats) }
+  for stat in stats_for(outcome) {
+    invariant every group: Group, other: Stat {
+      if is_balancing(other) { tally.gain(old tally, group, other) == 0 }
+    }
+
+    tally.credit(if stat.section == :batting { batter } else { pitcher }, stat)
+  }
+
+  tally.credit(batter, :plate_appearances)
+  tally.credit(pitcher, :batters_faced)
+}
+
+fn credit_advance(
+  edit tally: Tally,
+  play: Play,
+  advances: Advances,
+  advance: Advance,
+  team: Text,
+  pitcher: Player,
+) {
+  claim every group: Group, stat: Stat {
+    if is_balancing(stat) {
+      tally.gain(old tally, group, stat) == for_advance(advance, team, pitcher, group, stat)
+    }
+  }
+
+  (runner, move) = (Player { team, code: advance.player }, advance.move)
+  if move.is_out { tally.credit(pitcher, :outs_pitched) }
+  if move.scores() { tally.credit(runner, :runs) }
+  if play_rules.is_steal(play, advances, move) { tally.credit(runner, :stolen_bases) }
+  if is_caught_stealing(play, move) { tally.credit(runner, :caught_stealing) }
+  if is_batted_in(play, advances, move) {
+    tally.credit(Player { team, code: play.batter }, :runs_batted_in)
+  }
 }
 
 table stats_for(result: BatterResult) -> List<Stat> {
@@ -93,12 +193,34 @@ fn is_caught_stealing(play: Play, move: Move) -> Bool {
 // A run is charged to the pitcher who put the runner on. But if a batter's ground ball costs a
 // runner, those behind take over his charge, so it's the latest that's dropped (Rule 9.16(g)).
 fn Scoresheet.charge_runs(edit self, play: Play, advances: Advances, pitcher: Player) {
+  proved require @charges_only(pitcher.team)
+  claim @charges_only(pitcher.team)
+  claim every group: Group, stat: Stat {
+    if is_balancing(stat) and stat != :runs_allowed { @tally.gain(old @tally, group, stat) == 0 }
+  }
+
+  claim every club: Text {
+    @tally.gain(old @tally, :team(club), :runs_allowed)
+      == if club == pitcher.team { runs_in(advances) } else { 0 }
+  }
+
   if play.result is not none { @responsible.push(pitcher) }
 
   lead_first = advances.filter_map(advance => advance?.move).reversed()
   keeps_charges = play.result is some(:fielders_choice | :ground_out | :sacrifice_bunt)
   var remaining = List<Player>()
+  prove lead_first.count(it => it.scores()) == runs_in(advances)
   for index, move in lead_first {
+    invariant every charged in remaining { charged.team == pitcher.team }
+    invariant every group: Group, stat: Stat {
+      if is_balancing(stat) and stat != :runs_allowed { @tally.gain(old @tally, group, stat) == 0 }
+    }
+
+    invariant every club: Text {
+      @tally.gain(old @tally, :team(club), :runs_allowed)
+        == if club == pitcher.team { lead_first[..index].count(it => it.scores()) } else { 0 }
+    }
+
     if move.is_out { continue }
 
     safe_ahead = lead_first[..index].count(it => not it.is_out)

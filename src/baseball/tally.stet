@@ -43,11 +43,50 @@ pub data Player { team: Text, code: Text }
 pub type Tally { counts: Map<(Player, Stat), Int> = Map() }
 pub Tally is store.Row
 
-pub fn Tally.new() -> Tally { Tally {} }
+pub fn Tally.new() -> Tally {
+  claim every group: Group, stat: Stat { result.total(group, stat) == 0 }
+
+  Tally {}
+}
 
 pub fn Tally.count(self, player: Player, stat: Stat) -> Int { @counts.get((player, stat)) else 0 }
 
-pub fn Tally.credit(edit self, player: Player, stat: Stat) { @counts.increment((player, stat)) }
+// Whose figures a claim is about.
+pub type Group = player(Player) | team(Text)
+
+pub spec fn Group.has(self, player: Player) -> Bool {
+  match self {
+    :player(member) => player == member
+    :team(team) => player.team == team
+  }
+}
+
+// One figure, added up over a group's players.
+pub spec fn Tally.total(self, group: Group, stat: Stat) -> Int {
+  opaque
+  match group {
+    :player(player) => @count(player, stat)
+    :team(team) => @counts.entry_list().sum(entry => {
+      if entry.key.0.team == team and entry.key.1 == stat { entry.value } else { 0 }
+    })
+  }
+}
+
+pub spec fn Tally.gain(self, since: Tally, group: Group, stat: Stat) -> Int {
+  @total(group, stat) - since.total(group, stat)
+}
+
+pub spec fn one_if(holds: Bool) -> Int {
+  if holds { 1 } else { 0 }
+}
+
+pub fn Tally.credit(edit self, player: Player, stat: Stat) {
+  claim every group: Group, other: Stat {
+    @gain(old self, group, other) == one_if(group.has(player) and other == stat)
+  }
+
+  @counts.get_or_insert((player, stat), 0) += 1
+}
 
 pub fn Tally.add(edit self, other: Tally) {
   claim every player: Player, stat: Stat {
