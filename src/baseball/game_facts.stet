@@ -54,3 +54,35 @@ pub spec fn balances(figures: Tally, batting: Text, pitching: Text, left_on_base
       + figures.total(:team(batting), :runs)
       + left_on_base
 }
+
+// The home team's runs, less the visitors'.
+pub spec fn lead_after(halves: [HalfInning]) -> Int {
+  counts_of(1, halves).runs - counts_of(0, halves).runs
+}
+
+// Whether a game that's scheduled for this many innings is over after these half innings.
+pub spec fn is_finished(halves: [HalfInning], innings: Int) -> Bool {
+  last = halves.last() else return false
+  (lead, is_bottom) = (lead_after(halves), halves.size % 2 == 0)
+  if halves.size < 2 * innings - 1 { return false }
+  if last.outs < 3 { return is_bottom and lead > 0 }
+  if is_bottom { lead != 0 } else { lead > 0 }
+}
+
+// A game that's over has a winner, and the loser has had all of its outs.
+pub proof fn loser_had_every_out(halves: [HalfInning], innings: Int) {
+  require is_finished(halves, innings)
+  require every half in halves[..halves.size - 1] { half.outs == 3 }
+  claim lead_after(halves) != 0
+  claim counts_of(if lead_after(halves) > 0 { 0 } else { 1 }, halves).outs >= 3 * innings
+
+  outs_of_full_halves(0, halves[..halves.size - 1])
+  outs_of_full_halves(1, halves[..halves.size - 1])
+}
+
+proof fn outs_of_full_halves(side: Int, halves: [HalfInning]) {
+  require 0 <= side <= 1, every half in halves { half.outs == 3 }
+  claim counts_of(side, halves).outs == 3 * ((halves.size + 1 - side) / 2)
+
+  if not halves.is_empty() { outs_of_full_halves(side, halves[..halves.size - 1]) }
+}

@@ -1,6 +1,6 @@
 // Replays a scorebook line by line, to its end or to the first line that's impossible.
 import ./fault { Fault }
-import ./game_facts { balances, both_add_up, counts_of }
+import ./game_facts { balances, both_add_up, counts_of, is_finished, lead_after }
 import ./half_inning { HalfInning }
 import ./lineup { Lineup }
 import ./notation { Entry, Frame, Play }
@@ -20,6 +20,16 @@ pub fn replay(book: Scorebook) -> Replay {
     every half in result.halves[..result.halves.size - 1] { half.outs == 3 }
   }
 
+  // The game was played to its end, unless it's marked as called, and no half inning came after
+  // that.
+  claim if succeeds { is_finished(result.halves, book.innings) or book.called }
+  claim if succeeds {
+    every count in 0..result.halves.size { not is_finished(result.halves[..count], book.innings) }
+  }
+
+  // Even in a called game, someone has batted.
+  claim if succeeds { result.halves.size > 0 and result.halves[0].batters > 0 }
+
   // The players' figures are those of the half innings.
   claim if succeeds {
     both_add_up(result.tally, book.visitor.team, book.home.team, result.halves)
@@ -36,6 +46,7 @@ pub fn replay(book: Scorebook) -> Replay {
   var game = Game { innings: book.innings, lineups: [Lineup(book.visitor), Lineup(book.home)] }
   for index, line in book.plays {
     invariant game.teams() == (book.visitor.team, book.home.team) and game.is_in_step()
+    invariant game.innings == book.innings
 
     game.enter(read(line)) catch fault { fail ImpossiblePlay { line: index + 1, fault } }
   }
@@ -81,8 +92,15 @@ pub const visitor = 0
 pub const home = 1
 
 pub fn runs_of(side: Side, halves: [HalfInning]) -> Int {
+  claim result == counts_of(side, halves).runs
+
   var runs = 0
-  for index in side..halves.size by 2 { runs += halves[index].runs }
+  for index, half in halves {
+    invariant runs == counts_of(side, halves[..index]).runs
+
+    if index % 2 == side { runs += half.runs }
+  }
+
   runs
 }
 
@@ -94,6 +112,7 @@ type Game {
   sheet: Scoresheet = Scoresheet.new(),
 }
   claim every half in @finished { half.outs == 3 }
+  claim every count in 0..=@finished.size { not is_finished(@finished[..count], @innings) }
 
 spec fn Game.teams(self) -> (Text, Text) { (@lineups[visitor].team, @lineups[home].team) }
 
@@ -117,11 +136,15 @@ fn Game.frame(self) -> Frame { frame_at(@finished.size) }
 fn Game.batting_side(self) -> Side { @finished.size % 2 }
 
 fn Game.home_lead(self) -> Int {
+  claim result == lead_after(@halves())
+
   earlier = runs_of(home, @finished) - runs_of(visitor, @finished)
   if @batting_side() == home { earlier + @current.runs } else { earlier - @current.runs }
 }
 
 fn Game.is_over(self) -> Bool {
+  claim result == is_finished(@halves(), @innings)
+
   if @frame().inning < @innings { return false }
   if @batting_side() == visitor { return @current.is_over() and @home_lead() > 0 }
   @home_lead() > 0 or (@current.is_over() and @home_lead() < 0)
@@ -129,6 +152,7 @@ fn Game.is_over(self) -> Bool {
 
 fn Game.enter(edit self, entry: Entry) {
   proved require @is_in_step()
+  claim if is_finished((old self).halves(), old @innings) { fails }
   claim if succeeds { @is_in_step() and @teams() == (old self).teams() }
 
   @go_to(entry.frame)
