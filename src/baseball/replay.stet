@@ -7,7 +7,7 @@ import ./notation { Entry, Frame, Play }
 import ./play_rules
 import ./scorebook { Scorebook }
 import ./scoring { Scoresheet }
-import ./tally { Group, Player, Stat, Tally }
+import ./tally { Group, Player, Stat, Tally, one_if }
 
 // `line` counts from 1. It's one past the last line if the scorebook stops too soon.
 pub data ImpossiblePlay { line: Int, fault: Fault }
@@ -30,6 +30,21 @@ pub fn replay(book: Scorebook) -> Replay {
   // Even in a called game, someone has batted.
   claim if succeeds { result.halves.size > 0 and result.halves[0].batters > 0 }
 
+  // Each line that's a play is made once, by a half inning that doesn't refuse it.
+  claim if succeeds {
+    HalfInning.play.calls.size == book.plays.count(line => entry_of(line)?.event is some(:play(_)))
+      and HalfInning.play never failed
+  }
+
+  // A player has a turn for each line that finishes one of his.
+  claim if succeeds {
+    every player: Player {
+      result.tally.total(:player(player), :plate_appearances) == book.plays.count(line => {
+        is_turn_of(player, entry_of(line), (book.visitor.team, book.home.team))
+      })
+    }
+  }
+
   // The players' figures are those of the half innings.
   claim if succeeds {
     both_add_up(result.tally, book.visitor.team, book.home.team, result.halves)
@@ -47,6 +62,15 @@ pub fn replay(book: Scorebook) -> Replay {
   for index, line in book.plays {
     invariant game.teams() == (book.visitor.team, book.home.team) and game.is_in_step()
     invariant game.innings == book.innings
+    invariant HalfInning.play.calls.size
+      == book.plays[..index].count(done => entry_of(done)?.event is some(:play(_)))
+    invariant HalfInning.play never failed
+    invariant every player: Player {
+      game.sheet.tally.total(:player(player), :plate_appearances)
+        == book.plays[..index].count(done => {
+          is_turn_of(player, entry_of(done), (book.visitor.team, book.home.team))
+        })
+    }
 
     game.enter(read(line)) catch fault { fail ImpossiblePlay { line: index + 1, fault } }
   }
@@ -69,6 +93,11 @@ pub fn replay(book: Scorebook) -> Replay {
     }
   }
 
+  prove every player: Player {
+    figures.total(:player(player), :plate_appearances)
+      == of_plays.total(:player(player), :plate_appearances)
+  }
+
   prove both_add_up(figures, book.visitor.team, book.home.team, halves)
   Replay { halves, tally: figures }
 }
@@ -83,6 +112,20 @@ fn credit_games(edit figures: Tally, lineup: Lineup) {
 
 fn read(line: Str) -> Entry {
   notation.read(line) catch e { fail Fault(:unreadable, e.reason) }
+}
+
+// This is for claims, which can't count with a function that fails.
+fn entry_of(line: Str) -> Entry? {
+  notation.read(line) catch _ { return none }
+}
+
+// Whether this line finishes the player's turn. `teams` has the visitors first.
+spec fn is_turn_of(player: Player, line: Entry?, teams: (Text, Text)) -> Bool {
+  line is some(entry)
+    and entry.event is :play(play)
+    and play.result is not none
+    and player
+      == Player { team: if entry.frame.is_bottom { teams.1 } else { teams.0 }, code: play.batter }
 }
 
 // An index into `lineups`, which is also the half of each inning that the team bats in.
@@ -155,6 +198,18 @@ fn Game.enter(edit self, entry: Entry) {
   claim if is_finished((old self).halves(), old @innings) { fails }
   claim if succeeds { @is_in_step() and @teams() == (old self).teams() }
 
+  claim if succeeds {
+    HalfInning.play.calls.size == one_if(entry.event is :play(_)) and HalfInning.play never failed
+  }
+
+  claim before HalfInning.play(_, made) { entry.event is :play(written) and made == written }
+  claim if succeeds {
+    every player: Player {
+      @sheet.tally.gain(old @sheet.tally, :player(player), :plate_appearances)
+        == one_if(is_turn_of(player, entry, @teams()))
+    }
+  }
+
   @go_to(entry.frame)
   match entry.event {
     :play(play) => @play(play)
@@ -171,6 +226,10 @@ fn Game.enter(edit self, entry: Entry) {
 fn Game.go_to(edit self, frame: Frame) {
   proved require @is_in_step()
   claim if succeeds { @is_in_step() and @teams() == (old self).teams() }
+
+  claim if succeeds {
+    frame == @frame() and identical(@sheet.tally, old @sheet.tally)
+  }
 
   if frame == @frame() and @current.is_over() {
     fail Fault(:after_third_out, "{frame} already has three outs")
@@ -201,6 +260,14 @@ fn Game.side_of(self, team: Str) -> Side {
 fn Game.play(edit self, play: Play) {
   proved require @is_in_step()
   claim if succeeds { @is_in_step() and @teams() == (old self).teams() }
+
+  claim if succeeds {
+    every player: Player {
+      batter = Player { team: @lineups[@batting_side()].team, code: play.batter }
+      @sheet.tally.gain(old @sheet.tally, :player(player), :plate_appearances)
+        == one_if(play.result is not none and player == batter)
+    }
+  }
 
   side = @batting_side()
   @lineups[side].check_batter(play.batter)
