@@ -154,7 +154,7 @@ fn player_report(figures: Tally, player: Player) -> PlayerReport {
   claim result.is_of(player)
   claim every stat: Stat { result.shown(stat) == figures.count(player, stat) }
 
-  has_pitched = Stat.all.any(stat => stat.section == :pitching and figures.count(player, stat) != 0)
+  has_pitched = figures.has_figures(player, :pitching)
   PlayerReport {
     team: player.team,
     player: player.code,

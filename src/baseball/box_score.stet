@@ -10,7 +10,7 @@ pub type Difference =
 pub data Disagreement { player: Player, section: Section, difference: Difference }
 
 pub fn disagreements(sheet: TeamSheet, replayed: Tally) -> List<Disagreement> {
-  claim if result.is_empty() { team_agrees(sheet, replayed) }
+  claim result.is_empty() == (team_agrees(sheet, replayed) and leaves_nobody_out(sheet, replayed))
 
   compare_section(sheet.box.batting, sheet.team, :batting, replayed)
     + compare_section(sheet.box.pitching, sheet.team, :pitching, replayed)
@@ -21,6 +21,24 @@ pub fn disagreements(sheet: TeamSheet, replayed: Tally) -> List<Disagreement> {
 pub spec fn team_agrees(sheet: TeamSheet, replayed: Tally) -> Bool {
   section_agrees(sheet.box.batting, sheet.team, :batting, replayed)
     and section_agrees(sheet.box.pitching, sheet.team, :pitching, replayed)
+}
+
+// Whoever has a batting or running figure has a line, and so does every pitcher, if any has one.
+pub spec fn leaves_nobody_out(sheet: TeamSheet, replayed: Tally) -> Bool {
+  every player: Player {
+    player.team != sheet.team or has_his_lines(player, sheet, replayed)
+  }
+}
+
+spec fn has_his_lines(player: Player, sheet: TeamSheet, replayed: Tally) -> Bool {
+  every stat: Stat {
+    if stat != :games and replayed.count(player, stat) != 0 {
+      match stat.section {
+        :batting => sheet.box.batting.has(player.code)
+        :pitching => sheet.box.pitching.has(player.code) or sheet.box.pitching.is_empty()
+      }
+    }
+  }
 }
 
 spec fn section_agrees(lines: PrintedLines, team: Text, section: Section, replayed: Tally) -> Bool {
@@ -47,7 +65,7 @@ fn compare_section(
   section: Section,
   replayed: Tally,
 ) -> List<Disagreement> {
-  claim if result.is_empty() { section_agrees(lines, team, section, replayed) }
+  claim result.is_empty() == section_agrees(lines, team, section, replayed)
 
   var found = List<Disagreement>()
   for code, line in lines {
@@ -86,22 +104,36 @@ fn compare_line(
   found
 }
 
-// Box scores often leave out a substitute who only fielded, so just appearing doesn't need a line.
 fn missing_lines(sheet: TeamSheet, replayed: Tally) -> List<Disagreement> {
+  claim result.is_empty() == leaves_nobody_out(sheet, replayed)
+
   var found = List<Disagreement>()
-  for player in replayed.players() {
-    if player.team != sheet.team { continue }
-
-    batted_or_ran =
-      Section.batting.stats().any(stat => stat != :games and replayed.count(player, stat) > 0)
-    if batted_or_ran and not sheet.box.batting.has(player.code) {
-      found.push(Disagreement { player, section: :batting, difference: :missing_line })
+  players = replayed.players()
+  for done, player in players {
+    invariant found.is_empty() == every earlier in players[..done] {
+      earlier.team != sheet.team or has_his_lines(earlier, sheet, replayed)
     }
 
-    pitched = replayed.count(player, :games_pitched) > 0
-    if pitched and not sheet.box.pitching.is_empty() and not sheet.box.pitching.has(player.code) {
-      found.push(Disagreement { player, section: :pitching, difference: :missing_line })
-    }
+    if player.team == sheet.team { found.append(lines_missing_for(player, sheet, replayed)) }
+  }
+
+  found
+}
+
+// Box scores often leave out a substitute who only fielded, so just appearing doesn't need a line.
+fn lines_missing_for(player: Player, sheet: TeamSheet, replayed: Tally) -> List<Disagreement> {
+  claim result.is_empty() == has_his_lines(player, sheet, replayed)
+
+  var found = List<Disagreement>()
+  if replayed.has_figures(player, :batting) and not sheet.box.batting.has(player.code) {
+    found.push(Disagreement { player, section: :batting, difference: :missing_line })
+  }
+
+  pitching = sheet.box.pitching
+  if replayed.has_figures(player, :pitching)
+      and not pitching.is_empty()
+      and not pitching.has(player.code) {
+    found.push(Disagreement { player, section: :pitching, difference: :missing_line })
   }
 
   found

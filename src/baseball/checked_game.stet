@@ -1,6 +1,7 @@
 // A scorebook together with what its replay found. Only `check` can make one.
 import server/store
 import ./box_score { Disagreement }
+import ./game_facts
 import ./replay { ImpossiblePlay, Replay }
 import ./scorebook { Scorebook }
 
@@ -11,10 +12,26 @@ pub type CheckedGame { pub readonly book: Scorebook, pub readonly findings: Find
 pub CheckedGame is store.Row
 
 pub fn check(take book: Scorebook) -> CheckedGame {
+  // The findings are those of this very scorebook.
+  claim identical(result.book, book)
+  claim match result.findings {
+    :replayed(played, _) => replay.replay(book) returns again and identical(played, again)
+    :impossible(play) => replay.replay(book) fails again and play == again
+  }
+
+  // It's sound exactly when every play is possible, and both box scores are right and complete.
+  claim result.is_sound()
+    == (result.findings is :replayed(played, _)
+      and box_score.team_agrees(book.visitor, played.tally)
+      and box_score.team_agrees(book.home, played.tally)
+      and box_score.leaves_nobody_out(book.visitor, played.tally)
+      and box_score.leaves_nobody_out(book.home, played.tally))
+
+  // So what the replay claims is true of a sound game. Above all, it's whole, and it adds up.
   claim if result.is_sound() {
     result.findings is :replayed(played, _)
-      and box_score.team_agrees(result.book.visitor, played.tally)
-      and box_score.team_agrees(result.book.home, played.tally)
+      and (game_facts.is_finished(played.halves, book.innings) or book.called)
+      and game_facts.both_add_up(played.tally, book.visitor.team, book.home.team, played.halves)
   }
 
   played = replay.replay(book) catch e { return CheckedGame { book, findings: :impossible(e) } }

@@ -51,6 +51,15 @@ pub fn Tally.new() -> Tally {
 
 pub fn Tally.count(self, player: Player, stat: Stat) -> Int { @counts.get((player, stat)) else 0 }
 
+// Whether he did anything that this section counts, apart from appearing in a game.
+pub fn Tally.has_figures(self, player: Player, section: Section) -> Bool {
+  claim result == any stat: Stat {
+    stat.section == section and stat != :games and @count(player, stat) != 0
+  }
+
+  Stat.all.any(stat => stat.section == section and stat != :games and @count(player, stat) != 0)
+}
+
 // Whose figures a claim is about.
 pub type Group = player(Player) | team(Text)
 
