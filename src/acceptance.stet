@@ -43,6 +43,24 @@ fn accept_game(caller: Staff<Text>, request: Request, id: Str, game: Str) -> Res
 }
 
 fn accept(edit state: State, upload: Str, game: Str, now: Moment) -> Outcome {
+  // The store's rules would hold if this refused everything. So a sound version does count
+  // afterward, unless a later one already did, and no other game is touched.
+  claim match (old state).versions.row((upload, game)) {
+    none => fails
+    some(version) => {
+      (before, key) = (old state.accepted, (version.book.season(), game))
+      should_count = version.is_sound() and (before.row(key)?.upload else upload) <= upload
+      succeeds
+        and (result is :accepted | :replaced | :already_accepted) == should_count
+        and state.accepted.differs_only_at(before, key)
+        and if should_count {
+          state.accepted.row(key)?.upload == upload
+        } else {
+          state.accepted.row(key) == before.row(key)
+        }
+    }
+  }
+
   version = error.found(state.versions.get((upload, game)))
   if not version.is_sound() { return :not_sound }
 

@@ -105,6 +105,14 @@ test "only the head statistician adds and disables scorers" with scenarios {
   })
 }
 
+test "the head statistician can't lock everyone out by disabling that account" with scenarios {
+  with_server(() => {
+    id = anonymous().post("/login", credentials("head")).text_at("id")
+    expect statistician().delete("/scorers/{id}").status() == 403
+    expect statistician().get("/scorers").status() == 200
+  })
+}
+
 test "a scorer can replace the password that she was given" with scenarios {
   with_server(() => {
     change = `{"password":"ana password","new_password":"one of her own"}`
