@@ -32,7 +32,10 @@ fn start() -> exec.Child {
 fn longest_game(take book: Scorebook) -> Scorebook {
   book.called = true
   book.plays = ["T1 SUB AGU p0 for abreu"]
-  for number in 1..1_000 { book.plays.push("T1 SUB AGU p{number} for p{number - 1}") }
+  for number in 1..999 { book.plays.push("T1 SUB AGU p{number} for p{number - 1}") }
+
+  // Without a turn it would be refused before its totals were compared.
+  book.plays.push("T1 p998 K")
   book
 }
 
