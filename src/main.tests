@@ -5,7 +5,7 @@ import server/access_test { Customer }
 import server/request_search
 import server/scenarios { Reply, TestClient, anonymous, as_user, kill, move_clock, start }
 import ./baseball/drawn
-import ./baseball/model { Figures }
+import ./baseball/model { Figures, Half }
 import ./baseball/samples
 import ./baseball/scorebook { Scorebook }
 
@@ -72,7 +72,7 @@ fn misprinted_game() -> Scorebook {
 test "each game of an upload gets its own report" with scenarios {
   with_server(() => {
     var misprinted = misprinted_game()
-    misprinted.home.box.batting.clear()
+    misprinted.home.box.batting = Map.of_pairs([("nobody", samples.batting_line(0, 0, 0))])
     reply = upload(scorer("ana"), [samples.short_game(), impossible_game(), misprinted])
 
     expect reply.text_at("games.0.verdict") == "sound"
@@ -87,6 +87,7 @@ test "each game of an upload gets its own report" with scenarios {
     expect reply.json_at("games.2.disagreements")
       == `[{"team":"AGU","player":"a1","section":"batting","kind":"wrong_figure",`
         + `"column":"H","printed":1,"replayed":0},`
+        + `{"team":"LIC","player":"nobody","section":"batting","kind":"did_not_play"},`
         + `{"team":"LIC","player":"l1","section":"batting","kind":"missing_line"}]`
   })
 }
@@ -441,12 +442,19 @@ test "the seasons agree with a plain list of accepted games" (seed: u32, actions
   })
 }
 
-test "a game's replay shows the model's figures and score" with scenarios {
+test "a game's replay shows the model's figures, half innings and score" with scenarios {
   with_server(() => {
     (head, game) = (statistician(), drawn.game(1, 9))
     id = upload(head, [game.book]).text_at("id")
     reply = json.parse(head.get("/uploads/{id}/games/{first_game}").body)
     expect shown_figures(reply.at("players")) == game.model.figures
+    expect reply.at("half_innings").items().map(half => Half {
+      batters: half.at("batters").int(),
+      outs: half.at("outs").int(),
+      runs: half.at("runs").int(),
+      left_on_base: half.at("left_on_base").int(),
+    }) == game.model.halves
+
     expect reply.at("report").at("score").decode<Map<Text, Int>>()
       == Map.of(game.model.clubs, club => (club.team, club.score))
   })

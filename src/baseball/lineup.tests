@@ -41,6 +41,12 @@ test "after a pinch hitter bats for the pitcher, a reliever needs the mound and 
   expect lineup.current_pitcher() == "relief"
 }
 
+test "a pitcher who was replaced in the order can't come back to it" {
+  var lineup = with_pitcher_ninth()
+  lineup.substitute("pinch", "a9")
+  expect lineup.substitute("a9", "a1") fails Fault { kind: :bad_substitution, .. }
+}
+
 test "a pitcher can move to the field and back" {
   var lineup = with_pitcher_ninth()
   lineup.change_pitcher("a3")

@@ -60,5 +60,6 @@ test verdict {
   2, "23", "FC5 2X3 3-H"        => "ok"
   2, "13", "S8 1X3 3-H"         => "ok"
   2, "3", "S8 BX2 3-H"          => "ok"
+  1, "13", "K+CS 1X2 3-H"       => "ok"
   2, "13", "CS 1X2 3-H"         => "ok"
 }

@@ -33,6 +33,7 @@ test outcome {
   "top,T1 SUB AGU x for a4"               => "line 4: after_third_out"
   "T1 a1 K,T1 a2 K,B1 l1 K"               => "line 3: wrong_half_inning"
   "top,T2 a4 K"                           => "line 4: wrong_half_inning"
+  "top,B2 l1 K"                           => "line 4: wrong_half_inning"
   "B1 l1 K"                               => "line 1: wrong_half_inning"
   "T1 a1 K,T1 a3 K"                       => "line 2: out_of_order"
   "T1 a1 S,T1 a2 S,T1 a9 what"            => "line 2: two_runners_on_base"

@@ -18,49 +18,52 @@ fn pitching(code: Str, plays: Str) -> Text {
 }
 
 test batting {
-  "a1", "a1 HR"                             => "1 PA, 1 AB, 1 R, 1 H, 1 HR, 1 RBI"
-  "a1", "a1 T B-H"                          => "1 PA, 1 AB, 1 R, 1 H, 1 3B"
-  "a1", "a1 D BX3"                          => "1 PA, 1 AB, 1 H, 1 2B"
-  "a1", "a1 K+PB B-1"                       => "1 PA, 1 AB, 1 SO"
-  "a1", "a1 IBB,a2 SB 1-2,a2 K+CS 2X3"      => "1 PA, 1 BB, 1 SB, 1 CS"
-  "a1", "a1 CI,a2 PO 1X1"                   => "1 PA"
-  "a1", "a1 T,a2 BB,a3 SB 1-2 3-H(E)"       => "1 PA, 1 AB, 1 R, 1 H, 1 3B"
-  "a2", "a1 T,a2 BB,a3 CS 1-2(E) 3-H(E)"    => "1 PA, 1 BB, 1 CS"
-  "a1", "a1 T,a2 BB,a3 CS 1-2(E) 3-H(E)"    => "1 PA, 1 AB, 1 R, 1 H, 1 3B"
-  "a2", "a1 T,a2 BB,a3 CS 3-H 1-2(E)"       => "1 PA, 1 BB, 1 CS"
-  "a1", "a1 T,a2 BB,a3 CS 3-H 1-2(E)"       => "1 PA, 1 AB, 1 R, 1 H, 1 3B"
-  "a1", "a1 T,a2 S,a3 BB+SB 1-2 3-H"        => "1 PA, 1 AB, 1 R, 1 H, 1 3B, 1 SB"
-  "a2", "a1 T,a2 S,a3 BB+SB 1-2 3-H"        => "1 PA, 1 AB, 1 H"
-  "x", "a1 S,SUB AGU x for a1,a2 HR 1-H"    => "1 R"
+  "a1", "a1 HR"                                   => "1 PA, 1 AB, 1 R, 1 H, 1 HR, 1 RBI"
+  "a1", "a1 T B-H"                                => "1 PA, 1 AB, 1 R, 1 H, 1 3B"
+  "a1", "a1 D BX3"                                => "1 PA, 1 AB, 1 H, 1 2B"
+  "a1", "a1 K+PB B-1"                             => "1 PA, 1 AB, 1 SO"
+  "a1", "a1 IBB,a2 SB 1-2,a2 K+CS 2X3"            => "1 PA, 1 BB, 1 SB, 1 CS"
+  "a1", "a1 CI,a2 PO 1X1"                         => "1 PA"
+  "a1", "a1 T,a2 BB,a3 SB 1-2 3-H(E)"             => "1 PA, 1 AB, 1 R, 1 H, 1 3B"
+  "a2", "a1 T,a2 BB,a3 CS 1-2(E) 3-H(E)"          => "1 PA, 1 BB, 1 CS"
+  "a1", "a1 T,a2 BB,a3 CS 1-2(E) 3-H(E)"          => "1 PA, 1 AB, 1 R, 1 H, 1 3B"
+  "a2", "a1 T,a2 BB,a3 CS 3-H 1-2(E)"             => "1 PA, 1 BB, 1 CS"
+  "a1", "a1 T,a2 BB,a3 CS 3-H 1-2(E)"             => "1 PA, 1 AB, 1 R, 1 H, 1 3B"
+  "a1", "a1 T,a2 S,a3 BB+SB 1-2 3-H"              => "1 PA, 1 AB, 1 R, 1 H, 1 3B, 1 SB"
+  "a2", "a1 T,a2 S,a3 BB+SB 1-2 3-H"              => "1 PA, 1 AB, 1 H"
+  "x", "a1 S,SUB AGU x for a1,a2 HR 1-H"          => "1 R"
 
   // Runs batted in.
-  "a2", "a1 T,a2 SF8 3-H"                   => "1 PA, 1 RBI, 1 SF"
-  "a2", "a1 T,a2 SH1 3-H"                   => "1 PA, 1 RBI, 1 SH"
-  "a2", "a1 T,a2 G43 3-H"                   => "1 PA, 1 AB, 1 RBI"
-  "a2", "a1 T,a2 FC6 3-H"                   => "1 PA, 1 AB, 1 RBI"
-  "a2", "a1 T,a2 E6 3-H"                    => "1 PA, 1 AB"
-  "a2", "a1 T,a2 E6 3-H(RBI)"               => "1 PA, 1 AB, 1 RBI"
-  "a2", "a1 D,a2 S 2-H(E)"                  => "1 PA, 1 AB, 1 H"
-  "a2", "a1 D,a2 S 2-H(NR)"                 => "1 PA, 1 AB, 1 H"
-  "a2", "a1 T,a2 BB+WP 3-H"                 => "1 PA, 1 BB"
-  "a2", "a1 T,a2 WP 3-H"                    => ""
-  "a3", "a1 T,a2 BB,a3 G643 1X2 3-H"        => "1 PA, 1 AB"
-  "a3", "a1 T,a2 D,a3 G635 2X3 3-H"         => "1 PA, 1 AB, 1 RBI"
-  "a4", "a1 T,a2 D,a3 S,a4 FC6 1X2 2-3 3-H" => "1 PA, 1 AB, 1 RBI"
-  "a4", "a1 T,a2 D,a3 S,a4 FC5 1X2 2X3 3-H" => "1 PA, 1 AB"
-  "a4", "a1 T,a2 D,a3 S,a4 HBP 1-2 2-3 3-H" => "1 PA, 1 RBI, 1 HBP"
+  "a2", "a1 T,a2 SF8 3-H"                         => "1 PA, 1 RBI, 1 SF"
+  "a2", "a1 T,a2 SH1 3-H"                         => "1 PA, 1 RBI, 1 SH"
+  "a2", "a1 T,a2 G43 3-H"                         => "1 PA, 1 AB, 1 RBI"
+  "a2", "a1 T,a2 FC6 3-H"                         => "1 PA, 1 AB, 1 RBI"
+  "a2", "a1 T,a2 E6 3-H"                          => "1 PA, 1 AB"
+  "a2", "a1 T,a2 E6 3-H(RBI)"                     => "1 PA, 1 AB, 1 RBI"
+  "a2", "a1 D,a2 S 2-H(E)"                        => "1 PA, 1 AB, 1 H"
+  "a2", "a1 D,a2 S 2-H(NR)"                       => "1 PA, 1 AB, 1 H"
+  "a2", "a1 T,a2 BB+WP 3-H"                       => "1 PA, 1 BB"
+  "a2", "a1 T,a2 WP 3-H"                          => ""
+  "a3", "a1 T,a2 BB,a3 G643 1X2 3-H"              => "1 PA, 1 AB"
+  "a3", "a1 T,a2 D,a3 G635 2X3 3-H"               => "1 PA, 1 AB, 1 RBI"
+  "a4", "a1 T,a2 D,a3 S,a4 FC6 1X2 2-3 3-H"       => "1 PA, 1 AB, 1 RBI"
+  "a4", "a1 T,a2 D,a3 S,a4 FC5 1X2 2X3 3-H"       => "1 PA, 1 AB"
+  "a3", "a1 T,a2 BB,a3 G635 1X3 3-H"              => "1 PA, 1 AB, 1 RBI"
+  "a4", "a1 T,a2 D,a3 S,a4 G536 1X2(TAG) 2X3 3-H" => "1 PA, 1 AB"
+  "a4", "a1 T,a2 D,a3 S,a4 HBP 1-2 2-3 3-H"       => "1 PA, 1 RBI, 1 HBP"
 }
 
 test pitching {
-  "lp", "a1 BB,a2 HR 1-H(UR),a3 K"               => "1 OUTS, 3 BF, 1 H, 2 R, 1 ER, 1 HR, 1 BB, 1 SO"
-  "lp", "a1 HBP,a2 WP 1-2,a2 BK 2-3,a2 PO 3X3"   => "1 OUTS, 1 BF, 1 HBP, 1 WP, 1 BK"
+  "lp", "a1 BB,a2 HR 1-H(UR),a3 K"                        => "1 OUTS, 3 BF, 1 H, 2 R, 1 ER, 1 HR, 1 BB, 1 SO"
+  "lp", "a1 HBP,a2 WP 1-2,a2 BK 2-3,a2 PO 3X3"            => "1 OUTS, 1 BF, 1 HBP, 1 WP, 1 BK"
 
   // A reliever isn't charged with a runner whom he inherits, nor with one who takes his place.
-  "lp", "a1 BB,PITCHER LIC r,a2 HR 1-H"          => "1 BF, 1 R, 1 ER, 1 BB"
-  "r", "a1 BB,PITCHER LIC r,a2 HR 1-H"           => "1 BF, 1 H, 1 R, 1 ER, 1 HR"
-  "lp", "a1 BB,PITCHER LIC r,a2 FC 1X2,a3 T 1-H" => "1 BF, 1 R, 1 ER, 1 BB"
-  "r", "a1 BB,PITCHER LIC r,a2 FC 1X2,a3 T 1-H"  => "1 OUTS, 2 BF, 1 H"
-  "lp", "a1 BB,PITCHER LIC r,a2 S 1X3,a3 T 1-H"  => "1 BF, 1 BB"
+  "lp", "a1 BB,PITCHER LIC r,a2 HR 1-H"                   => "1 BF, 1 R, 1 ER, 1 BB"
+  "r", "a1 BB,PITCHER LIC r,a2 HR 1-H"                    => "1 BF, 1 H, 1 R, 1 ER, 1 HR"
+  "lp", "a1 BB,PITCHER LIC r,a2 FC 1X2,a3 T 1-H"          => "1 BF, 1 R, 1 ER, 1 BB"
+  "r", "a1 BB,PITCHER LIC r,a2 FC 1X2,a3 T 1-H"           => "1 OUTS, 2 BF, 1 H"
+  "lp", "a1 BB,PITCHER LIC r,a2 S 1X3,a3 T 1-H"           => "1 BF, 1 BB"
+  "lp", "a1 D,PITCHER LIC r,a2 BB,a3 SH 1-2 2XH,a4 D 2-H" => "1 BF, 1 H, 1 R, 1 ER"
 }
 
 test "everyone who appears has played a game, and a pitcher has pitched just one" {
