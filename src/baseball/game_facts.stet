@@ -76,7 +76,10 @@ pub proof fn loser_had_every_out(halves: [HalfInning], innings: Int) {
   claim lead_after(halves) != 0
   claim counts_of(if lead_after(halves) > 0 { 0 } else { 1 }, halves).outs >= 3 * innings
 
+  // Before the last half inning, each side has three outs for each time that it batted.
   outs_of_full_halves(0, halves[..halves.size - 1])
+
+  // The same for the home team, in case it lost.
   outs_of_full_halves(1, halves[..halves.size - 1])
 }
 

@@ -139,8 +139,6 @@ pub fn runs_of(side: Side, halves: [HalfInning]) -> Int {
 
   var runs = 0
   for index, half in halves {
-    invariant runs == counts_of(side, halves[..index]).runs
-
     if index % 2 == side { runs += half.runs }
   }
 

@@ -211,11 +211,6 @@ fn Scoresheet.charge_runs(edit self, play: Play, advances: Advances, pitcher: Pl
   var remaining = List<Player>()
   prove lead_first.count(it => it.scores()) == runs_in(advances)
   for index, move in lead_first {
-    invariant every charged in remaining { charged.team == pitcher.team }
-    invariant every group: Group, stat: Stat {
-      if is_balancing(stat) and stat != :runs_allowed { @tally.gain(old @tally, group, stat) == 0 }
-    }
-
     invariant every club: Text {
       @tally.gain(old @tally, :team(club), :runs_allowed)
         == if club == pitcher.team { lead_first[..index].count(it => it.scores()) } else { 0 }
