@@ -31,5 +31,6 @@
 - A runner whom a walk forces ahead doesn't steal that base, so `BB+SB` needs a runner who does more.
 - On a `CS` with nobody out, the first runner who is marked `(E)` is the one caught stealing.
 - Every game is scored by today's rules, whatever its year. So a sacrifice fly is never an at-bat.
+- A game is scored once, when it's uploaded. If a scoring rule changes, it keeps its figures and its verdict until it's uploaded again.
 - A withdrawn game can be accepted again in any sound version, and accepting its whole upload again does that.
 - A scorer's uploads hold at most 20,000 games. A disabled scorer's uploads stay.

@@ -64,16 +64,46 @@ A play is the half inning, the batter, the result and the runners' moves. `T3 pe
 Fielders may follow a batter's result, as in `G643`. A runner with no move stays where he is, so write forced moves too, even on a walk or a third out. The batter needs a move only if he doesn't end up where his result puts him, as in `S8 BX2` or `K+WP B-1`.
 
 ## What's proved and what's tested
-Proved, for every input:
-- A play that a half inning takes never leaves two runners on a base. Each runner stands where the play says, and the outs and runs are those that it gives.
-- A half inning takes no play after three outs, and never has more than three. Every half inning of a replayed game has exactly three, except perhaps the last.
+### Proved, for every input
+A play:
+- It never leaves two runners on a base. Each runner stands where the line says, nobody else is on base, and the outs and runs are those that it gives.
+- A half inning takes no play after three outs, and never has more than three.
+- A pinch runner takes the base of the player whom he replaces, and nothing else in the half inning changes.
+- A finished turn is credited to its batter, and a run to the runner who scored it.
+
+A game that replays to its last line:
+- Each of its plays was made by a half inning, so the rules above cover them all. Every half inning has exactly three outs, except perhaps the last.
 - In every half inning, the batters who finished a turn equal the outs, plus the runs, plus the runners left on base.
-- In a sound game, every printed figure equals the replay's.
-- No route accepts a game that isn't sound, or replaces a game's accepted version with an earlier upload's.
-- Each player's season figure is the sum of his figures in that season's accepted games.
+- The same is true of the players' figures, which the seasons are built from. A team's `PA` and `R`, and its opponents' `BF`, `R` and `OUTS`, add up to its half innings. Each player's `PA` is the number of lines that finish a turn of his.
+- Unless it's marked `called`, it was played to its end: it has a winner, and the loser had three outs for each scheduled inning. No game takes a play after its end.
 
-The last two take the store's word for how its tables behave.
+A game is sound exactly when its own scorebook replays to the last line, everyone in its box score played, each printed figure equals the replay's, and the box score leaves out nobody whom NOTES.md says it needs.
 
-Checked on every change, which is refused otherwise: only the head statistician changes which games are accepted, an uploaded game is never edited, and an accepted version is never discarded.
+No route, including any that's added later:
+- accepts a game that isn't sound, or in another season than its own
+- replaces a game's accepted version with an earlier upload's
+- edits an uploaded game, saves it under another game's id, or discards the version that's accepted
+- lets a scorer change which games are accepted, or discard another's upload
 
-Only tested: reading the lines and feeding them to the half innings, that possible plays aren't refused, the batting order and substitutions, when a run counts and a game ends, which player is credited with what, finding players whom a box score leaves out, and writing the replies. Other tests compare the server with a plain model, and put it through races, crashes and disk faults.
+Accepting a sound game does make it count, unless a later version already does, and changes no other game.
+
+A season's reply lists just its accepted games, each once. Every figure in it is the sum of that player's figures in those games, nobody with a figure is left out, and nobody has two lines.
+
+### Where the proofs stop
+- They begin with a line that has been read, and end with the reply's value. Reading the code and the JSON, and writing the JSON, are only tested.
+- The claims on a pinch runner, and on who gets a run, are about one step. That the replay gives those steps the right players is only tested.
+- The proofs take the server library's word for how its tables behave and who is signed in.
+- They're about calls that return, so they don't rule out a panic.
+- A stored game keeps the findings that it got when it was uploaded, so the proofs about games are about the version of the program that checked it.
+
+### Checked at run time
+A change that would take a scorer's uploads past 20,000 games is refused. The rules about routes above are checked on every change too.
+
+### Only tested
+- The batting order and substitutions, whether a result fits its moves, when a run counts, that possible plays aren't refused, and which line is reported as the first impossible one.
+- Which pitcher is charged with what, and a player's columns other than `PA` and `R`.
+- A game's id and season, that an upload saves the games that were sent, that accepting an upload reaches all of its games, and the other replies.
+
+Hand-written cases cover those, and so do whole random games with pinch hitters, pinch runners, relievers and marks. A separate scorer, in src/baseball/model.tests, has to agree on each of their players' figures, and on which lines are impossible. It follows the same reading of the rules, and no real scorebook has been tried.
+
+Other tests compare every column of two seasons with that scorer's sums while games are corrected, withdrawn and discarded, and put the server through races, crashes and disk faults.
