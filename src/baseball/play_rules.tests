@@ -62,4 +62,13 @@ test verdict {
   2, "3", "S8 BX2 3-H"          => "ok"
   1, "13", "K+CS 1X2 3-H"       => "ok"
   2, "13", "CS 1X2 3-H"         => "ok"
+
+  // A runner can't cross the plate until those ahead of him have scored or are out.
+  2, "23", "S8 3XH 2-H"         => "run_does_not_count"
+  2, "23", "WP 3XH 2-H"         => "run_does_not_count"
+  2, "1", "HR 1XH"              => "run_does_not_count"
+  2, "123", "D7 3-H 2XH 1-H"    => "run_does_not_count"
+  1, "23", "F8 3X3 2-H"         => "run_does_not_count"
+  1, "23", "S8 3XH 2-H"         => "ok"
+  1, "123", "S8 3XH 2-H 1X3"    => "ok"
 }
