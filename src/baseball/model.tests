@@ -208,8 +208,9 @@ fn Action.fits_running(self) -> Bool {
   }
 }
 
-// Whether a run may have crossed the plate before this out, if it was the third.
+// Whether the runs may have crossed the plate before this out, if it was the third.
 fn Action.is_time_play(self, out: Run) -> Bool {
+  if @runs.any(run => run.scores() and run.from < out.from) { return false }
   if out.from == 0 { return out.to > 1 or not batter_run(@turn.result).is_out }
   batter_ran = @is("S D T HR E FC G SH") or (@is("K") and not @runs[0].is_out)
   not (batter_ran and @is_force_out(out)) or out.marks.has("TAG")

@@ -1,11 +1,23 @@
 // Whether a play's result fits what its runners did. A half inning only checks that the moves
 // themselves are possible.
 import ./fault { Fault }
-import ./half_inning { Advances }
+import ./half_inning { Advances, outs_in }
 import ./notation { BatterResult, Move, Play, RunningEvent }
 
 // `outs` is how many there were before the play.
 pub fn check(play: Play, advances: Advances, outs: Int) {
+  // Nobody scores after the third out. Runners can't pass each other, so if one scores on the play
+  // that ends a half inning, someone behind him is put out.
+  claim if succeeds and outs + outs_in(advances) == 3 {
+    every scorer in advances {
+      if scorer is some(ahead) and ahead.move.scores() {
+        any other in advances {
+          other is some(behind) and behind.move.is_out and behind.move.from < ahead.move.from
+        }
+      }
+    }
+  }
+
   moves = advances.filter_map(advance => advance?.move)
   if play.result is some(result) {
     batter = advances[0] else panic("a batter who finishes his turn has an advance")
