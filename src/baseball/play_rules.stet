@@ -28,10 +28,21 @@ pub fn check(play: Play, advances: Advances, outs: Int) {
 
   if play.running is some(event) { check_running(event, play, advances) }
 
-  outs_made = moves.filter(move => move.is_out)
-  if outs + outs_made.size == 3
-      and moves.any(move => move.scores())
-      and outs_made.all(move => cancels_runs(play, advances, move)) {
+  if outs + moves.count(move => move.is_out) == 3 { check_last_runs(play, advances, moves) }
+}
+
+// Official Rule 5.08(a). A line doesn't say which of its outs was the third, so its runs stand if
+// any of them could have been.
+fn check_last_runs(play: Play, advances: Advances, moves: [Move]) {
+  runs = moves.filter(move => move.scores())
+  if runs.is_empty() { return }
+
+  outs_behind = moves.filter(move => move.is_out and runs.all(run => move.from < run.from))
+  if outs_behind.is_empty() {
+    fail Fault(:run_does_not_count, "no run scores behind a runner who makes the third out")
+  }
+
+  if outs_behind.all(move => cancels_runs(play, advances, move)) {
     fail Fault(
       :run_does_not_count,
       "no run scores if the third out is a force, or the batter before he reaches first",
@@ -103,8 +114,7 @@ fn check_running(event: RunningEvent, play: Play, advances: Advances) {
   if not fits { fail Fault(:wrong_result, rule) }
 }
 
-// Whether no run could score on a play that ended with this out (Official Rule 5.08(a)). A line
-// doesn't say which of its outs came last, so a run stands if any of them allows it.
+// Whether no run could score on a play that ended with this out.
 fn cancels_runs(play: Play, advances: Advances, out: Move) -> Bool {
   (some(result), some(batter)) = (play.result, advances[0]) else return false
   if out.from == 0 { return result.base is none and out.to == 1 }
