@@ -63,6 +63,13 @@ test verdict {
   1, "13", "K+CS 1X2 3-H"       => "ok"
   2, "13", "CS 1X2 3-H"         => "ok"
 
+  // A forced runner is forced out wherever he's tagged short of his next base, and a fly that's
+  // dropped forces him too.
+  2, "13", "FC3 1X1 3-H"               => "run_does_not_count"
+  1, "13", "G3 1X1 3-H"                => "run_does_not_count"
+  1, "13", "G3 1X1(TAG) 3-H"           => "ok"
+  1, "123", "SF8 B-1(E) 1X2 2X3 3-H"   => "run_does_not_count"
+
   // A runner can't cross the plate until those ahead of him have scored or are out.
   2, "23", "S8 3XH 2-H"         => "run_does_not_count"
   2, "23", "WP 3XH 2-H"         => "run_does_not_count"

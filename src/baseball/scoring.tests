@@ -45,6 +45,7 @@ test batting {
   "a2", "a1 T,a2 BB+WP 3-H"                       => "1 PA, 1 BB"
   "a2", "a1 T,a2 WP 3-H"                          => ""
   "a3", "a1 T,a2 BB,a3 G643 1X2 3-H"              => "1 PA, 1 AB"
+  "a3", "a1 T,a2 BB,a3 G3 1X1 3-H"                => "1 PA, 1 AB"
   "a3", "a1 T,a2 D,a3 G635 2X3 3-H"               => "1 PA, 1 AB, 1 RBI"
   "a4", "a1 T,a2 D,a3 S,a4 FC6 1X2 2-3 3-H"       => "1 PA, 1 AB, 1 RBI"
   "a4", "a1 T,a2 D,a3 S,a4 FC5 1X2 2X3 3-H"       => "1 PA, 1 AB"
