@@ -130,3 +130,26 @@ test "the drawn games have every figure, and every fault of a play or a substitu
   expect FaultKind.all.filter(kind => not kinds.has(kind))
     == [:unreadable, :wrong_half_inning, :game_over, :unfinished]
 }
+
+// Drawn games seldom reach a rare play, such as a third out at a runner's own base as a run scores.
+test "every unmarked play in every situation is judged and scored as the model does" {
+  set_time_limit(5m)
+  start = drawn.situation(each(0..3), each("", "1", "2", "3", "12", "13", "23", "123"))
+  var codes = BatterResult.all.map(it => (it.code, ""))
+  for result in ["", "K", "BB"] { codes.extend(RunningEvent.all.map(it => (result, it.code))) }
+
+  var differing = List<Text>()
+  for runs in drawn.every_set_of_runs([0] + start.model.bases.keys()) {
+    for (result, running) in codes {
+      game = start.after(result, running, runs)
+      if game.refused is [refused] {
+        is_refused = with_refused_line(game.book, refused)?.line == refused.after + 1
+        if not is_refused { differing.push(refused.line) }
+      } else if not check(game.book).is_sound() {
+        differing.extend(game.book.plays.last_items(1))
+      }
+    }
+  }
+
+  expect differing.first_items(3) == []
+}

@@ -44,6 +44,46 @@ pub fn game(seed: u32, innings: Int, visitor: Str = "AGU", home: Str = "LIC") ->
   DrawnGame { book, model: state, refused }
 }
 
+// A called game that has got as far as these outs, and runners on bases such as "13".
+pub fn situation(outs: Int, bases: Str) -> DrawnGame {
+  book = Scorebook { ..samples.game([]), called: true }
+  state = Model(book.innings, [club_of(book.visitor), club_of(book.home)])
+  var so_far = DrawnGame { book, model: state, refused: [] }
+  for _ in 0..outs { so_far = so_far.after("K", "", []) }
+  for (base, hit) in [('3', "T"), ('2', "D"), ('1', "S")] {
+    if bases.chars.has(base) { so_far = so_far.after(hit, "", []) }
+  }
+
+  so_far
+}
+
+// The game with one more play, by whoever is due up, or with that line in `refused`.
+pub fn DrawnGame.after(self, result: Str, running: Str, runs: [Run]) -> DrawnGame {
+  batter = @model.clubs[@model.at_bat()].order[0]
+  step = Step.play(Turn { batter, result, running, runs })
+  line = line_for(step, @model)
+  next = @model.after(step)
+    else return DrawnGame { ..self, refused: [Refused { after: @book.plays.size, line }] }
+
+  var book = copy @book
+  book.plays.push(line)
+  book.visitor.box = box_score(next.figures, book.visitor.team)
+  book.home.box = box_score(next.figures, book.home.team)
+  DrawnGame { book, model: next, refused: [] }
+}
+
+// Every way to write unmarked moves for the players who begin at these places.
+pub fn every_set_of_runs(places: [Int]) -> List<List<Run>> {
+  from = places.first() else return [[]]
+  var choices: List<List<Run>> = [[]]
+  for to in max(from, 1)..=4 {
+    choices.push([Run { from, to, is_out: true }])
+    if to > from { choices.push([Run { from, to }]) }
+  }
+
+  every_set_of_runs(places[1..]).flat_map(others => choices.map(choice => choice + others))
+}
+
 fn draw_sheet(edit rng: Rng, team: Str) -> TeamSheet {
   TeamSheet { ..samples.sheet(team, "a"), pitcher: one_of(edit rng, "ap a9") }
 }

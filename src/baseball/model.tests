@@ -155,7 +155,7 @@ fn Action.is_forced(self, run: Run) -> Bool {
 }
 
 fn Action.is_force_out(self, run: Run) -> Bool {
-  run.is_out and @is_forced(run) and run.to == run.from + 1
+  run.is_out and @is_forced(run) and run.to - run.from < 2
 }
 
 fn Action.is_steal(self, run: Run) -> Bool {
@@ -212,7 +212,7 @@ fn Action.fits_running(self) -> Bool {
 fn Action.is_time_play(self, out: Run) -> Bool {
   if @runs.any(run => run.scores() and run.from < out.from) { return false }
   if out.from == 0 { return out.to > 1 or not batter_run(@turn.result).is_out }
-  batter_ran = @is("S D T HR E FC G SH") or (@is("K") and not @runs[0].is_out)
+  batter_ran = @is("S D T HR E FC G SH") or (@is("K SF") and not @runs[0].is_out)
   not (batter_ran and @is_force_out(out)) or out.marks.has("TAG")
 }
 

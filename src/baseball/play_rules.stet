@@ -1,7 +1,7 @@
 // Whether a play's result fits what its runners did. A half inning only checks that the moves
 // themselves are possible.
 import ./fault { Fault }
-import ./half_inning { Advances, outs_in }
+import ./half_inning { Advances, outs_in, runs_in }
 import ./notation { BatterResult, Move, Play, RunningEvent }
 
 // `outs` is how many there were before the play.
@@ -13,6 +13,22 @@ pub fn check(play: Play, advances: Advances, outs: Int) {
       if scorer is some(ahead) and ahead.move.scores() {
         any other in advances {
           other is some(behind) and behind.move.is_out and behind.move.from < ahead.move.from
+        }
+      }
+    }
+  }
+
+  // With two outs, no run scores if the batter is retired, or if he has to run and a runner whom he
+  // forces doesn't get past the next base. Only the scorer can say that the force was off.
+  claim if succeeds and outs == 2 and outs_in(advances) == 1 and play.result is some(outcome) {
+    runs_in(advances) == 0 or every each in advances {
+      if each is some(retired) and retired.move.is_out and retired.move.to <= retired.move.from + 1 {
+        if retired.move.from == 0 {
+          outcome.base is not none
+        } else {
+          outcome.kind == :award
+            or advances[..retired.move.from].has(none)
+            or retired.move.marks.has(:tagged)
         }
       }
     }
