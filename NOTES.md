@@ -21,6 +21,7 @@
 - A box score needs a batting line for everyone with a batting or running figure, but not for someone who only fielded. If it has any pitching for a team, it needs all of that team's pitchers.
 - A player is his team and his code, so one who changes teams has a line of totals for each.
 - A run doesn't count if the third out is a force, the batter before he reaches first, or a runner ahead of the one who scores. If a play has several outs, the run stands when any one of them is none of those.
+- A forced runner who is out at his own base or the next, as in `1X1` or `1X2`, is forced out unless he's marked `(TAG)`.
 - A game ends with the winning run, except on a home run. A tie has to be marked `called`, and a called game needs at least one finished turn.
 - The runners on base when a game ends are left on base.
 - Nobody comes back after leaving the game. A team loses its designated hitter once its pitcher is in the batting order.

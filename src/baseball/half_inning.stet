@@ -41,6 +41,11 @@ pub fn is_forced(advances: Advances, from: Origin) -> Bool {
   advances[..from].all(advance => advance is not none)
 }
 
+// Whether a forced runner is put out before he holds his next base, even on his own.
+pub fn is_force_out(advances: Advances, move: Move) -> Bool {
+  move.is_out and move.from > 0 and move.to <= move.from + 1 and is_forced(advances, move.from)
+}
+
 // Makes the play, and returns what became of everyone in it.
 pub fn HalfInning.play(edit self, play: Play) -> Advances {
   claim if (old @outs) == 3 { fails }

@@ -6,6 +6,10 @@ import ./notation { BatterResult, Move, Play, RunningEvent }
 
 // `outs` is how many there were before the play.
 pub fn check(play: Play, advances: Advances, outs: Int) {
+  proved require every from in 0..4 {
+    if advances[from] is some(it) { it.move.from == from }
+  }
+
   // Nobody scores after the third out. Runners can't pass each other, so if one scores on the play
   // that ends a half inning, someone behind him is put out.
   claim if succeeds and outs + outs_in(advances) == 3 {
@@ -22,7 +26,9 @@ pub fn check(play: Play, advances: Advances, outs: Int) {
   // forces doesn't get past the next base. Only the scorer can say that the force was off.
   claim if succeeds and outs == 2 and outs_in(advances) == 1 and play.result is some(outcome) {
     runs_in(advances) == 0 or every each in advances {
-      if each is some(retired) and retired.move.is_out and retired.move.to <= retired.move.from + 1 {
+      if each is some(retired)
+          and retired.move.is_out
+          and retired.move.to <= retired.move.from + 1 {
         if retired.move.from == 0 {
           outcome.base is not none
         } else {
@@ -137,12 +143,9 @@ fn cancels_runs(play: Play, advances: Advances, out: Move) -> Bool {
 
   batter_ran = match result.kind {
     :hit | :reached | :grounded => true
-    :strikeout => not batter.move.is_out
-    :award | :caught => false
+    :strikeout | :caught => not batter.move.is_out  // The ball was dropped.
+    :award => false
   }
 
-  batter_ran
-    and half_inning.is_forced(advances, out.from)
-    and out.to == out.from + 1
-    and not out.marks.has(:tagged)
+  batter_ran and half_inning.is_force_out(advances, out) and not out.marks.has(:tagged)
 }

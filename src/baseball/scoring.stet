@@ -177,9 +177,7 @@ fn is_batted_in(play: Play, advances: Advances, move: Move) -> Bool {
 
 fn is_force_double_play(advances: Advances) -> Bool {
   outs = advances.filter_map(advance => advance?.move).filter(move => move.is_out)
-  outs.size >= 2 and outs.any(move => {
-    move.from > 0 and move.to == move.from + 1 and half_inning.is_forced(advances, move.from)
-  })
+  outs.size >= 2 and outs.any(move => half_inning.is_force_out(advances, move))
 }
 
 // If nobody is out, then it's the first runner whom the line marks as safe on an error.
