@@ -27,12 +27,16 @@ test verdict {
   1, "1", "SH13 1-2"                 => "ok"
   0, "1", "SH1 1-2 B-1(E)"           => "ok"
   1, "1", "SH13"                     => "wrong_result"
+  1, "1", "SH13 1X3" => "ok"
   2, "1", "SH13 1-2"                 => "wrong_result"
   1, "3", "SF8 3-H"                  => "ok"
   1, "2", "SF8 2-3"                  => "wrong_result"
   2, "3", "SF8 3-H"                  => "wrong_result"
   0, "1", "SB 1-2"                   => "ok"
   0, "1", "SB 1X2"                   => "wrong_result"
+  0, "1", "SB 1-2(E)" => "wrong_result"
+  0, "1", "SB 1-3(E)" => "ok"
+  0, "1", "SB 1X3" => "ok"
   0, "1", "BB+SB 1-2"                => "wrong_result"
   0, "1", "BB+SB 1-3"                => "ok"
   0, "2", "BB+SB 2-3"                => "ok"
