@@ -140,6 +140,10 @@ table columns_for(result: Str) -> (Str, Str) {
 
 fn Run.scores(self) -> Bool { @to == 4 and not @is_out }
 
+fn Run.bases_reached(self) -> List<Int> {
+  [1, 2, 3, 4].filter(base => @from < base and (base < @to or (base == @to and not @is_out)))
+}
+
 // A play, with a run for everyone in it: the batter first, if he finishes, and the lead runner
 // last.
 data Action { turn: Turn, runs: List<Run>, outs_before: Int }
@@ -158,13 +162,16 @@ fn Action.is_force_out(self, run: Run) -> Bool {
   run.is_out and @is_forced(run) and run.to - run.from < 2
 }
 
+// Whether he reached a base that neither a walk nor an error gave him.
+fn Action.takes_base(self, run: Run) -> Bool {
+  var bases = run.bases_reached()
+  if run.marks.has("E") { _ = bases.pop() }
+  if @is("BB IBB") and (run.from == 0 or @is_forced(run)) { bases.retain(it => it != run.from + 1) }
+  not bases.is_empty()
+}
+
 fn Action.is_steal(self, run: Run) -> Bool {
-  given = if @is("BB IBB") and @is_forced(run) { 1 } else { 0 }
-  @turn.running == "SB"
-    and run.from > 0
-    and run.to > run.from + given
-    and not run.is_out
-    and not run.marks.has("E")
+  @turn.running == "SB" and run.from > 0 and @takes_base(run)
 }
 
 fn Action.caught_stealing(self) -> List<Int> {
@@ -192,7 +199,7 @@ fn Action.fits_result(self) -> Bool {
     "HR" => batter.scores()
     "G" | "F" | "L" | "P" => is_retired
     "K" => is_retired or @outs_before == 2 or not @runs.any(run => run.from == 1)
-    "SH" => @outs_before < 2 and @runners().any(run => run.to > run.from and not run.is_out)
+    "SH" => @outs_before < 2 and @runners().any(run => not run.bases_reached().is_empty())
     "SF" => @outs_before < 2 and @runners().any(run => run.scores())
     else => true
   }
