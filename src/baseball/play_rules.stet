@@ -88,7 +88,7 @@ fn check_batter(result: BatterResult, batter: Move, moves: [Move], outs: Int) {
       "the batter can only run on a third strike if first is open or there are two outs",
     )
     :sacrifice_bunt => (
-      outs < 2 and runners.any(move => move.gains_base()),
+      outs < 2 and runners.any(move => move.bases_gained() > 0),
       "a sacrifice bunt advances a runner with fewer than two outs",
     )
     :sacrifice_fly => (
@@ -102,17 +102,16 @@ fn check_batter(result: BatterResult, batter: Move, moves: [Move], outs: Int) {
   if not fits { fail Fault(:wrong_result, rule) }
 }
 
-// A runner whom a walk forces ahead is given that base, and doesn't steal it.
-pub fn is_steal(play: Play, advances: Advances, move: Move) -> Bool {
-  is_given = play.result?.kind == :award
-    and half_inning.is_forced(advances, move.from)
-    and move.to == move.from + 1
+// Whether the player gains a base besides the one that a walk forces him to, and the last one of a
+// move that's marked as an error.
+fn takes_base(play: Play, advances: Advances, move: Move) -> Bool {
+  is_walked = play.result?.kind == :award and half_inning.is_forced(advances, move.from)
+  given = [is_walked, move.marks.has(:on_error)].count(it => it)
+  move.bases_gained() > given
+}
 
-  play.running == :stolen_base
-    and move.from > 0
-    and move.gains_base()
-    and not move.marks.has(:on_error)
-    and not is_given
+pub fn is_steal(play: Play, advances: Advances, move: Move) -> Bool {
+  play.running == :stolen_base and move.from > 0 and takes_base(play, advances, move)
 }
 
 fn check_running(event: RunningEvent, play: Play, advances: Advances) {
@@ -130,7 +129,7 @@ fn check_running(event: RunningEvent, play: Play, advances: Advances) {
       "a balk advances every runner",
     )
     :wild_pitch | :passed_ball | :other_advance =>
-      (written.any(move => move.is_out or move.gains_base()), "nobody advances or is put out")
+      (written.any(move => move.is_out or move.bases_gained() > 0), "nobody advances or is put out")
   }
 
   if not fits { fail Fault(:wrong_result, rule) }
