@@ -49,6 +49,21 @@ test verdict {
   0, "1", "WP"                       => "wrong_result"
   0, "3", "WP 3-H(RBI)"              => "wrong_result"
 
+  // No steal, wild pitch or balk is counted that can't have happened.
+  2, "1", "K+SB 1-2" => "wrong_result"
+  2, "1", "K+CS 1-2(E)" => "wrong_result"
+  2, "1", "K+WP 1-2" => "wrong_result"
+  1, "1", "K+WP 1-2" => "ok"
+  0, "1", "BB+WP 1-2" => "wrong_result"
+  0, "1", "BB+WP 1-3" => "ok"
+  0, "", "BB+WP B-2" => "ok"
+  0, "", "K+WP BX1" => "wrong_result"
+  0, "3", "WP 3XH" => "wrong_result"
+  0, "1", "WP 1X3" => "ok"
+  0, "3", "OA 3XH" => "ok"
+  0, "1", "BB+BK 1-2" => "wrong_result"
+  0, "1", "K+BK 1-2" => "wrong_result"
+
   // A run on the play that makes the third out.
   1, "3", "G63 3-H"                  => "ok"
   2, "3", "G63 3-H"                  => "run_does_not_count"
