@@ -206,11 +206,14 @@ fn Action.fits_result(self) -> Bool {
 }
 
 fn Action.fits_running(self) -> Bool {
+  if @turn.running == "" { return true }
+  if @is("K") and @outs_before == 2 and @runs[0].bases_reached().is_empty() { return false }
+
   match @turn.running {
-    "" => true
     "SB" => @runs.any(run => @is_steal(run))
     "CS" | "PO" => @runners().any(run => run.is_out or run.marks.has("E"))
-    "BK" => @runners().size > 0 and @runners().all(run => run.to > run.from)
+    "BK" => @turn.result == "" and @runs.size > 0 and @runs.all(run => run.to > run.from)
+    "WP" | "PB" => @runs.any(run => @takes_base(run))
     else => @turn.runs.any(run => run.is_out or run.to > run.from)
   }
 }
