@@ -55,7 +55,7 @@ A play is the half inning, the batter, the result and the runners' moves. `T3 pe
 |-|-|
 | The batter reaches | `S` `D` `T` `HR`, `BB` `IBB` `HBP`, `CI` (interference), `E` (error), `FC` (fielder's choice) |
 | The batter is out | `K`, `G` (ground ball), `F` (fly), `L` (liner), `P` (pop-up), `SH` (sacrifice bunt), `SF` (sacrifice fly) |
-| The batter is still up | `SB` `CS` `PO` (pickoff), `WP` `PB` `BK`, `OA` (another advance or out). One can follow a strikeout or a walk, as in `K+CS` |
+| The batter is still up | `SB` `CS` `PO` (pickoff), `WP` `PB` `BK`, `OA` (another advance or out). Any but `BK` can follow a strikeout or a walk, as in `K+CS` |
 | A move | From `B` (the batter), `1`, `2` or `3`, then `-` for safe or `X` for out, then `1`, `2`, `3` or `H` |
 | Marks after a move | `(E)` on an error, `(UR)` unearned run, `(NR)` no RBI, `(RBI)` an RBI after all, `(TAG)` tagged when the force was off |
 | A substitution | `T7 SUB AGU diaz for pena` gives Díaz that place in the batting order, and Peña's base if he's on one |

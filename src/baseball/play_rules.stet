@@ -48,9 +48,8 @@ pub fn check(play: Play, advances: Advances, outs: Int) {
     fail Fault(:wrong_result, "a run can't be batted in before the batter's turn ends")
   }
 
-  if play.running is some(event) { check_running(event, play, advances) }
-
   if outs + moves.count(move => move.is_out) == 3 { check_last_runs(play, advances, moves) }
+  if play.running is some(event) { check_running(event, play, advances, outs) }
 }
 
 // Official Rule 5.08(a). A line doesn't say which of its outs was the third, so its runs stand if
@@ -114,7 +113,16 @@ pub fn is_steal(play: Play, advances: Advances, move: Move) -> Bool {
   play.running == :stolen_base and move.from > 0 and takes_base(play, advances, move)
 }
 
-fn check_running(event: RunningEvent, play: Play, advances: Advances) {
+fn check_running(event: RunningEvent, play: Play, advances: Advances, outs: Int) {
+  is_struck_out = play.result == :strikeout and advances[0]?.move.bases_gained() == 0
+  if is_struck_out and outs == 2 {
+    fail Fault(:wrong_result, "nothing can follow a strikeout that's the third out")
+  }
+
+  if event == :balk and play.result is not none {
+    fail Fault(:wrong_result, "a balk isn't a pitch, so it needs a line of its own")
+  }
+
   written = play.moves
   runners = advances[1..].filter_map(advance => advance?.move)
 
@@ -128,7 +136,11 @@ fn check_running(event: RunningEvent, play: Play, advances: Advances) {
       not runners.is_empty() and runners.all(move => move.to > move.from),
       "a balk advances every runner",
     )
-    :wild_pitch | :passed_ball | :other_advance =>
+    :wild_pitch | :passed_ball => (
+      written.any(move => takes_base(play, advances, move)),
+      "nobody gains a base by the pitch (if a runner is just put out, write OA)",
+    )
+    :other_advance =>
       (written.any(move => move.is_out or move.bases_gained() > 0), "nobody advances or is put out")
   }
 
