@@ -49,6 +49,13 @@ test verdict {
   0, "1", "WP"                       => "wrong_result"
   0, "3", "WP 3-H(RBI)"              => "wrong_result"
 
+  // The ball is dead once it hits the batter.
+  0, "3", "HBP 3-H" => "wrong_result"
+  0, "1", "HBP 1X2" => "wrong_result"
+  0, "", "HBP B-2" => "wrong_result"
+  0, "13", "HBP 1-2" => "ok"
+  2, "123", "HBP 1-2 2-3 3-H" => "ok"
+
   // No steal, wild pitch or balk is counted that can't have happened.
   2, "1", "K+SB 1-2" => "wrong_result"
   2, "1", "K+CS 1-2(E)" => "wrong_result"
