@@ -197,6 +197,9 @@ fn Action.fits_result(self) -> Bool {
   match @turn.result {
     "D" | "T" => batter.to >= batter_run(@turn.result).to
     "HR" => batter.scores()
+    "HBP" => @runs.all(run => {
+      not run.is_out and run.to == if run.from == 0 or @is_forced(run) { run.from + 1 } else { run.from }
+    })
     "G" | "F" | "L" | "P" => is_retired
     "K" => is_retired or @outs_before == 2 or not @runs.any(run => run.from == 1)
     "SH" => @outs_before < 2 and @runners().any(run => not run.bases_reached().is_empty())
