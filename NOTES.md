@@ -32,6 +32,7 @@
 - A runner whom a walk forces ahead doesn't steal that base, so `BB+SB` needs a runner who does more.
 - A `WP` or a `PB` needs someone who gains a base by it. If a runner is only thrown out, the line is an `OA`.
 - Nothing can follow a strikeout that's the third out.
+- On an `HBP`, only the batter and the runners whom he forces move, by one base.
 - An `(E)` or an out applies to the last base of a move. So `SB 1-3(E)` and `SB 1X3` are each a steal of second, and `SB 1-2(E)` is no steal.
 - On a `CS` with nobody out, the first runner who is marked `(E)` is the one caught stealing.
 - Every game is scored by today's rules, whatever its year. So a sacrifice fly is never an at-bat.

@@ -43,7 +43,7 @@ pub fn check(play: Play, advances: Advances, outs: Int) {
   moves = advances.filter_map(advance => advance?.move)
   if play.result is some(result) {
     batter = advances[0] else panic("a batter who finishes his turn has an advance")
-    check_batter(result, batter.move, moves, outs)
+    check_batter(result, batter.move, advances, outs)
   } else if moves.any(move => move.marks.has(:rbi)) {
     fail Fault(:wrong_result, "a run can't be batted in before the batter's turn ends")
   }
@@ -71,7 +71,8 @@ fn check_last_runs(play: Play, advances: Advances, moves: [Move]) {
   }
 }
 
-fn check_batter(result: BatterResult, batter: Move, moves: [Move], outs: Int) {
+fn check_batter(result: BatterResult, batter: Move, advances: Advances, outs: Int) {
+  moves = advances.filter_map(advance => advance?.move)
   is_retired = batter.is_out and batter.to == 1
   runners = moves.filter(move => move.from > 0)
 
@@ -94,8 +95,14 @@ fn check_batter(result: BatterResult, batter: Move, moves: [Move], outs: Int) {
       outs < 2 and runners.any(move => move.scores()),
       "a sacrifice fly scores a runner with fewer than two outs",
     )
-    :single | :walk | :intentional_walk | :hit_by_pitch | :interference | :error
-      | :fielders_choice => return
+    :hit_by_pitch => (
+      moves.all(move => {
+        awarded = if half_inning.is_forced(advances, move.from) { 1 } else { 0 }
+        not move.is_out and move.to == move.from + awarded
+      }),
+      "the ball is dead, so only the batter and the runners whom he forces move, by one base",
+    )
+    :single | :walk | :intentional_walk | :interference | :error | :fielders_choice => return
   }
 
   if not fits { fail Fault(:wrong_result, rule) }
