@@ -32,6 +32,12 @@ test "a line for someone who didn't play for that team is reported, even with no
     == [(code, :batting, :did_not_play)]
 }
 
+test "a pitching line for someone who only batted is reported, even with no outs" {
+  no_outs: PrintedLine = Map.of_pairs([("OUTS", 0)])
+  expect after_edit(box => box.pitching = Map.of_pairs([("ap", no_outs), ("a1", no_outs)]))
+    == [("a1", :pitching, :did_not_play)]
+}
+
 test "if any pitching is printed, every pitcher needs a line" {
   expect after_edit(box => box.pitching["a1"] = Map.of_pairs([("OUTS", 0)]))
     == [("ap", :pitching, :missing_line)]
