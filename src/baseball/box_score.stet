@@ -17,7 +17,8 @@ pub fn disagreements(sheet: TeamSheet, replayed: Tally) -> List<Disagreement> {
     + missing_lines(sheet, replayed)
 }
 
-// Everyone with a printed line was in the game, and each of his printed figures is the replay's.
+// Everyone with a batting line was in the game, everyone with a pitching line pitched, and each
+// printed figure is the replay's.
 pub spec fn team_agrees(sheet: TeamSheet, replayed: Tally) -> Bool {
   section_agrees(sheet.box.batting, sheet.team, :batting, replayed)
     and section_agrees(sheet.box.pitching, sheet.team, :pitching, replayed)
@@ -46,7 +47,12 @@ spec fn section_agrees(lines: PrintedLines, team: Text, section: Section, replay
 }
 
 spec fn agrees(line: PrintedLine, player: Player, section: Section, replayed: Tally) -> Bool {
-  replayed.count(player, :games) != 0 and every stat: Stat {
+  took_part = match section {
+    :batting => replayed.count(player, :games) != 0
+    :pitching => replayed.count(player, :games_pitched) != 0
+  }
+
+  took_part and every stat: Stat {
     column_agrees(line, section, stat, replayed.count(player, stat))
   }
 }

@@ -198,7 +198,8 @@ fn Action.fits_result(self) -> Bool {
     "D" | "T" => batter.to >= batter_run(@turn.result).to
     "HR" => batter.scores()
     "HBP" => @runs.all(run => {
-      not run.is_out and run.to == if run.from == 0 or @is_forced(run) { run.from + 1 } else { run.from }
+      not run.is_out
+        and run.to == if run.from == 0 or @is_forced(run) { run.from + 1 } else { run.from }
     })
     "G" | "F" | "L" | "P" => is_retired
     "K" => is_retired or @outs_before == 2 or not @runs.any(run => run.from == 1)

@@ -27,16 +27,16 @@ test verdict {
   1, "1", "SH13 1-2"                 => "ok"
   0, "1", "SH1 1-2 B-1(E)"           => "ok"
   1, "1", "SH13"                     => "wrong_result"
-  1, "1", "SH13 1X3" => "ok"
+  1, "1", "SH13 1X3"                 => "ok"
   2, "1", "SH13 1-2"                 => "wrong_result"
   1, "3", "SF8 3-H"                  => "ok"
   1, "2", "SF8 2-3"                  => "wrong_result"
   2, "3", "SF8 3-H"                  => "wrong_result"
   0, "1", "SB 1-2"                   => "ok"
   0, "1", "SB 1X2"                   => "wrong_result"
-  0, "1", "SB 1-2(E)" => "wrong_result"
-  0, "1", "SB 1-3(E)" => "ok"
-  0, "1", "SB 1X3" => "ok"
+  0, "1", "SB 1-2(E)"                => "wrong_result"
+  0, "1", "SB 1-3(E)"                => "ok"
+  0, "1", "SB 1X3"                   => "ok"
   0, "1", "BB+SB 1-2"                => "wrong_result"
   0, "1", "BB+SB 1-3"                => "ok"
   0, "2", "BB+SB 2-3"                => "ok"
@@ -50,26 +50,26 @@ test verdict {
   0, "3", "WP 3-H(RBI)"              => "wrong_result"
 
   // The ball is dead once it hits the batter.
-  0, "3", "HBP 3-H" => "wrong_result"
-  0, "1", "HBP 1X2" => "wrong_result"
-  0, "", "HBP B-2" => "wrong_result"
-  0, "13", "HBP 1-2" => "ok"
-  2, "123", "HBP 1-2 2-3 3-H" => "ok"
+  0, "3", "HBP 3-H"                  => "wrong_result"
+  0, "1", "HBP 1X2"                  => "wrong_result"
+  0, "", "HBP B-2"                   => "wrong_result"
+  0, "13", "HBP 1-2"                 => "ok"
+  2, "123", "HBP 1-2 2-3 3-H"        => "ok"
 
   // No steal, wild pitch or balk is counted that can't have happened.
-  2, "1", "K+SB 1-2" => "wrong_result"
-  2, "1", "K+CS 1-2(E)" => "wrong_result"
-  2, "1", "K+WP 1-2" => "wrong_result"
-  1, "1", "K+WP 1-2" => "ok"
-  0, "1", "BB+WP 1-2" => "wrong_result"
-  0, "1", "BB+WP 1-3" => "ok"
-  0, "", "BB+WP B-2" => "ok"
-  0, "", "K+WP BX1" => "wrong_result"
-  0, "3", "WP 3XH" => "wrong_result"
-  0, "1", "WP 1X3" => "ok"
-  0, "3", "OA 3XH" => "ok"
-  0, "1", "BB+BK 1-2" => "wrong_result"
-  0, "1", "K+BK 1-2" => "wrong_result"
+  2, "1", "K+SB 1-2"                 => "wrong_result"
+  2, "1", "K+CS 1-2(E)"              => "wrong_result"
+  2, "1", "K+WP 1-2"                 => "wrong_result"
+  1, "1", "K+WP 1-2"                 => "ok"
+  0, "1", "BB+WP 1-2"                => "wrong_result"
+  0, "1", "BB+WP 1-3"                => "ok"
+  0, "", "BB+WP B-2"                 => "ok"
+  0, "", "K+WP BX1"                  => "wrong_result"
+  0, "3", "WP 3XH"                   => "wrong_result"
+  0, "1", "WP 1X3"                   => "ok"
+  0, "3", "OA 3XH"                   => "ok"
+  0, "1", "BB+BK 1-2"                => "wrong_result"
+  0, "1", "K+BK 1-2"                 => "wrong_result"
 
   // A run on the play that makes the third out.
   1, "3", "G63 3-H"                  => "ok"

@@ -25,7 +25,7 @@ test batting {
   "a1", "a1 IBB,a2 SB 1-2,a2 K+CS 2X3"            => "1 PA, 1 BB, 1 SB, 1 CS"
   "a1", "a1 CI,a2 PO 1X1"                         => "1 PA"
   "a1", "a1 T,a2 BB,a3 SB 1-2 3-H(E)"             => "1 PA, 1 AB, 1 R, 1 H, 1 3B"
-  "a1", "a1 D,a2 BB,a3 SB 1-2 2-H(E)" => "1 PA, 1 AB, 1 R, 1 H, 1 2B, 1 SB"
+  "a1", "a1 D,a2 BB,a3 SB 1-2 2-H(E)"             => "1 PA, 1 AB, 1 R, 1 H, 1 2B, 1 SB"
   "a2", "a1 T,a2 BB,a3 CS 1-2(E) 3-H(E)"          => "1 PA, 1 BB, 1 CS"
   "a1", "a1 T,a2 BB,a3 CS 1-2(E) 3-H(E)"          => "1 PA, 1 AB, 1 R, 1 H, 1 3B"
   "a2", "a1 T,a2 BB,a3 CS 3-H 1-2(E)"             => "1 PA, 1 BB, 1 CS"
