@@ -18,7 +18,7 @@
 ## Other rules
 - An upload whose JSON has the wrong shape, or that has the same game twice, is refused whole with 400. A line that can't be read only makes its own game unsound.
 - Totals are compared only if every play is possible.
-- A box score needs a batting line for everyone with a batting or running figure, but not for someone who only fielded. If it has any pitching for a team, it needs all of that team's pitchers.
+- A box score needs a batting line for everyone with a batting or running figure, but not for someone who only fielded. If it has any pitching for a team, it needs all of that team's pitchers, and nobody else. A pitcher who was replaced before any play doesn't count as one.
 - A player is his team and his code, so one who changes teams has a line of totals for each.
 - A run doesn't count if the third out is a force, the batter before he reaches first, or a runner ahead of the one who scores. If a play has several outs, the run stands when any one of them is none of those.
 - A forced runner who is out at his own base or the next, as in `1X1` or `1X2`, is forced out unless he's marked `(TAG)`.

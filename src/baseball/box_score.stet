@@ -5,7 +5,7 @@ import ./tally { Player, Section, Stat, Tally }
 pub type Difference =
   | figure(stat: Stat, printed: Int, replayed: Int)
   | missing_line  // He did something in the game, and the box score leaves him out.
-  | did_not_play
+  | did_not_play  // For a pitching line, it's enough that he didn't pitch.
 
 pub data Disagreement { player: Player, section: Section, difference: Difference }
 
@@ -89,7 +89,8 @@ fn compare_line(
 ) -> List<Disagreement> {
   claim result.is_empty() == agrees(line, player, section, replayed)
 
-  if replayed.count(player, :games) == 0 {
+  games = if section == :pitching { Stat.games_pitched } else { Stat.games }
+  if replayed.count(player, games) == 0 {
     return [Disagreement { player, section, difference: :did_not_play }]
   }
 

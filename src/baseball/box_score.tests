@@ -40,5 +40,5 @@ test "a pitching line for someone who only batted is reported, even with no outs
 
 test "if any pitching is printed, every pitcher needs a line" {
   expect after_edit(box => box.pitching["a1"] = Map.of_pairs([("OUTS", 0)]))
-    == [("ap", :pitching, :missing_line)]
+    == [("a1", :pitching, :did_not_play), ("ap", :pitching, :missing_line)]
 }
