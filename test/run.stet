@@ -1,4 +1,5 @@
 // Runs the built server on its largest uploads, and kills it to see that what it accepted is kept.
+import error
 import exec
 import json
 import settings
@@ -52,6 +53,17 @@ fn import_games(api: web.Client, book: Scorebook, count: Int) -> json.Tree {
   api.post_json<json.Tree>("/uploads/{id}/accept", json.object().finish())
 }
 
+// Uploads nearly 2 MB at a time, in just nine games, and returns how many are taken before one is
+// refused.
+fn uploads_until_full(api: web.Client, take book: Scorebook, at_most: Int) -> Int {
+  book.plays = List.filled(1_000, "x".repeat(200))
+  for done in 0..at_most {
+    _ = import_games(api, book, 9) catch error.Error { code: "conflict", .. } { return done }
+  }
+
+  at_most
+}
+
 fn main() {
   url = settings.url("URL") else panic("URL isn't set")
   var api = web.Client { site: web.site(url) }, server = start()
@@ -68,6 +80,10 @@ fn main() {
   server = start()
   abreu = api.get_json<json.Tree>("/seasons/1985").at("totals").item(0).at("batting")
   if abreu.at("G").int() != 200 or abreu.at("H").int() != 400 { panic("the totals are wrong") }
+
+  // The quota is 200 MB, of which the uploads above took 3.
+  taken = uploads_until_full(api, book, 120)
+  if not 105 <= taken <= 109 { panic("{taken} large uploads were taken") }
 
   if exec.stop(server, :term, 10s) is not :exited(0) { panic("the server didn't stop cleanly") }
 }
