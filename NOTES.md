@@ -38,4 +38,4 @@
 - Every game is scored by today's rules, whatever its year. So a sacrifice fly is never an at-bat.
 - A game is scored once, when it's uploaded. If a scoring rule changes, it keeps its figures and its verdict until it's uploaded again.
 - A withdrawn game can be accepted again in any sound version, and accepting its whole upload again does that.
-- A scorer's uploads hold at most 20,000 games. A disabled scorer's uploads stay.
+- A scorer's uploads hold at most 20,000 games, and 200 MB of scorebooks. A disabled scorer's uploads stay.

@@ -7,7 +7,7 @@ An HTTP service that replays baseball scorebooks play by play, and compares the 
     stet build
     STATISTICIAN_NAME=head STATISTICIAN_PASSWORD='a long password' tmp/main
 
-That makes the head statistician's account. It listens on `HOST` and `PORT` (127.0.0.1:8080), and saves its data in `DATA` (data/). Each uploaded game takes about 30 KB of memory. In another shell:
+That makes the head statistician's account. It listens on `HOST` and `PORT` (127.0.0.1:8080), and saves its data in `DATA` (data/). An ordinary game takes about 30 KB of memory, and the worst take about 20 times their size as JSON. In another shell:
 
     api=127.0.0.1:8080
     field() { python3 -c "import json, sys; print(json.load(sys.stdin)['$1'])"; }
@@ -97,7 +97,7 @@ A season's reply lists just its accepted games, each once. Every figure in it is
 - A stored game keeps the findings that it got when it was uploaded, so the proofs about games are about the version of the program that checked it.
 
 ### Checked at run time
-A change that would take a scorer's uploads past 20,000 games is refused. The rules about routes above are checked on every change too.
+A change that would take a scorer's uploads past 20,000 games or 200 MB is refused. The rules about routes above are checked on every change too.
 
 ### Only tested
 - The batting order and substitutions, whether a result fits its moves, when a run counts, that possible plays aren't refused, and which line is reported as the first impossible one.

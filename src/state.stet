@@ -6,7 +6,13 @@ import ./baseball/checked_game { CheckedGame }
 // A scorer's role is 0.
 pub const statistician_role = 1
 
-pub data Upload { scorer_id: Text, scorer_name: Text, uploaded_at: Moment, games: Int }
+pub data Upload {
+  scorer_id: Text,
+  scorer_name: Text,
+  uploaded_at: Moment,
+  games: Int,
+  bytes: Int = 0,  // of its scorebooks as JSON, or 0 if it was saved before they were measured
+}
 
 pub fn Upload.may_be_discarded_in(self, tx: Tx) -> Bool {
   @scorer_id == tx.user_id or tx.role >= statistician_role
@@ -110,17 +116,19 @@ pub State is saved_state.Stored {
       tx.keeps_rule("only its scorer or the head statistician discards an upload", own_uploads)
     proved require kept_own_uploads
 
+    // A count of games isn't enough, since one game can be as large as a whole upload.
     within_quota = uploads.all_new_values(
       before.uploads,
       upload => upload.scorer_id,
       id => {
-        uploads.all_with_key(it => it.scorer, id).values().sum(upload => upload.games) <= 20_000
+        own = uploads.all_with_key(it => it.scorer, id).values()
+        own.sum(upload => upload.games) <= 20_000 and own.sum(upload => upload.bytes) <= 200_000_000
       },
     )
     tx.guard_rule(
-      "a scorer's uploads hold at most 20,000 games",
+      "a scorer's uploads hold at most 20,000 games and 200 MB",
       within_quota,
-      message: "Your uploads hold too many games. Discard some that aren't needed.",
+      message: "Your uploads would be over 20,000 games or 200 MB. Discard some that aren't needed.",
     )
 
     if not tx.skips_proof {

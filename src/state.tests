@@ -84,3 +84,11 @@ test "a scorer's uploads hold at most 20,000 games" {
   expect is_allowed(with_uploads(), state => state.uploads.insert("new", upload_by("ana", 1)))
   expect not is_allowed(with_uploads(), state => state.uploads.insert("new", upload_by("ana", 2)))
 }
+
+test "a scorer's uploads hold at most 200 MB" {
+  var before = with_uploads()
+  before.uploads.put("ana", Upload { ..upload_by("ana", 1), bytes: 199_999_999 })
+  (scorer, bytes, fits) = each(("ana", 1, true), ("ana", 2, false), ("beto", 2, true))
+  added = Upload { ..upload_by(scorer, 1), bytes }
+  expect is_allowed(before, state => state.uploads.insert("new", added)) == fits
+}

@@ -27,6 +27,7 @@ data UploadReply is Json { id: Text, scorer: Text, uploaded_at: Moment, games: L
 // A game that isn't sound is saved too, so that its report can be read again.
 fn create(caller: SignedIn<Text>, request: Request, new: NewUpload) -> Response {
   games = request.compute(() => Frozen.of(new.games.map(book => checked_game.check(book))))
+  bytes = request.compute(() => json.encode(new.games).size)
   database.write(request, caller, (state, tx) => {
     scorer = tx.members.get(tx.user_id) else panic("a signed-in caller is a member")
     id = tx.new_id()
@@ -35,6 +36,7 @@ fn create(caller: SignedIn<Text>, request: Request, new: NewUpload) -> Response 
       scorer_name: scorer.name,
       uploaded_at: tx.now,
       games: games.size,
+      bytes,
     }
 
     state.uploads.insert(id, upload)

@@ -58,7 +58,7 @@ fn import_games(api: web.Client, book: Scorebook, count: Int) -> json.Tree {
 fn uploads_until_full(api: web.Client, take book: Scorebook, at_most: Int) -> Int {
   book.plays = List.filled(1_000, "x".repeat(200))
   for done in 0..at_most {
-    _ = import_games(api, book, 9) catch error.Error { code: "conflict", .. } { return done }
+    _ = import_games(api, book, 9) catch error.Error { code: "409", .. } { return done }
   }
 
   at_most
