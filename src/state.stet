@@ -116,6 +116,19 @@ pub State is saved_state.Stored {
       tx.keeps_rule("only its scorer or the head statistician discards an upload", own_uploads)
     proved require kept_own_uploads
 
+    // The last rule only looks at the upload's own row, and this extends it to the games.
+    with_upload = versions.all_changes(before.versions, ((upload, _), was, now) => {
+      if was is none {
+        not before.uploads.has(upload)
+      } else {
+        now is not none or not uploads.has(upload)
+      }
+    })
+
+    kept_with_upload =
+      tx.keeps_rule("games are added or discarded only with their upload", with_upload)
+    proved require kept_with_upload
+
     // A count of games isn't enough, since one game can be as large as a whole upload.
     within_quota = uploads.all_new_values(
       before.uploads,

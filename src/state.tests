@@ -80,6 +80,17 @@ test "only its scorer or the head statistician discards an upload" {
   expect not is_allowed(with_uploads(), state => state.uploads.remove("beto"), role: 0)
 }
 
+test "games are added or discarded only with their upload" {
+  var before = with_uploads()
+  before.versions.insert(("beto", game_id), sound_game())
+  expect not is_allowed(before, state => state.versions.remove(("beto", game_id)), role: 0)
+  expect not is_allowed(before, state => state.versions.insert(("ana", game_id), sound_game()))
+  expect is_allowed(before, state => {
+    state.versions.remove(("beto", game_id))
+    state.uploads.remove("beto")
+  })
+}
+
 test "a scorer's uploads hold at most 20,000 games" {
   expect is_allowed(with_uploads(), state => state.uploads.insert("new", upload_by("ana", 1)))
   expect not is_allowed(with_uploads(), state => state.uploads.insert("new", upload_by("ana", 2)))
