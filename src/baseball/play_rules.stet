@@ -48,17 +48,15 @@ pub fn check(play: Play, advances: Advances, outs: Int) {
     fail Fault(:wrong_result, "a run can't be batted in before the batter's turn ends")
   }
 
-  if outs + moves.count(move => move.is_out) == 3 { check_last_runs(play, advances, moves) }
+  if outs + advances.count(it => it?.move.is_out == true) == 3 { check_last_runs(play, advances) }
   if play.running is some(event) { check_running(event, play, advances, outs) }
 }
 
 // Official Rule 5.08(a). A line doesn't say which of its outs was the third, so its runs stand if
 // any of them could have been.
-fn check_last_runs(play: Play, advances: Advances, moves: [Move]) {
-  runs = moves.filter(move => move.scores())
-  if runs.is_empty() { return }
-
-  outs_behind = moves.filter(move => move.is_out and runs.all(run => move.from < run.from))
+fn check_last_runs(play: Play, advances: Advances) {
+  last_scorer = advances.find_where(it => it is some(runner) and runner.move.scores()) else return
+  outs_behind = advances[..last_scorer].filter_map(it => it?.move).filter(move => move.is_out)
   if outs_behind.is_empty() {
     fail Fault(:run_does_not_count, "no run scores behind a runner who makes the third out")
   }

@@ -267,6 +267,12 @@ fn Game.play(edit self, play: Play) {
     }
   }
 
+  // The rules about a run on the third out are applied to this play, as it was made.
+  claim if succeeds { play_rules.check returned _ }
+  claim before play_rules.check(checked, made, outs) {
+    checked == play and outs == old @current.outs and HalfInning.play returned made
+  }
+
   side = @batting_side()
   @lineups[side].check_batter(play.batter)
   pitcher = Player { team: @lineups[1 - side].team, code: @lineups[1 - side].current_pitcher() }
