@@ -1,6 +1,11 @@
 # Notes
 
 ## Open questions
+- When a scoring rule is mended, should the stored games be scored again? Today they aren't, so a game that was sound when it was uploaded stays in the totals, or can still be accepted, even if one of its plays is now impossible. Scoring them again would change the totals without the head statistician's say.
+- Should accepting a whole upload skip the games that were withdrawn from it? Today it brings them back, so a game that was withdrawn for a wrong date counts again beside its correction.
+- Should the head statistician be warned before a doubtful acceptance? Today a doubleheader's second game replaces the first if its `number` was left out, a `called` game of one turn can replace a whole one, and any date is taken, even in 2985.
+- Should the scorer's choice of result be checked further? Today these count as written, though the official rules would usually score them otherwise: a hit with a force out (`S 1X2`), a sacrifice or a double steal that costs a runner (`SH 1-2 2X3`, `SB 1-2 2X3`), and a fly that scores a run but isn't an `SF`. And `FC BX1` means that the batter reached first before he was tagged, so a run on it counts even with two outs.
+- Should the head statistician be able to reset a scorer's password, or enable her again? Today she needs a new account, under another name.
 - SPEC.md doesn't give the scorebooks' code. This program uses its own, modeled on Retrosheet's. If the team's books use another, only the reading of a line has to change.
 - Should playoff games be kept apart from the regular season? Today a season is every accepted game from July 1 to June 30.
 - A printed box score can itself be wrong. May the head statistician accept a game over a disagreement? Today nobody may: the scorer corrects the figure and uploads the game again.
@@ -20,7 +25,7 @@
 - Totals are compared only if every play is possible.
 - A box score needs a batting line for everyone with a batting or running figure, but not for someone who only fielded. If it has any pitching for a team, it needs all of that team's pitchers, and nobody else. A pitcher who was replaced before any play doesn't count as one.
 - A player is his team and his code, so one who changes teams has a line of totals for each.
-- A run doesn't count if the third out is a force, the batter before he reaches first, or a runner ahead of the one who scores. If a play has several outs, the run stands when any one of them is none of those.
+- A run doesn't count if the third out is a force, the batter before he reaches first, or a runner ahead of the one who scores. If a play has several outs, the run stands when at least one of them is of another kind.
 - A forced runner who is out at his own base or the next, as in `1X1` or `1X2`, is forced out unless he's marked `(TAG)`.
 - A game ends with the winning run, except on a home run. A tie has to be marked `called`, and a called game needs at least one finished turn.
 - The runners on base when a game ends are left on base.
@@ -35,7 +40,7 @@
 - On an `HBP`, only the batter and the runners whom he forces move, by one base.
 - An `(E)` or an out applies to the last base of a move. So `SB 1-3(E)` and `SB 1X3` are each a steal of second, and `SB 1-2(E)` is no steal.
 - On a `CS` with nobody out, the first runner who is marked `(E)` is the one caught stealing.
-- Every game is scored by today's rules, whatever its year. So a sacrifice fly is never an at-bat.
+- A game's year makes no difference to its scoring. So an `SF` is never an at-bat.
 - A game is scored once, when it's uploaded. If a scoring rule changes, it keeps its figures and its verdict until it's uploaded again.
 - A withdrawn game can be accepted again in any sound version, and accepting its whole upload again does that.
 - A scorer's uploads hold at most 20,000 games, and 200 MB of scorebooks. A disabled scorer's uploads stay.

@@ -26,7 +26,7 @@ That makes the head statistician's account. It listens on `HOST` and `PORT` (127
 |-|-|-|
 | `POST /uploads` | anyone signed in | Checks and saves up to 200 games, in 2 MB, and reports on each |
 | `GET /uploads` | anyone signed in | Lists uploads, newest first. Pass `limit`, and a page's `next` as `from` |
-| `GET /uploads/:id` | anyone signed in | The same reports again |
+| `GET /uploads/:id` | anyone signed in | The same reports again, in the order of the games' ids |
 | `GET /uploads/:id/games/:game` | anyone signed in | One game's report, half innings, replayed figures and scorebook |
 | `DELETE /uploads/:id` | its scorer, or the statistician | Discards an upload, unless one of its games is the accepted version |
 | `POST /uploads/:id/accept` | the statistician | Accepts its sound games, and gives each game's outcome: `accepted`, `replaced`, `already_accepted`, `not_sound` or `superseded` |
@@ -68,6 +68,8 @@ Fielders may follow a batter's result, as in `G643`. A runner with no move stays
 A play:
 - It never leaves two runners on a base. Each runner stands where the line says, nobody else is on base, and the outs and runs are those that it gives.
 - A half inning takes no play after three outs, and never has more than three.
+- If a run scores on the play that ends a half inning, someone behind that runner was put out.
+- With two outs, no run scores on a `K`, `G`, `F`, `L` or `P` that retires the batter, or on a batted ball's force out that isn't marked `(TAG)`.
 - A pinch runner takes the base of the player whom he replaces, and nothing else in the half inning changes.
 - A finished turn is credited to its batter, and a run to the runner who scored it.
 
@@ -77,11 +79,12 @@ A game that replays to its last line:
 - The same is true of the players' figures, which the seasons are built from. A team's `PA` and `R`, and its opponents' `BF`, `R` and `OUTS`, add up to its half innings. Each player's `PA` is the number of lines that finish a turn of his.
 - Unless it's marked `called`, it was played to its end: it has a winner, and the loser had three outs for each scheduled inning. No game takes a play after its end.
 
-A game is sound exactly when its own scorebook replays to the last line, everyone in its box score played, each printed figure equals the replay's, and the box score leaves out nobody whom NOTES.md says it needs.
+A game is sound exactly when its own scorebook replays to the last line, everyone with a batting line played, everyone with a pitching line pitched, each printed figure equals the replay's, and the box score leaves out nobody whom NOTES.md says it needs.
 
 No route, including any that's added later:
 - accepts a game that isn't sound, or in another season than its own
-- replaces a game's accepted version with an earlier upload's
+- replaces a game's accepted version with an earlier upload's, unless it's withdrawn first
+- adds a game to an existing upload, or removes one from it
 - edits an uploaded game, saves it under another game's id, or discards the version that's accepted
 - lets a scorer change which games are accepted, or discard another's upload
 
@@ -92,6 +95,7 @@ A season's reply lists just its accepted games, each once. Every figure in it is
 ### Where the proofs stop
 - They begin with a line that has been read, and end with the reply's value. Reading the code and the JSON, and writing the JSON, are only tested.
 - The claims on a pinch runner, and on who gets a run, are about one step. That the replay gives those steps the right players is only tested.
+- The rules about a run on the third out take the half inning's word for where each out was made, and how it's marked. That those are the line's is only tested.
 - The proofs take the server library's word for how its tables behave and who is signed in.
 - They're about calls that return, so they don't rule out a panic.
 - A stored game keeps the findings that it got when it was uploaded, so the proofs about games are about the version of the program that checked it.
@@ -100,10 +104,10 @@ A season's reply lists just its accepted games, each once. Every figure in it is
 A change that would take a scorer's uploads past 20,000 games or 200 MB is refused. The rules about routes above are checked on every change too.
 
 ### Only tested
-- The batting order and substitutions, whether a result fits its moves, when a run counts, that possible plays aren't refused, and which line is reported as the first impossible one.
+- The batting order and substitutions, whether a result fits its moves, the other rules on when a run counts, that possible plays aren't refused, and which line is reported as the first impossible one.
 - Which pitcher is charged with what, and a player's columns other than `PA` and `R`.
 - A game's id and season, that an upload saves the games that were sent, that accepting an upload reaches all of its games, and the other replies.
 
-Hand-written cases cover those, and so do whole random games with pinch hitters, pinch runners, relievers and marks. A separate scorer, in src/baseball/model.tests, has to agree on each of their players' figures, and on which lines are impossible. It follows the same reading of the rules, and no real scorebook has been tried.
+Hand-written cases cover those, and so do whole random games with pinch hitters, pinch runners, relievers and marks. Every unmarked play is tried too, with any outs and runners. A separate scorer, in src/baseball/model.tests, has to agree on each of their players' figures, and on which lines are impossible. It follows the same reading of the rules, and no real scorebook has been tried.
 
 Other tests compare every column of two seasons with that scorer's sums while games are corrected, withdrawn and discarded, and put the server through races, crashes and disk faults.
