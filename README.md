@@ -69,7 +69,7 @@ A play:
 - It never leaves two runners on a base. Each runner stands where the line says, nobody else is on base, and the outs and runs are those that it gives.
 - A half inning takes no play after three outs, and never has more than three.
 - If a run scores on the play that ends a half inning, someone behind that runner was put out.
-- With two outs, no run scores on a `K`, `G`, `F`, `L` or `P` that retires the batter, or on a batted ball's force out that isn't marked `(TAG)`.
+- With two outs, no run scores on a `K`, `G`, `F`, `L` or `P` that keeps the batter from first, or on a batted ball's force out that isn't marked `(TAG)`.
 - A pinch runner takes the base of the player whom he replaces, and nothing else in the half inning changes.
 - A finished turn is credited to its batter, and a run to the runner who scored it.
 

@@ -136,7 +136,9 @@ test "every unmarked play in every situation is judged and scored as the model d
   set_time_limit(5m)
   start = drawn.situation(each(0..3), each("", "1", "2", "3", "12", "13", "23", "123"))
   var codes = BatterResult.all.map(it => (it.code, ""))
-  for result in ["", "K", "BB", "IBB"] { codes.extend(RunningEvent.all.map(it => (result, it.code))) }
+  for result in ["", "K", "BB", "IBB"] {
+    codes.extend(RunningEvent.all.map(it => (result, it.code)))
+  }
 
   var differing = List<Text>()
   for runs in drawn.every_set_of_runs([0] + start.model.bases.keys()) {
