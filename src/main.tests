@@ -266,6 +266,63 @@ test "a withdrawn game leaves the totals, and its upload can then be discarded" 
   })
 }
 
+const example: [u8] = embed "../examples/upload.json"
+
+// The README's example, in which Abreu has 2 hits.
+fn example_on(date: Str) -> Scorebook {
+  book = json.parse(example).at("games").item(0).decode<Scorebook>()
+  Scorebook { ..book, date: samples.date(date) }
+}
+
+// One of an AGU player's batting totals for 1985.
+fn total_of(client: TestClient, player: Str, column: Str) -> Int {
+  season = json.parse(client.get("/seasons/1985").body)
+  shown_figures(season.at("totals")).get(("AGU", player, "batting", column)) else 0
+}
+
+// Accepts one game by its own route, and returns the status with the outcome or the error's code.
+fn accept_game(head: TestClient, id: Str, game: Str) -> Text {
+  reply = head.post("/uploads/{id}/games/{game}/accept", "")
+  "{reply.status()} {reply.text_at(if reply.status() == 200 { "outcome" } else { "error" })}"
+}
+
+fn withdraw(head: TestClient, game: Str) {
+  expect head.delete("/seasons/1985/games/{game}").status() == 204
+}
+
+test "a withdrawn game comes back by its own route, and not with its upload" with scenarios {
+  with_server(() => {
+    (head, misdated) = (statistician(), "1985-11-20-AGU-LIC-1")
+    wrong = upload(head, [example_on("1985-11-20")]).text_at("id")
+    right = upload(head, [example_on("1985-11-02")]).text_at("id")
+    expect accept(head, wrong) == ["accepted"] and accept(head, right) == ["accepted"]
+    withdraw(head, misdated)
+    kill()
+    start([])
+
+    expect accept(head, wrong) == ["withdrawn"]
+    expect total_of(head, "abreu", "H") == 2
+
+    expect accept_game(head, wrong, misdated) == "200 accepted"
+    expect total_of(head, "abreu", "H") == 4
+    expect accept(head, wrong) == ["already_accepted"]
+  })
+}
+
+test "a withdrawal covers the earlier versions, and outlasts its upload" with scenarios {
+  with_server(() => {
+    head = statistician()
+    ids = List.filled_by(3, _ => upload(head, [example_on("1985-11-02")]).text_at("id"))
+    expect accept(head, ids[0]) == ["accepted"] and accept(head, ids[1]) == ["replaced"]
+    withdraw(head, first_game)
+    expect head.delete("/uploads/{ids[1]}").status() == 204
+
+    expect accept(head, ids[0]) == ["withdrawn"]
+    expect accept(head, ids[2]) == ["accepted"]
+    expect accept(head, ids[0]) == ["superseded"]
+  })
+}
+
 test "a correction wins, whichever acceptance comes first" with scenarios {
   with_server(() => {
     (head, ana) = (statistician(), scorer("ana"))
