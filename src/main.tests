@@ -162,6 +162,7 @@ test "uploads are listed in pages, with the newest first" with scenarios {
 // Accepts an upload, and returns the outcome for each of its games.
 fn accept(head: TestClient, id: Str) -> List<Text> {
   reply = head.post("/uploads/{id}/accept", "")
+  expect reply.status() == 200
   List.filled_by(reply.int_at("games.size"), index => reply.text_at("games.{index}.outcome"))
 }
 
@@ -382,6 +383,7 @@ type Pick = Int where 0 <= it <= 3
 type Action =
   | upload(Fixture, is_sound: Bool)
   | accept(Pick)
+  | accept_game(Pick)
   | withdraw(Fixture)
   | discard(Pick)
   | crash
@@ -394,6 +396,19 @@ data ModelUpload {
   figures: Figures,
   is_sound: Bool,
   is_discarded: Bool = false,
+  was_withdrawn: Bool = false,
+}
+
+// What accepting `uploads[index]` should give. `counted` is the upload whose version counts.
+fn model_outcome(uploads: [ModelUpload], index: Int, counted: Int?, is_whole: Bool) -> Text {
+  it = uploads[index]
+  if not it.is_sound { return "not_sound" }
+  if counted == index { return "already_accepted" }
+  if counted is some(other) and other > index { return "superseded" }
+
+  since = uploads[index..].filter(later => later.fixture == it.fixture)
+  if is_whole and since.any(version => version.was_withdrawn) { return "withdrawn" }
+  if counted is none { "accepted" } else { "replaced" }
 }
 
 fn upload_drawn(client: TestClient, fixture: Fixture, seed: u32, is_sound: Bool) -> ModelUpload {
@@ -464,21 +479,35 @@ test "the seasons agree with a plain list of accepted games" (seed: u32, actions
       :upload(:opener, true),
       :upload(:next_opener, true),
     ]
-    for step, action in start_with + actions {
+
+    // Few drawn runs would try an upload after its game was withdrawn, so each ends by doing that.
+    end_with =
+      Fixture.all.map(it => Action.withdraw(it)) + [:accept(3), :accept(2), :accept(1), :accept(0)]
+    for step, action in start_with + actions + end_with {
       match action {
         :upload(fixture, is_sound) =>
           uploads.push(upload_drawn(head, fixture, seed +% u32(step), is_sound))
-        :accept(pick) => {
+        :accept(pick) | :accept_game(pick) => {
           index = uploads.size - 1 - pick
           it = uploads[index]
-          status = head.post("/uploads/{it.id}/accept", "").status()
-          expect status == if it.is_discarded { 404 } else { 200 }
-          if it.is_sound and not it.is_discarded {
-            counted[it.fixture] = max(index, counted.get(it.fixture) else index)
+          is_whole = action is :accept(_)
+          outcome = model_outcome(uploads, index, counted.get(it.fixture), is_whole)
+          counts = outcome is "accepted" | "replaced" | "already_accepted"
+          if it.is_discarded {
+            path = if is_whole { "accept" } else { "games/{it.fixture.id}/accept" }
+            expect head.post("/uploads/{it.id}/{path}", "").status() == 404
+          } else if is_whole {
+            expect accept(head, it.id) == [outcome]
+          } else {
+            status = if counts { 200 } else { 409 }
+            expect accept_game(head, it.id, it.fixture.id) == "{status} {outcome}"
           }
+
+          if counts and not it.is_discarded { counted[it.fixture] = index }
         }
         :withdraw(fixture) => {
           status = head.delete("/seasons/{fixture.season}/games/{fixture.id}").status()
+          if counted.get(fixture) is some(index) { uploads[index].was_withdrawn = true }
           expect status == if counted.swap_remove(fixture) is none { 404 } else { 204 }
         }
         :discard(pick) => {
