@@ -29,8 +29,8 @@ That makes the head statistician's account. It listens on `HOST` and `PORT` (127
 | `GET /uploads/:id` | anyone signed in | The same reports again, in the order of the games' ids |
 | `GET /uploads/:id/games/:game` | anyone signed in | One game's report, half innings, replayed figures and scorebook |
 | `DELETE /uploads/:id` | its scorer, or the statistician | Discards an upload, unless one of its games is the accepted version |
-| `POST /uploads/:id/accept` | the statistician | Accepts its sound games, and gives each game's outcome: `accepted`, `replaced`, `already_accepted`, `not_sound` or `superseded` |
-| `POST /uploads/:id/games/:game/accept` | the statistician | Accepts one game. The last two outcomes get 409 |
+| `POST /uploads/:id/accept` | the statistician | Accepts its sound games, and gives each game's outcome: `accepted`, `replaced`, `already_accepted`, `not_sound`, `superseded` or `withdrawn` |
+| `POST /uploads/:id/games/:game/accept` | the statistician | Accepts one game, even a withdrawn one. `not_sound` and `superseded` get 409 |
 | `GET /seasons`, `GET /seasons/:year` | anyone signed in | The seasons, or one season's accepted games and players' totals. 1985 is July 1985 to June 1986 |
 | `DELETE /seasons/:year/games/:game` | the statistician | Withdraws an accepted game |
 | `POST /scorers`, `GET /scorers`, `DELETE /scorers/:id` | the statistician | Adds, lists and disables scorers |
@@ -47,6 +47,9 @@ Each team has a code in capitals, a `lineup` of nine, a starting `pitcher` and a
 - `pitching` may be left out. It needs `OUTS` (25 for 8⅓ innings), and may have `G BF H R ER HR BB SO HBP WP BK`.
 
 A game's `verdict` is `sound`, `impossible_play` (with the line, counted from 1, and the reason) or `totals_disagree` (with each disagreement).
+
+## Withdrawn games
+Accepting a whole upload passes over a game, as `withdrawn`, if that version or a later upload's has ever been withdrawn, even if that upload has been discarded. A still later upload's version is accepted as usual. To bring back a withdrawn version, accept it by its own route. Releases from before this rule kept no record of their withdrawals, so those games aren't passed over.
 
 ## The code for a line
 A play is the half inning, the batter, the result and the runners' moves. `T3 pena S8 2-H 1X3` says that in the top of the third, Peña singled to center, the runner on second scored, and the one on first was out at third.

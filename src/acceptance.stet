@@ -12,7 +12,10 @@ pub fn add_routes(edit router: http.Router<Text>) {
 }
 
 // `superseded` means that a later upload's version of the game is already accepted.
-type Outcome = accepted | replaced | already_accepted | not_sound | superseded
+type Outcome = accepted | replaced | already_accepted | not_sound | superseded | withdrawn
+
+// What the head statistician asked to accept. Only naming a game brings back a withdrawn version.
+type Scope = whole_upload | one_game
 
 data GameOutcome is Json { game: Text, outcome: Outcome }
 data Outcomes is Json { games: List<GameOutcome> }
@@ -21,35 +24,50 @@ data Outcomes is Json { games: List<GameOutcome> }
 fn accept_upload(caller: Staff<Text>, request: Request, id: Str) -> Response {
   database.write(request, caller, (state, tx) => {
     if not state.uploads.has(id) { fail error.not_found() }
-
-    var games = List<GameOutcome>()
-    for (_, game) in state.versions.all().under(id).keys() {
-      games.push(GameOutcome { game, outcome: accept(edit state, id, game, tx.now) })
-    }
-
-    http.json_of(200, Outcomes { games })
+    http.json_of(200, Outcomes { games: accept_all(edit state, id, tx.now) })
   })
+}
+
+fn accept_all(edit state: State, upload: Str, now: Moment) -> List<GameOutcome> {
+  // It never brings back a withdrawn version of a game, or an earlier one.
+  claim every season: Int, game: Text {
+    if (old state).withdrawn.row(game) is some(latest) and upload <= latest {
+      state.accepted.row((season, game)) == (old state).accepted.row((season, game))
+    }
+  }
+
+  var games = List<GameOutcome>()
+  for (_, game) in state.versions.all().under(upload).keys() {
+    games.push(GameOutcome { game, outcome: accept(edit state, upload, game, :whole_upload, now) })
+  }
+
+  games
 }
 
 fn accept_game(caller: Staff<Text>, request: Request, id: Str, game: Str) -> Response {
   database.write(request, caller, (state, tx) => {
-    outcome = accept(edit state, id, game, tx.now)
+    outcome = accept(edit state, id, game, :one_game, tx.now)
     match outcome {
       :accepted | :replaced | :already_accepted => http.json_of(200, GameOutcome { game, outcome })
       :not_sound => fail error.conflict("the game isn't sound", code: "not_sound")
       :superseded => fail error.conflict("a later version is accepted", code: "superseded")
+      :withdrawn => panic("only a whole upload passes over a withdrawn game")
     }
   })
 }
 
-fn accept(edit state: State, upload: Str, game: Str, now: Moment) -> Outcome {
+fn accept(edit state: State, upload: Str, game: Str, scope: Scope, now: Moment) -> Outcome {
   // The store's rules would hold if this refused everything. So a sound version does count
-  // afterward, unless a later one already did, and no other game is touched.
+  // afterward, unless a later one already did or it's passed over, and no other game is touched.
   claim match (old state).versions.row((upload, game)) {
     none => fails
     some(version) => {
       (before, key) = (old state.accepted, (version.book.season(), game))
-      should_count = version.is_sound() and (before.row(key)?.upload else upload) <= upload
+      should_count = version.is_sound() and match before.row(key) {
+        some(current) if current.upload >= upload => current.upload == upload
+        else => scope == :one_game or not (old state).was_withdrawn(upload, game)
+      }
+
       succeeds
         and (result is :accepted | :replaced | :already_accepted) == should_count
         and state.accepted.differs_only_at(before, key)
@@ -71,6 +89,8 @@ fn accept(edit state: State, upload: Str, game: Str, now: Moment) -> Outcome {
     if acceptance.upload > upload { return :superseded }
   }
 
+  if scope == :whole_upload and state.was_withdrawn(upload, game) { return :withdrawn }
+
   state.accepted.put(key, Acceptance { upload, accepted_at: now })
   if current is none { :accepted } else { :replaced }
 }
@@ -79,8 +99,9 @@ fn accept(edit state: State, upload: Str, game: Str, now: Moment) -> Outcome {
 // id and so can't replace it.
 fn withdraw(caller: Staff<Text>, request: Request, season: Int, game: Str) -> Response {
   database.write(request, caller, (state, _) => {
-    if not state.accepted.has((season, game)) { fail error.not_found() }
+    upload = error.found(state.accepted.get((season, game))).upload
     state.accepted.remove((season, game))
+    if not state.was_withdrawn(upload, game) { state.withdrawn.put(game, upload) }
     http.empty(204)
   })
 }

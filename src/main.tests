@@ -324,6 +324,49 @@ test "a withdrawal covers the earlier versions, and outlasts its upload" with sc
   })
 }
 
+test "withdrawing an earlier version leaves a later one withdrawn" with scenarios {
+  with_server(() => {
+    head = statistician()
+    ids = ["pena", "alou"].map(hero => upload(head, [samples.short_game(hero)]).text_at("id"))
+    for id in reverse ids {
+      expect accept_game(head, id, first_game) == "200 accepted"
+      withdraw(head, first_game)
+    }
+
+    expect accept(head, ids[1]) == ["withdrawn"]
+    expect accept_game(head, ids[0], first_game) == "200 accepted"
+    expect accept(head, ids[1]) == ["withdrawn"]
+    expect home_runs(head, 1985) == ["pena 1"]
+  })
+}
+
+test "a withdrawal doesn't cover a later upload after the clock is set back" with scenarios {
+  with_server(() => {
+    first = upload(statistician(), [samples.short_game()]).text_at("id")
+    _ = accept(statistician(), first)
+    withdraw(statistician(), first_game)
+    expect statistician().delete("/uploads/{first}").status() == 204
+    kill()
+    move_clock(-24h)
+    start([])
+
+    head = statistician()
+    expect accept(head, upload(head, [samples.short_game("pena")]).text_at("id")) == ["accepted"]
+  })
+}
+
+test "a game stays out if it's withdrawn while its upload is accepted again" with scenarios {
+  with_server(() => {
+    head = statistician()
+    id = upload(head, [game_on("1985-11-02", "pena"), game_on("1985-11-03", "alou")]).text_at("id")
+    expect accept_game(head, id, first_game) == "200 accepted"
+    (outcomes, _) =
+      simulate(only: [], () => tasks.all(() => accept(head, id), () => withdraw(head, first_game)))
+    expect outcomes is ["already_accepted" | "withdrawn", "accepted"]
+    expect home_runs(head, 1985) == ["alou 1"]
+  })
+}
+
 test "a correction wins, whichever acceptance comes first" with scenarios {
   with_server(() => {
     (head, ana) = (statistician(), scorer("ana"))

@@ -34,6 +34,8 @@ pub type State {
   pub versions: store.Table<(Text, Text), CheckedGame> = store.Table(),
   // By season and game id, so that one version of a game counts at most.
   pub accepted: store.Table<(Int, Text), Acceptance> = store.Table(),
+  // By game id, the latest upload whose version was ever withdrawn. That upload may be gone.
+  pub withdrawn: store.Table<Text, Text> = store.Table(),
 }
 
 pub State is store.Tables
@@ -41,6 +43,11 @@ pub State is store.Tables
 // Whether this upload's version of the game is the one that counts.
 pub fn State.is_accepted(self, upload: Str, game: Str, version: CheckedGame) -> Bool {
   @accepted.get((version.book.season(), game))?.upload == upload
+}
+
+// Whether this upload's version of the game, or a later upload's, has ever been withdrawn.
+pub fn State.was_withdrawn(self, upload: Str, game: Str) -> Bool {
+  @withdrawn.get(game) is some(latest) and upload <= latest
 }
 
 // The rules each look at one change. This is what they add up to, and what the totals rely on:
@@ -64,7 +71,7 @@ pub State is saved_state.Stored {
 
   fn rules(before: State, after: State, edit tx: Tx) {
     // A new table won't compile until it's listed here.
-    State { uploads, versions, accepted } = after
+    State { uploads, versions, accepted, withdrawn } = after
 
     is_unedited = versions.all_changes(before.versions, (_, was, now) => was is none or now is none)
     kept_unedited = tx.keeps_rule("an uploaded game is never edited", is_unedited)
@@ -102,6 +109,22 @@ pub State is saved_state.Stored {
 
     kept_only_later = tx.keeps_rule("a game is replaced only by a later upload", only_later)
     proved require kept_only_later
+
+    is_recorded = accepted.all_changes(before.accepted, ((_, game), was, now) => {
+      (some(acceptance), none) = (was, now) else return true
+      after.was_withdrawn(acceptance.upload, game)
+    })
+
+    kept_recorded = tx.keeps_rule("a withdrawal is recorded", is_recorded)
+    proved require kept_recorded
+
+    is_remembered = withdrawn.all_changes(before.withdrawn, (game, was, _) => {
+      upload = was else return true
+      after.was_withdrawn(upload, game)
+    })
+
+    kept_remembered = tx.keeps_rule("a withdrawal is never forgotten", is_remembered)
+    proved require kept_remembered
 
     keeps_accepted = versions.all_changes(before.versions, ((upload, game), was, _) => {
       version = was else return true

@@ -40,14 +40,15 @@ fn accept(edit state: State, upload: Str, season: Int = 1985) {
   state.accepted.put((season, game_id), Acceptance { upload, accepted_at: Moment.epoch() })
 }
 
+fn withdraw(edit state: State, recorded_upload: Str) {
+  state.accepted.remove((1985, game_id))
+  state.withdrawn.put(game_id, recorded_upload)
+}
+
 test "only the head statistician changes which games are accepted" {
   expect is_allowed(with_accepted_game(), state => accept(edit state, "u3"))
   expect not is_allowed(with_accepted_game(), state => accept(edit state, "u3"), role: 0)
-  expect not is_allowed(
-    with_accepted_game(),
-    state => state.accepted.remove((1985, game_id)),
-    role: 0,
-  )
+  expect not is_allowed(with_accepted_game(), state => withdraw(edit state, "u2"), role: 0)
 }
 
 test "an accepted game is sound, and in its own season" {
@@ -57,6 +58,20 @@ test "an accepted game is sound, and in its own season" {
 
 test "a game is replaced only by a later upload" {
   expect not is_allowed(with_accepted_game(), state => accept(edit state, "u1"))
+}
+
+test "a withdrawal is recorded" {
+  expect is_allowed(with_accepted_game(), state => withdraw(edit state, "u2"))
+  expect not is_allowed(with_accepted_game(), state => withdraw(edit state, "u1"))
+  expect not is_allowed(with_accepted_game(), state => state.accepted.remove((1985, game_id)))
+}
+
+test "a withdrawal is never forgotten" {
+  var before = State {}
+  before.withdrawn.put(game_id, "u2")
+  expect is_allowed(before, state => state.withdrawn.put(game_id, "u3"))
+  expect not is_allowed(before, state => state.withdrawn.put(game_id, "u1"))
+  expect not is_allowed(before, state => state.withdrawn.remove(game_id))
 }
 
 test "an accepted version is never discarded" {
