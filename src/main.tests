@@ -9,13 +9,9 @@ import ./baseball/model { Figures, Half }
 import ./baseball/samples
 import ./baseball/scorebook { Scorebook }
 
-fn with_server(scene: fn()) {
-  scenarios.run(
-    main,
-    settings: ["STATISTICIAN_NAME=head", "STATISTICIAN_PASSWORD=head password"],
-    scene,
-  )
-}
+const head_settings: [Str] = ["STATISTICIAN_NAME=head", "STATISTICIAN_PASSWORD=head password"]
+
+fn with_server(scene: fn()) { scenarios.run(main, settings: head_settings, scene) }
 
 fn credentials(name: Str) -> Text {
   json.object().put("name", name).put("password", "{name} password").finish()
@@ -364,6 +360,94 @@ test "a game stays out if it's withdrawn while its upload is accepted again" wit
       simulate(only: [], () => tasks.all(() => accept(head, id), () => withdraw(head, first_game)))
     expect outcomes is ["already_accepted" | "withdrawn", "accepted"]
     expect home_runs(head, 1985) == ["alou 1"]
+  })
+}
+
+// What commit 6cbea19 saved, by its own scoring rules. fixtures/make_old_data.py lists the games.
+const old_data = embed "../fixtures/old_data/"
+
+// Its uploads, from the oldest, and the game that each is there for.
+table OldUpload | game: Str {
+  late_run      | "1985-11-01-AGU-LIC-1"
+  lost_steal    | "1985-11-05-AGU-LIC-1"
+  refused_steal | "1985-11-06-AGU-LIC-1"
+  misdated      | "2985-11-02-AGU-LIC-1"
+}
+
+fn after_upgrade(scene: fn()) {
+  paths = old_data.map(file => "data/{file.0}")
+  var files = List<(Str, [u8])>()
+  for index, path in paths { files.push((path, old_data[index].1)) }
+  scenarios.run(main, settings: head_settings, files: files, scene)
+}
+
+fn OldUpload.id(self, client: TestClient) -> Text {
+  uploads = client.get("/uploads")
+  uploads.text_at("uploads.{uploads.int_at("uploads.size") - 1 - Int(self)}.id")
+}
+
+fn OldUpload.details(self, client: TestClient) -> Reply {
+  client.get("/uploads/{@id(client)}/games/{@game}")
+}
+
+fn OldUpload.upload_again(self, client: TestClient) -> Reply {
+  upload(client, [json.decode<Scorebook>(@details(client).json_at("scorebook"))])
+}
+
+test "a game that was sound only by the old rules can't be accepted" with scenarios {
+  after_upgrade(() => {
+    (head, stored) = (statistician(), OldUpload.late_run)
+    id = stored.id(head)
+    expect accept_game(head, id, stored.game) == "409 outdated"
+    expect accept(head, id) == ["outdated", "accepted"]
+
+    shown = head.get("/uploads/{id}")
+    expect shown.text_at("games.0.verdict") == "sound"
+    expect shown.json_at("games.0.outdated") == "true"
+    expect shown.json_at("games.0.score") == `{"AGU":1,"LIC":0}`
+    expect shown.text_at("games.1.verdict") == "sound"
+    expect shown.json_at("games.1.outdated") == "false"
+    expect stored.details(head).json_at("report") == shown.json_at("games.0")
+
+    again = stored.upload_again(head)
+    expect again.text_at("games.0.verdict") == "impossible_play"
+    expect again.int_at("games.0.impossible_play.line") == 5
+    expect again.json_at("games.0.outdated") == "false"
+  })
+}
+
+test "an accepted game counts with its old figures until it's replaced" with scenarios {
+  after_upgrade(() => {
+    (head, stored) = (statistician(), OldUpload.lost_steal)
+    expect head.get("/seasons/1985").json_at("games.0.outdated") == "true"
+    expect total_of(head, "a2", "R") == 1 and total_of(head, "a2", "SB") == 0
+    expect accept(head, stored.id(head)) == ["already_accepted"]
+    expect accept_game(head, stored.id(head), stored.game) == "200 already_accepted"
+
+    expect accept(head, stored.upload_again(head).text_at("id")) == ["replaced"]
+    expect head.get("/seasons/1985").json_at("games.0.outdated") == "false"
+    expect total_of(head, "a2", "SB") == 1
+    expect accept(head, stored.id(head)) == ["superseded"]
+  })
+}
+
+test "an outdated game can be withdrawn, and then neither route brings it back" with scenarios {
+  after_upgrade(() => {
+    (head, stored) = (statistician(), OldUpload.lost_steal)
+    withdraw(head, stored.game)
+    expect accept(head, stored.id(head)) == ["withdrawn"]
+    expect accept_game(head, stored.id(head), stored.game) == "409 outdated"
+    expect head.get("/seasons/1985").int_at("totals.size") == 0
+  })
+}
+
+test "a game that only the old rules refused has to be uploaded again" with scenarios {
+  after_upgrade(() => {
+    (head, stored) = (statistician(), OldUpload.refused_steal)
+    expect stored.details(head).text_at("report.verdict") == "impossible_play"
+    expect stored.details(head).json_at("report.outdated") == "true"
+    expect accept(head, stored.id(head)) == ["not_sound"]
+    expect stored.upload_again(head).text_at("games.0.verdict") == "sound"
   })
 }
 
