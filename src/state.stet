@@ -64,6 +64,19 @@ pub spec fn State.has_accepted_games(self) -> Bool {
 
 pub proof fn new_state_has_accepted_games() { claim State {}.has_accepted_games() }
 
+// Whatever has been accepted since `before` is sound by this program's rules, with the figures that
+// they give, whichever release stored it.
+spec fn State.accepts_by_current_rules(self, before: State) -> Bool {
+  every season: Int, game: Text {
+    if @accepted.row((season, game)) is some(acceptance)
+        and before.accepted.row((season, game)) != acceptance {
+      @versions.row((acceptance.upload, game)) is some(version)
+        and checked_game.check(version.book).is_sound()
+        and version.agrees_with(checked_game.check(version.book))
+    }
+  }
+}
+
 pub const database = saved_state.Database<State>.new()
 
 pub State is saved_state.Stored {
@@ -169,6 +182,9 @@ pub State is saved_state.Stored {
 
     if not tx.skips_proof {
       proved require if before.has_accepted_games() { after.has_accepted_games() }
+
+      // This isn't also guarded, since that would replay each game again while other writers wait.
+      proved require after.accepts_by_current_rules(before)
     }
   }
 }

@@ -1,9 +1,11 @@
-// A scorebook together with what its replay found. Only `check` can make one.
+// A scorebook together with what its replay found. Only `check` can make one, but for a stored game
+// that may have been an older release's `check`.
 import server/store
 import ./box_score { Disagreement }
 import ./game_facts
 import ./replay { ImpossiblePlay, Replay }
 import ./scorebook { Scorebook }
+import ./tally { Player, Stat }
 
 // There are no figures to compare unless the replay reaches the end.
 pub type Findings = impossible(ImpossiblePlay) | replayed(Replay, List<Disagreement>)
@@ -43,4 +45,16 @@ pub fn check(take book: Scorebook) -> CheckedGame {
 
 pub fn CheckedGame.is_sound(self) -> Bool {
   @findings is :replayed(_, disagreements) and disagreements.is_empty()
+}
+
+// Whether two checks gave the same verdict, and gave every player the same figures.
+pub spec fn CheckedGame.agrees_with(self, other: CheckedGame) -> Bool {
+  match (@findings, other.findings) {
+    (:impossible(_), :impossible(_)) => true
+    (:replayed(ours, _), :replayed(theirs, _)) => @is_sound() == other.is_sound()
+      and every player: Player, stat: Stat {
+        ours.tally.count(player, stat) == theirs.tally.count(player, stat)
+      }
+    else => false
+  }
 }
