@@ -1,7 +1,6 @@
 # Notes
 
 ## Open questions
-- When a scoring rule is mended, should the stored games be scored again? Today they aren't, so a game that was sound when it was uploaded stays in the totals, or can still be accepted, even if one of its plays is now impossible. Scoring them again would change the totals without the head statistician's say.
 - Should the head statistician be warned before a doubtful acceptance? Today a doubleheader's second game replaces the first if its `number` was left out, a `called` game of one turn can replace a whole one, and any date is taken, even in 2985.
 - Should the scorer's choice of result be checked further? Today these count as written, though the official rules would usually score them otherwise: a hit with a force out (`S 1X2`), a sacrifice or a double steal that costs a runner (`SH 1-2 2X3`, `SB 1-2 2X3`), and a fly that scores a run but isn't an `SF`. And `FC BX1` means that the batter reached first before he was tagged, so a run on it counts even with two outs.
 - Should the head statistician be able to reset a scorer's password, or enable her again? Today she needs a new account, under another name.
@@ -14,8 +13,8 @@
 1. No accepted play leaves two runners on a base.
 2. No accepted play continues a half inning after three outs.
 3. Every batter who finishes a turn is accounted for as out, scored or left on base.
-4. Season totals always equal the sum of the accepted games.
-5. A game is accepted only if all of its plays are possible and its box score agrees with them.
+4. Season totals always equal the sum of the accepted games, and change only when the head statistician accepts or withdraws one.
+5. At the moment when a game is accepted, all of its plays are possible and its box score agrees with them by the running program's rules, and it has the figures that those rules give.
 6. A corrected game replaces its earlier version. It's never counted twice, and the earlier version never displaces it.
 7. Only the head statistician changes which games are accepted.
 8. Accepting a whole upload never brings back a withdrawn version of a game, or an earlier one.
@@ -41,5 +40,4 @@
 - An `(E)` or an out applies to the last base of a move. So `SB 1-3(E)` and `SB 1X3` are each a steal of second, and `SB 1-2(E)` is no steal.
 - On a `CS` with nobody out, the first runner who is marked `(E)` is the one caught stealing.
 - A game's year makes no difference to its scoring. So an `SF` is never an at-bat.
-- A game is scored once, when it's uploaded. If a scoring rule changes, it keeps its figures and its verdict until it's uploaded again.
 - A scorer's uploads hold at most 20,000 games, and 200 MB of scorebooks. A disabled scorer's uploads stay.

@@ -29,8 +29,8 @@ That makes the head statistician's account. It listens on `HOST` and `PORT` (127
 | `GET /uploads/:id` | anyone signed in | The same reports again, in the order of the games' ids |
 | `GET /uploads/:id/games/:game` | anyone signed in | One game's report, half innings, replayed figures and scorebook |
 | `DELETE /uploads/:id` | its scorer, or the statistician | Discards an upload, unless one of its games is the accepted version |
-| `POST /uploads/:id/accept` | the statistician | Accepts its sound games, and gives each game's outcome: `accepted`, `replaced`, `already_accepted`, `not_sound`, `superseded` or `withdrawn` |
-| `POST /uploads/:id/games/:game/accept` | the statistician | Accepts one game, even a withdrawn one. `not_sound` and `superseded` get 409 |
+| `POST /uploads/:id/accept` | the statistician | Accepts its sound games, and gives each game's outcome: `accepted`, `replaced`, `already_accepted`, `not_sound`, `superseded`, `withdrawn` or `outdated`. If several of the last five apply, it gives the first |
+| `POST /uploads/:id/games/:game/accept` | the statistician | Accepts one game, even a withdrawn one. `not_sound`, `superseded` and `outdated` get 409 |
 | `GET /seasons`, `GET /seasons/:year` | anyone signed in | The seasons, or one season's accepted games and players' totals. 1985 is July 1985 to June 1986 |
 | `DELETE /seasons/:year/games/:game` | the statistician | Withdraws an accepted game |
 | `POST /scorers`, `GET /scorers`, `DELETE /scorers/:id` | the statistician | Adds, lists and disables scorers |
@@ -50,6 +50,13 @@ A game's `verdict` is `sound`, `impossible_play` (with the line, counted from 1,
 
 ## Withdrawn games
 Accepting a whole upload passes over a game, as `withdrawn`, if that version or a later upload's has ever been withdrawn, even if that upload has been discarded. A still later upload's version is accepted as usual. To bring back a withdrawn version, accept it by its own route. Releases from before this rule kept no record of their withdrawals, so those games aren't passed over.
+
+## Outdated games
+A game keeps the verdict and figures that it got when it was uploaded. It's *outdated* if the running program's rules would give it another verdict, or give any player another figure. Another line or reason for the same verdict isn't enough. Each game's report, and each entry in a season's `games`, has `outdated`, true or false.
+
+An outdated game can't be accepted, so upload it again. One that's already accepted keeps counting with its stored figures until it's replaced or withdrawn, so an upgrade never changes the totals. After one, look through each season's `games`.
+
+Each read replays the games that it reports on. A season of 300 ordinary games takes about 20 ms.
 
 ## The code for a line
 A play is the half inning, the batter, the result and the runners' moves. `T3 pena S8 2-H 1X3` says that in the top of the third, Peña singled to center, the runner on second scored, and the one on first was out at third.

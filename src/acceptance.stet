@@ -12,7 +12,14 @@ pub fn add_routes(edit router: http.Router<Text>) {
 }
 
 // `superseded` means that a later upload's version of the game is already accepted.
-type Outcome = accepted | replaced | already_accepted | not_sound | superseded | withdrawn
+type Outcome =
+  | accepted
+  | replaced
+  | already_accepted
+  | not_sound
+  | superseded
+  | withdrawn
+  | outdated
 
 // What the head statistician asked to accept. Only naming a game brings back a withdrawn version.
 type Scope = whole_upload | one_game
@@ -51,6 +58,8 @@ fn accept_game(caller: Staff<Text>, request: Request, id: Str, game: Str) -> Res
       :accepted | :replaced | :already_accepted => http.json_of(200, GameOutcome { game, outcome })
       :not_sound => fail error.conflict("the game isn't sound", code: "not_sound")
       :superseded => fail error.conflict("a later version is accepted", code: "superseded")
+      :outdated =>
+        fail error.conflict("the scoring has changed, so upload it again", code: "outdated")
       :withdrawn => panic("only a whole upload passes over a withdrawn game")
     }
   })
@@ -58,14 +67,16 @@ fn accept_game(caller: Staff<Text>, request: Request, id: Str, game: Str) -> Res
 
 fn accept(edit state: State, upload: Str, game: Str, scope: Scope, now: Moment) -> Outcome {
   // The store's rules would hold if this refused everything. So a sound version does count
-  // afterward, unless a later one already did or it's passed over, and no other game is touched.
+  // afterward, unless a later one already did or it's withdrawn or outdated, and no other game is
+  // touched.
   claim match (old state).versions.row((upload, game)) {
     none => fails
     some(version) => {
       (before, key) = (old state.accepted, (version.book.season(), game))
       should_count = version.is_sound() and match before.row(key) {
         some(current) if current.upload >= upload => current.upload == upload
-        else => scope == :one_game or not (old state).was_withdrawn(upload, game)
+        else => (scope == :one_game or not (old state).was_withdrawn(upload, game))
+          and not version.is_outdated()
       }
 
       succeeds
@@ -90,6 +101,7 @@ fn accept(edit state: State, upload: Str, game: Str, scope: Scope, now: Moment) 
   }
 
   if scope == :whole_upload and state.was_withdrawn(upload, game) { return :withdrawn }
+  if version.is_outdated() { return :outdated }
 
   state.accepted.put(key, Acceptance { upload, accepted_at: now })
   if current is none { :accepted } else { :replaced }

@@ -28,6 +28,7 @@ pub data DisagreementReport {
 pub data GameReport {
   game: Text,
   verdict: Verdict,
+  outdated: Bool,  // The other fields are as they were stored.
   impossible_play: PlayReport? = none,
   score: Map<Text, Int>? = none,  // by team, with the visitors first
   disagreements: List<DisagreementReport> = [],
@@ -35,12 +36,18 @@ pub data GameReport {
 
 pub GameReport is Json
 
-pub fn game_report(checked: CheckedGame) -> GameReport {
+pub fn game_report(checked: CheckedGame) -> GameReport { report_of(checked, checked.is_outdated()) }
+
+// For a game that has just been checked, which needn't be replayed again.
+pub fn new_game_report(checked: CheckedGame) -> GameReport { report_of(checked, outdated: false) }
+
+fn report_of(checked: CheckedGame, outdated: Bool) -> GameReport {
   book = checked.book
   match checked.findings {
     :impossible(play) => GameReport {
       game: book.game_id(),
       verdict: :impossible_play,
+      outdated,
       impossible_play: PlayReport {
         line: play.line,
         text: book.plays.get(play.line - 1),
@@ -51,6 +58,7 @@ pub fn game_report(checked: CheckedGame) -> GameReport {
     :replayed(played, disagreements) => GameReport {
       game: book.game_id(),
       verdict: if checked.is_sound() { :sound } else { :totals_disagree },
+      outdated,
       score: Map.of_pairs([
         (book.visitor.team, replay.runs_of(replay.visitor, played.halves)),
         (book.home.team, replay.runs_of(replay.home, played.halves)),

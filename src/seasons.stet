@@ -23,7 +23,7 @@ fn list(_: SignedIn<Text>, request: Request) -> SeasonsReply {
   })
 }
 
-data AcceptedGame { game: Text, upload: Text, accepted_at: Moment }
+data AcceptedGame { game: Text, upload: Text, accepted_at: Moment, outdated: Bool }
 data SeasonReply is Json { season: Int, games: List<AcceptedGame>, totals: List<PlayerReport> }
 
 // The games and the totals come from one read, so they always match.
@@ -47,6 +47,11 @@ fn season_reply(state: State, season: Int) -> SeasonReply {
 
   claim result.games.all_distinct(listed => listed.game)
 
+  claim every listed in result.games {
+    state.versions.row((listed.upload, listed.game)) is some(version)
+      and listed.outdated == version.is_outdated()
+  }
+
   // Every figure that's shown is the sum of those games.
   claim every line in result.totals {
     every stat: Stat {
@@ -69,7 +74,9 @@ fn season_reply(state: State, season: Int) -> SeasonReply {
   prove rows.all_distinct(row => row.0)
   prove rows.all_distinct(row => row.0.1)
   games = rows.map((((_, game), acceptance)) => {
-    AcceptedGame { game, upload: acceptance.upload, accepted_at: acceptance.accepted_at }
+    outdated = state.versions.read((acceptance.upload, game), version => version.is_outdated())
+      else panic("an accepted game is kept")
+    AcceptedGame { game, upload: acceptance.upload, accepted_at: acceptance.accepted_at, outdated }
   })
 
   SeasonReply { season, games, totals: reports.player_reports(totals.season_totals(state, season)) }

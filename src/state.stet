@@ -71,8 +71,9 @@ spec fn State.accepts_by_current_rules(self, before: State) -> Bool {
     if @accepted.row((season, game)) is some(acceptance)
         and before.accepted.row((season, game)) != acceptance {
       @versions.row((acceptance.upload, game)) is some(version)
-        and checked_game.check(version.book).is_sound()
-        and version.agrees_with(checked_game.check(version.book))
+        and if checked_game.check(version.book) returns today {
+          today.is_sound() and version.agrees_with(today)
+        }
     }
   }
 }

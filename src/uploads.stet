@@ -41,7 +41,7 @@ fn create(caller: SignedIn<Text>, request: Request, new: NewUpload) -> Response 
 
     state.uploads.insert(id, upload)
     for game in games.value { state.versions.insert((id, game.book.game_id()), game) }
-    Created(upload_reply(id, upload, games.map(reports.game_report))).respond()
+    Created(upload_reply(id, upload, games.map(reports.new_game_report))).respond()
   })
 }
 

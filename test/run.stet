@@ -81,6 +81,12 @@ fn main() {
   abreu = api.get_json<json.Tree>("/seasons/1985").at("totals").item(0).at("batting")
   if abreu.at("G").int() != 200 or abreu.at("H").int() != 400 { panic("the totals are wrong") }
 
+  expect_outcomes(import_games(api, Scorebook { ..book, number: 2 }, 100), "accepted")
+  began = Clock.monotonic()
+  games = api.get_json<json.Tree>("/seasons/1985").at("games").items().count()
+  if games != 300 { panic("the season has {games} games") }
+  if Clock.monotonic() - began >= 1s { panic("a season of 300 games took a second to read") }
+
   // The quota is 200 MB, of which the uploads above took 3.
   taken = uploads_until_full(api, book, 120)
   if not 105 <= taken <= 109 { panic("{taken} large uploads were taken") }

@@ -47,6 +47,24 @@ pub fn CheckedGame.is_sound(self) -> Bool {
   @findings is :replayed(_, disagreements) and disagreements.is_empty()
 }
 
+// Whether this program's rules would give its scorebook another verdict, or a player another
+// figure. It replays the game, so a change to the scoring needs no version number or migration.
+pub fn CheckedGame.is_outdated(self) -> Bool {
+  claim result == not @agrees_with(check(@book))
+
+  today = check(@book)
+  match (@findings, today.findings) {
+    (:impossible(_), :impossible(_)) => false
+    (:replayed(stored, _), :replayed(played, _)) =>
+      @is_sound() != today.is_sound() or not stored.tally.has_same_figures(played.tally)
+    else => true
+  }
+}
+
+pub proof fn new_game_is_not_outdated(book: Scorebook) {
+  claim if check(book) returns game { not game.is_outdated() }
+}
+
 // Whether two checks gave the same verdict, and gave every player the same figures.
 pub spec fn CheckedGame.agrees_with(self, other: CheckedGame) -> Bool {
   match (@findings, other.findings) {

@@ -1,7 +1,7 @@
 import json
 import random
 import ./drawn { Refused }
-import ./fault { FaultKind }
+import ./fault { Fault, FaultKind }
 import ./notation { BatterResult, RunningEvent }
 import ./samples
 import ./scorebook { Innings, Lines }
@@ -101,6 +101,53 @@ test "a drawn game is sound, with the model's half innings" (seed: u32, innings:
     == game.model.halves.map(it => (it.batters, it.outs, it.runs, it.left_on_base))
   expect_balance(played, 0, "AGU", "LIC")
   expect_balance(played, 1, "LIC", "AGU")
+}
+
+// The next tests stand for other releases' rules, by making up the findings that they stored.
+test "a game is outdated if any figure was higher, or missing" (seed: u32, stat: Stat) {
+  book = drawn.game(seed, 1).book
+  played = replay.replay(book)
+  var rng = random.new(seed)
+  chosen = pick(edit rng, played.tally.players())
+  right = played.tally.count(chosen, stat)
+  for figure in [0, right, right + 1] {
+    var stored = tally.Tally.new()
+    for player in played.tally.players() {
+      for other in Stat.all {
+        count = if (player, other) == (chosen, stat) {
+          figure
+        } else {
+          played.tally.count(player, other)
+        }
+
+        for _ in 0..count { stored.credit(player, other) }
+      }
+    }
+
+    game = CheckedGame { book, findings: :replayed(Replay { ..played, tally: stored }, []) }
+    expect game.is_outdated() == (figure != right)
+  }
+}
+
+test "a game is outdated if it had another verdict, and not just another reason" {
+  sound = samples.short_game()
+  var misprinted = copy sound, incomplete = copy sound
+  misprinted.visitor.box.batting["a1"] = samples.batting_line(1, 0, 1)
+  incomplete.visitor.box.batting.clear()
+  books = [
+    ("sound", sound),
+    ("totals_disagree", misprinted),
+    ("totals_disagree", incomplete),
+    ("impossible_play", samples.game(["T1 a2 K"])),
+    ("impossible_play", samples.game(["T1 a1 S", "T1 a2 BB"])),
+  ]
+
+  for (verdict, book) in books {
+    for (old_verdict, other) in books {
+      game = CheckedGame { book, findings: check(other).findings }
+      expect game.is_outdated() == (old_verdict != verdict)
+    }
+  }
 }
 
 fn with_refused_line(book: Scorebook, refused: Refused) -> ImpossiblePlay? {

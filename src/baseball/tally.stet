@@ -51,6 +51,14 @@ pub fn Tally.new() -> Tally {
 
 pub fn Tally.count(self, player: Player, stat: Stat) -> Int { @counts.get((player, stat)) else 0 }
 
+pub fn Tally.has_same_figures(self, other: Tally) -> Bool {
+  claim result
+    == every player: Player, stat: Stat { @count(player, stat) == other.count(player, stat) }
+
+  @counts.all((key, count) => (other.counts.get(key) else 0) == count)
+    and other.counts.all((key, count) => (@counts.get(key) else 0) == count)
+}
+
 // Whether he did anything that this section counts, apart from appearing in a game.
 pub fn Tally.has_figures(self, player: Player, section: Section) -> Bool {
   claim result == any stat: Stat {
