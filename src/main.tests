@@ -451,6 +451,43 @@ test "a game that only the old rules refused has to be uploaded again" with scen
   })
 }
 
+test "an upload is refused whole if a game is dated before 1900, or after today" with scenarios {
+  with_server(() => {
+    head = statistician()
+    for date in ["2985-11-02", "1899-12-31", "2027-03-02"] {  // A scene begins on 2027-03-01.
+      reply = upload(head, [example_on("1985-11-02"), example_on(date)])
+      expect reply.status() == 400 and reply.text_at("field") == "games[1].date"
+    }
+
+    expect head.get("/uploads").int_at("uploads.size") == 0
+    for date in ["1900-01-01", "2027-03-01"] {
+      reply = upload(head, [example_on("1985-11-02"), example_on(date)])
+      expect reply.text_at("games.1.verdict") == "sound"
+    }
+  })
+}
+
+test "tomorrow's date is taken from midnight in UTC" with scenarios {
+  with_server(() => {
+    midnight = samples.date("2027-03-02").start_of_day()
+    move_clock(midnight - Moment.from_ms(scenarios.checkpoint().at) - 10s)
+    head = statistician()
+    expect upload(head, [example_on("2027-03-02")]).text_at("field") == "games[0].date"
+    move_clock(10s)
+    expect upload(head, [example_on("2027-03-02")]).status() == 201
+  })
+}
+
+test "a stored game keeps a date that would now be refused" with scenarios {
+  after_upgrade(() => {
+    (head, stored) = (statistician(), OldUpload.misdated)
+    expect head.get("/seasons/2985").json_at("games.0.outdated") == "false"
+    expect home_runs(head, 2985) == ["diaz 1", "zapata 1"]
+    expect head.delete("/seasons/2985/games/{stored.game}").status() == 204
+    expect accept_game(head, stored.id(head), stored.game) == "200 accepted"
+  })
+}
+
 test "a correction wins, whichever acceptance comes first" with scenarios {
   with_server(() => {
     (head, ana) = (statistician(), scorer("ana"))
