@@ -1,4 +1,5 @@
 // The stored data, and the rules that every change to it has to keep.
+import time
 import server/saved_state { Tx }
 import server/store
 import ./baseball/checked_game { CheckedGame }
@@ -99,6 +100,15 @@ pub State is saved_state.Stored {
 
     kept_own_id = tx.keeps_rule("a version is saved under its own game's id", under_own_id)
     proved require kept_own_id
+
+    // This can't be a rule of Scorebook's, since older releases stored games with any date.
+    is_dated_well = versions.all_changes(before.versions, (_, _, now) => {
+      version = now else return true
+      version.book.date.year >= 1900 and version.book.date <= time.date(tx.now)
+    })
+
+    kept_dated_well = tx.keeps_rule("a new game is dated from 1900 to today", is_dated_well)
+    proved require kept_dated_well
 
     by_statistician =
       accepted.all_changes(before.accepted, (_, _, _) => tx.role >= statistician_role)

@@ -1,6 +1,7 @@
 // These tests break each rule in `State.rules` on purpose. The routes never do, so nothing else
 // would notice if a rule were weakened or removed.
 import ./baseball/samples
+import ./baseball/scorebook { Scorebook }
 
 const game_id = "1985-11-02-AGU-LIC-1"
 
@@ -9,7 +10,8 @@ fn sound_game() -> CheckedGame { checked_game.check(samples.short_game()) }
 fn unsound_game() -> CheckedGame { checked_game.check(samples.game([])) }
 
 fn is_allowed(before: State, make_edit: fn(edit State), role: Int = statistician_role) -> Bool {
-  var after = copy before, tx = saved_state.fake_tx("ana", Moment.epoch(), role)
+  now = samples.date("2027-03-01").start_of_day()
+  var after = copy before, tx = saved_state.fake_tx("ana", now, role)
   make_edit(edit after)
   saved_state.run_rules(before, after, edit tx)
   tx.broken_rule is none
@@ -25,6 +27,14 @@ test "an uploaded game is never edited" {
 test "a version is saved under its own game's id" {
   expect is_allowed(State {}, state => state.versions.insert(("u1", game_id), sound_game()))
   expect not is_allowed(State {}, state => state.versions.insert(("u1", "another"), sound_game()))
+}
+
+test "a new game is dated from 1900 to today" {
+  (date, is_possible) =
+    each(("1899-12-31", false), ("1900-01-01", true), ("2027-03-01", true), ("2027-03-02", false))
+  game = checked_game.check(Scorebook { ..samples.short_game(), date: samples.date(date) })
+  expect is_allowed(State {}, state => state.versions.insert(("u1", game.book.game_id()), game))
+    == is_possible
 }
 
 // Uploads u1 to u3 each have a sound version of the game, and u4 an unsound one. u2's is accepted.
