@@ -1,7 +1,7 @@
 # Notes
 
 ## Open questions
-- Should the head statistician be warned before a doubtful acceptance? Today a doubleheader's second game replaces the first if its `number` was left out, a `called` game of one turn can replace a whole one, and any date is taken, even in 2985.
+- Should the head statistician be warned before a doubtful acceptance? Today a doubleheader's second game replaces the first if its `number` was left out, and a `called` game of one turn can replace a whole one.
 - Should the scorer's choice of result be checked further? Today these count as written, though the official rules would usually score them otherwise: a hit with a force out (`S 1X2`), a sacrifice or a double steal that costs a runner (`SH 1-2 2X3`, `SB 1-2 2X3`), and a fly that scores a run but isn't an `SF`. And `FC BX1` means that the batter reached first before he was tagged, so a run on it counts even with two outs.
 - Should the head statistician be able to reset a scorer's password, or enable her again? Today she needs a new account, under another name.
 - SPEC.md doesn't give the scorebooks' code. This program uses its own, modeled on Retrosheet's. If the team's books use another, only the reading of a line has to change.

@@ -40,6 +40,8 @@ That makes the head statistician's account. It listens on `HOST` and `PORT` (127
 ## A game
 [examples/upload.json](examples/upload.json) has a whole one. A game has a `date`, a `visitor`, a `home` and up to 1,000 lines of `plays`. It may also have a `number` (2 for a doubleheader's second game), its scheduled `innings` (if not 9), and `called` (true if it was stopped early).
 
+An upload with a date before 1900-01-01, or after the day of the upload in UTC, is refused whole with 400, and the reply's `field` names the first, as in `games[1].date`. Games that an older release stored with such dates stay as they are.
+
 Its id is its date, teams and number, as in `1985-11-02-AGU-LIC-1`. To correct a game, upload it again and have that accepted. If the date, a team or the number was wrong, the id changes, so the old game has to be withdrawn too.
 
 Each team has a code in capitals, a `lineup` of nine, a starting `pitcher` and a `box`. A player's code is made of a-z, 0-9 and _, and has to be the same all season. Only the columns that you enter are compared:

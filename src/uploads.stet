@@ -1,6 +1,7 @@
 // The routes by which scorers upload games, and anyone on the team reads what was found.
 import error
 import json { Json }
+import time
 import server/http { Created, Reply, Request, Response, SignedIn }
 import server/verbs { Verbs }
 import ./baseball/checked_game
@@ -29,6 +30,8 @@ fn create(caller: SignedIn<Text>, request: Request, new: NewUpload) -> Response 
   games = request.compute(() => Frozen.of(new.games.map(book => checked_game.check(book))))
   bytes = request.compute(() => json.encode(new.games).size)
   database.write(request, caller, (state, tx) => {
+    for index, game in games.value { check_date(index, game.book.date, time.date(tx.now)) }
+
     scorer = tx.members.get(tx.user_id) else panic("a signed-in caller is a member")
     id = tx.new_id()
     upload = Upload {
@@ -43,6 +46,13 @@ fn create(caller: SignedIn<Text>, request: Request, new: NewUpload) -> Response 
     for game in games.value { state.versions.insert((id, game.book.game_id()), game) }
     Created(upload_reply(id, upload, games.map(reports.new_game_report))).respond()
   })
+}
+
+fn check_date(index: Int, date: time.Date, today: time.Date) {
+  if date.year < 1900 or date > today {
+    refusal = error.bad_request("must be from 1900-01-01 to today in UTC")
+    fail error.with_field(refusal, "games[{index}].date")
+  }
 }
 
 fn upload_reply(id: Str, upload: Upload, take games: List<GameReport>) -> UploadReply {
