@@ -1,14 +1,5 @@
 # Notes
 
-## Open questions
-- Should the head statistician be warned before a doubtful acceptance? Today a doubleheader's second game replaces the first if its `number` was left out, and a `called` game of one turn can replace a whole one.
-- Should the scorer's choice of result be checked further? Today these count as written, though the official rules would usually score them otherwise: a hit with a force out (`S 1X2`), a sacrifice or a double steal that costs a runner (`SH 1-2 2X3`, `SB 1-2 2X3`), and a fly that scores a run but isn't an `SF`. And `FC BX1` means that the batter reached first before he was tagged, so a run on it counts even with two outs.
-- Should the head statistician be able to reset a scorer's password, or enable her again? Today she needs a new account, under another name.
-- SPEC.md doesn't give the scorebooks' code. This program uses its own, modeled on Retrosheet's. If the team's books use another, only the reading of a line has to change.
-- Should playoff games be kept apart from the regular season? Today a season is every accepted game from July 1 to June 30.
-- A printed box score can itself be wrong. May the head statistician accept a game over a disagreement? Today nobody may: the scorer corrects the figure and uploads the game again.
-- A batter who really batted out of turn, with no appeal, is reported as an impossible play. So is a runner who starts an extra inning on second base. Do the old books have either?
-
 ## Rules that must always hold
 1. No accepted play leaves two runners on a base.
 2. No accepted play continues a half inning after three outs.

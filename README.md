@@ -75,6 +75,15 @@ A play is the half inning, the batter, the result and the runners' moves. `T3 pe
 
 Fielders may follow a batter's result, as in `G643`. A runner with no move stays where he is, so write forced moves too, even on a walk or a third out. The batter needs a move only if he doesn't end up where his result puts him, as in `S8 BX2` or `K+WP B-1`.
 
+## Limits
+- The code above is the only one that's read, so a book in another has to be put into it.
+- A result counts as the scorer wrote it, even where the official rules would usually score it otherwise. That includes a hit with a force out (`S 1X2`), a sacrifice or a double steal that costs a runner (`SH 1-2 2X3`, `SB 1-2 2X3`), and a fly that scores a run but isn't an `SF`. `FC BX1` means that the batter reached first before he was tagged, so a run on it counts even with two outs.
+- Playoffs count in their season, which is every accepted game from July 1 to June 30.
+- No game is accepted over a disagreement. If the printed box score is wrong, correct the figure and upload the game again.
+- Batting out of turn, even with no appeal, is an impossible play. So is a runner who starts an extra inning on base.
+- A game with the same id is a correction, however much it differs. So a doubleheader's second game needs its `number`, or it replaces the first.
+- A scorer who loses her password, or is disabled, needs a new account under another name.
+
 ## What's proved and what's tested
 ### Proved, for every input
 A play:
