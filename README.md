@@ -104,14 +104,19 @@ A game is sound exactly when its own scorebook replays to the last line, everyon
 
 No route, including any that's added later:
 - accepts a game that isn't sound, or in another season than its own
+- accepts a game that the running program's rules find unsound, or would give other figures
+- withdraws a game without recording it, or forgets a withdrawal
+- saves a new game that's dated before 1900, or after that day in UTC
 - replaces a game's accepted version with an earlier upload's, unless it's withdrawn first
 - adds a game to an existing upload, or removes one from it
 - edits an uploaded game, saves it under another game's id, or discards the version that's accepted
 - lets a scorer change which games are accepted, or discard another's upload
 
-Accepting a sound game does make it count, unless a later version already does, and changes no other game.
+Accepting a sound game does make it count, unless a later version already does, or it's outdated, or it's passed over as withdrawn. It changes no other game. Accepting a whole upload never brings back a version that's recorded as withdrawn, or an earlier one.
 
-A season's reply lists just its accepted games, each once. Every figure in it is the sum of that player's figures in those games, nobody with a figure is left out, and nobody has two lines.
+A game is outdated exactly when checking it now gives another verdict or figure, so one that has just been checked never is.
+
+A season's reply lists just its accepted games, each once, and marks just the outdated ones. Every figure in it is the sum of that player's stored figures in those games, nobody with a figure is left out, and nobody has two lines.
 
 ### Where the proofs stop
 - They begin with a line that has been read, and end with the reply's value. Reading the code and the JSON, and writing the JSON, are only tested.
@@ -119,16 +124,16 @@ A season's reply lists just its accepted games, each once. Every figure in it is
 - The rules about a run on the third out take the half inning's word for where each out was made, and how it's marked. That those are the line's is only tested.
 - The proofs take the server library's word for how its tables behave and who is signed in.
 - They're about calls that return, so they don't rule out a panic.
-- A stored game keeps the findings that it got when it was uploaded, so the proofs about games are about the version of the program that checked it.
+- A stored game keeps the findings that it got when it was uploaded, so one that an older release accepted may break the rules on plays above. It's then marked `outdated`.
 
 ### Checked at run time
-A change that would take a scorer's uploads past 20,000 games or 200 MB is refused. The rules about routes above are checked on every change too.
+A change that would take a scorer's uploads past 20,000 games or 200 MB is refused. The rules about routes above are checked on every change too, except the one on the running program's rules, which would replay each game twice.
 
 ### Only tested
 - The batting order and substitutions, whether a result fits its moves, the other rules on when a run counts, that possible plays aren't refused, and which line is reported as the first impossible one.
 - Which pitcher is charged with what, and a player's columns other than `PA` and `R`.
-- A game's id and season, that an upload saves the games that were sent, that accepting an upload reaches all of its games, and the other replies.
+- A game's id and season, that an upload saves the games that were sent, that accepting an upload reaches all of its games, which outcome a refused game gets, that only a withdrawal is recorded as one, and the other replies, including a report's `outdated`.
 
 Hand-written cases cover those, and so do whole random games with pinch hitters, pinch runners, relievers and marks. Every unmarked play is tried too, with any outs and runners. A separate scorer, in src/baseball/model.tests, has to agree on each of their players' figures, and on which lines are impossible. It follows the same reading of the rules, and no real scorebook has been tried.
 
-Other tests compare every column of two seasons with that scorer's sums while games are corrected, withdrawn and discarded, and put the server through races, crashes and disk faults.
+Other tests compare every column of two seasons with that scorer's sums while games are corrected, withdrawn and discarded, and put the server through races, crashes and disk faults. Some start it on the data in fixtures/, which an older release saved under its own scoring rules.
