@@ -124,7 +124,7 @@ A season's reply lists just its accepted games, each once, and marks just the ou
 - The rules about a run on the third out take the half inning's word for where each out was made, and how it's marked. That those are the line's is only tested.
 - The proofs take the server library's word for how its tables behave and who is signed in.
 - They're about calls that return, so they don't rule out a panic.
-- A stored game keeps the findings that it got when it was uploaded, so one that an older release accepted may break the rules on plays above. It's then marked `outdated`.
+- A stored game keeps the findings that it got when it was uploaded, so one that an older release accepted may break the rules above. If one of its plays is now impossible, it's marked `outdated`.
 
 ### Checked at run time
 A change that would take a scorer's uploads past 20,000 games or 200 MB is refused. The rules about routes above are checked on every change too, except the one on the running program's rules, which would replay each game twice.

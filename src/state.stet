@@ -136,15 +136,15 @@ pub State is saved_state.Stored {
 
     is_recorded = accepted.all_changes(before.accepted, ((_, game), was, now) => {
       (some(acceptance), none) = (was, now) else return true
-      after.was_withdrawn(acceptance.upload, game)
+      withdrawn.get(game) is some(latest) and latest >= acceptance.upload
     })
 
     kept_recorded = tx.keeps_rule("a withdrawal is recorded", is_recorded)
     proved require kept_recorded
 
-    is_remembered = withdrawn.all_changes(before.withdrawn, (game, was, _) => {
-      upload = was else return true
-      after.was_withdrawn(upload, game)
+    is_remembered = withdrawn.all_changes(before.withdrawn, (_, was, now) => {
+      earlier = was else return true
+      now is some(later) and later >= earlier
     })
 
     kept_remembered = tx.keeps_rule("a withdrawal is never forgotten", is_remembered)

@@ -1,7 +1,7 @@
 import json
 import random
 import ./drawn { Refused }
-import ./fault { Fault, FaultKind }
+import ./fault { FaultKind }
 import ./notation { BatterResult, RunningEvent }
 import ./samples
 import ./scorebook { Innings, Lines }
