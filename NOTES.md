@@ -4,17 +4,21 @@
 1. No accepted play leaves two runners on a base.
 2. No accepted play continues a half inning after three outs.
 3. Every batter who finishes a turn is accounted for as out, scored or left on base.
-4. Season totals always equal the sum of the accepted games, and change only when the head statistician accepts or withdraws one.
+4. Season totals always equal the sum of the accepted games: each line is the sum of that man's figures in them. They change only when the head statistician accepts or withdraws a game, or puts or deletes a roster.
 5. At the moment when a game is accepted, all of its plays are possible and its box score agrees with them by the running program's rules, and it has the figures that those rules give.
 6. A corrected game replaces its earlier version. It's never counted twice, and the earlier version never displaces it.
 7. Only the head statistician changes which games are accepted.
 8. Accepting a whole upload never brings back a withdrawn version of a game, or an earlier one.
+9. Every accepted game fits its teams' rosters, at all times.
+10. Changing a roster never changes which games count, or a team's sum in any column.
+11. Only the head statistician changes a roster.
 
 ## Other rules
 - An upload whose JSON has the wrong shape, or that has the same game twice, is refused whole with 400. A line that can't be read only makes its own game unsound.
 - Totals are compared only if every play is possible.
 - A box score needs a batting line for everyone with a batting or running figure, but not for someone who only fielded. If it has any pitching for a team, it needs all of that team's pitchers, and nobody else. A pitcher who was replaced before any play doesn't count as one.
-- A player is his team and his code, so one who changes teams has a line of totals for each.
+- A player is his team and his code, which is his roster's `code` if the team has one. So one who changes teams has a line of totals for each.
+- A pitcher who was replaced before any play still took part, so he has to be on the roster. A code that's only in the box score didn't.
 - A run doesn't count if the third out is a force, the batter before he reaches first, or a runner ahead of the one who scores. If a play has several outs, the run stands when at least one of them is of another kind.
 - A forced runner who is out at his own base or the next, as in `1X1` or `1X2`, is forced out unless he's marked `(TAG)`.
 - A game ends with the winning run, except on a home run. A tie has to be marked `called`, and a called game needs at least one finished turn.
