@@ -6,6 +6,7 @@ import server/request_search
 import server/scenarios { Reply, TestClient, anonymous, as_user, kill, move_clock, start }
 import ./baseball/drawn
 import ./baseball/model { Figures, Half }
+import ./baseball/roster { Man }
 import ./baseball/samples
 import ./baseball/scorebook { Scorebook }
 
@@ -535,6 +536,112 @@ test "whatever fails, a set of corrections counts wholly or not at all" with sce
   })
 }
 
+const lic_1985 = "/seasons/1985/rosters/LIC"
+const agu_1985 = "/seasons/1985/rosters/AGU"
+
+fn roster_json(men: [Man]) -> Text { json.object().put("players", men).finish() }
+
+fn put_roster(client: TestClient, men: [Man], path: Str = lic_1985) -> Reply {
+  client.put(path, roster_json(men))
+}
+
+const pena = Man { code: "pena", name: "Peña" }
+const yan = Man { code: "yan", name: "yan" }
+
+// Everyone who plays for LIC in the example.
+fn plain_roster() -> List<Man> {
+  samples.men("mejia nunez ortiz")
+    + [pena]
+    + samples.men("quezada reyes sosa tavarez urena vargas yan zapata")
+}
+
+// The plain roster, with these men in place of one.
+fn replacing(code: Str, men: List<Man>) -> List<Man> {
+  plain_roster().flat_map(man => if man.code == code { men } else { [man] })
+}
+
+// One Peña leaves after the example's game, and another comes on this day.
+fn two_penas(second_from: Str) -> List<Man> {
+  replacing("pena", [
+    Man { code: "pena_1", name: "Tony", also: ["pena"], to: samples.date("1985-11-02") },
+    Man { code: "pena_2", name: "Ramón", also: ["pena"], from: samples.date(second_from) },
+  ])
+}
+
+test "the head statistician puts and deletes a roster, and a scorer reads it" with scenarios {
+  with_server(() => {
+    (head, ana) = (statistician(), scorer("ana"))
+    expect head.get(lic_1985).status() == 404 and head.delete(lic_1985).status() == 404
+    expect put_roster(head, two_penas("1985-11-03")).status() == 200
+
+    all_season = Man { ..yan, from: samples.date("1985-07-01"), to: samples.date("1986-06-30") }
+    men = replacing("yan", [all_season]).reversed()
+    reply = put_roster(head, men)
+    expect reply.status() == 200 and reply.body == roster_json(men)
+    expect put_roster(ana, plain_roster()).status() == 403 and ana.delete(lic_1985).status() == 403
+    kill()
+    start([])
+
+    expect ana.get(lic_1985).body == roster_json(men)
+    expect anonymous().get(lic_1985).status() == 401
+    expect ana.get(agu_1985).status() == 404
+      and ana.get("/seasons/1986/rosters/LIC").status() == 404
+    expect ana.get("/seasons").int_at("seasons.size") == 0
+
+    expect head.delete(lic_1985).status() == 204
+    expect ana.get(lic_1985).status() == 404
+  })
+}
+
+fn reason_for_400(head: TestClient, body: Str) -> Text {
+  reply = head.put(lic_1985, body)
+  expect reply.status() == 400 and head.get(lic_1985).status() == 404
+  reply.text_at("message")
+}
+
+test "a roster that breaks a rule gets 400 with the reason, and isn't saved" with scenarios {
+  with_server(() => {
+    head = statistician()
+    expect reason_for_400(head, roster_json(two_penas("1985-11-02")))
+      == "players: must not have two players who share a spelling and a day"
+
+    repeated = roster_json(plain_roster()).replace(`"Peña"`, `"Peña","also":["pena"]`)
+    expect reason_for_400(head, repeated) == "players[3]: must not repeat a spelling"
+
+    late = roster_json(replacing("yan", [Man { ..yan, to: samples.date("1986-07-01") }]))
+    expect reason_for_400(head, late) == "players[10].to: must be within the season"
+
+    early = roster_json([Man { ..yan, from: samples.date("1985-06-30") }])
+    expect reason_for_400(head, early) == "players[0].from: must be within the season"
+
+    one_code = roster_json(two_penas("1985-11-04")).replace("pena_2", "pena_1")
+    expect reason_for_400(head, one_code) == "players: must not have two players with the same code"
+    expect reason_for_400(head, roster_json([])) == "players: must have 1 to 200 players"
+  })
+}
+
+test "a roster needs a team's code, and a year from 1899 to 2999" with scenarios {
+  with_server(() => {
+    head = statistician()
+    for (year, team, field) in [
+      ("1898", "LIC", "year"),
+      ("3000", "LIC", "year"),
+      ("last", "LIC", "year"),
+      ("1985", "lic", "team"),
+      ("1985", "L", "team"),
+    ] {
+      path = "/seasons/{year}/rosters/{team}"
+      reply = put_roster(head, [pena], path)
+      expect reply.status() == 400 and reply.text_at("field") == field
+      expect head.get(path).status() == 404 and head.delete(path).status() == 404
+    }
+
+    for year in [1899, 2999] {
+      expect put_roster(head, [pena], "/seasons/{year}/rosters/LIC").status() == 200
+    }
+  })
+}
+
 // Games at the edges of two seasons, against two opponents.
 table Fixture | date: Str    | season: Int | visitor: Str | id: Str {
   opener      | "1985-07-01" | 1985        | "AGU"        | "1985-07-01-AGU-LIC-1"
@@ -717,6 +824,8 @@ fn set_up_scorer(name: Str) -> Customer {
   id = upload(person, [samples.short_game(name), impossible_game()]).text_at("id")
   _ = accept(head, id)
   _ = upload(person, [samples.short_game("pena")])
+  men = two_penas("1985-11-04") + samples.men("a1 a2 a3 a4 a5 a6 a7 a8 a9 ap")
+  expect put_roster(head, men, agu_1985).status() == 200
   Customer {
     people: [person],
     staff: [head],
@@ -725,6 +834,7 @@ fn set_up_scorer(name: Str) -> Customer {
       "POST /uploads/:id/accept",
       "POST /uploads/:id/games/:game/accept",
       "DELETE /seasons/:season/games/:game",
+      "PUT DELETE /seasons/:season/rosters/:team",
     ],
   }
 }

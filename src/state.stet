@@ -3,6 +3,7 @@ import time
 import server/saved_state { Tx }
 import server/store
 import ./baseball/checked_game { CheckedGame }
+import ./baseball/roster { Roster }
 
 // A scorer's role is 0.
 pub const statistician_role = 1
@@ -37,6 +38,8 @@ pub type State {
   pub accepted: store.Table<(Int, Text), Acceptance> = store.Table(),
   // By game id, the latest upload whose version was ever withdrawn. That upload may be gone.
   pub withdrawn: store.Table<Text, Text> = store.Table(),
+  // By season and team. They're frozen so that looking one up for each game doesn't copy it.
+  pub rosters: store.Table<(Int, Text), Frozen<Roster>> = store.Table(),
 }
 
 pub State is store.Tables
@@ -86,7 +89,7 @@ pub State is saved_state.Stored {
 
   fn rules(before: State, after: State, edit tx: Tx) {
     // A new table won't compile until it's listed here.
-    State { uploads, versions, accepted, withdrawn } = after
+    State { uploads, versions, accepted, withdrawn, rosters } = after
 
     is_unedited = versions.all_changes(before.versions, (_, was, now) => was is none or now is none)
     kept_unedited = tx.keeps_rule("an uploaded game is never edited", is_unedited)
@@ -175,6 +178,12 @@ pub State is saved_state.Stored {
     kept_with_upload =
       tx.keeps_rule("games are added or discarded only with their upload", with_upload)
     proved require kept_with_upload
+
+    rosters_by_statistician =
+      rosters.all_changes(before.rosters, (_, _, _) => tx.role >= statistician_role)
+    kept_rosters_by_statistician =
+      tx.keeps_rule("only the head statistician changes a roster", rosters_by_statistician)
+    proved require kept_rosters_by_statistician
 
     // A count of games isn't enough, since one game can be as large as a whole upload.
     within_quota = uploads.all_new_values(

@@ -89,6 +89,19 @@ test "an accepted version is never discarded" {
   expect not is_allowed(with_accepted_game(), state => state.versions.remove(("u2", game_id)))
 }
 
+fn put_roster(edit state: State, codes: Str) {
+  state.rosters.put((1985, "LIC"), Frozen.of(Roster(samples.men(codes))))
+}
+
+test "only the head statistician changes a roster" {
+  var before = State {}
+  put_roster(edit before, "l1")
+  (role, may) = each((0, false), (statistician_role, true))
+  expect is_allowed(State {}, state => put_roster(edit state, "l1"), role) == may
+  expect is_allowed(before, state => put_roster(edit state, "l2"), role) == may
+  expect is_allowed(before, state => state.rosters.remove((1985, "LIC")), role) == may
+}
+
 fn upload_by(scorer: Str, games: Int) -> Upload {
   Upload { scorer_id: scorer, scorer_name: scorer, uploaded_at: Moment.epoch(), games }
 }

@@ -1,5 +1,6 @@
-// Games for the tests of several modules.
+// Games and rosters for the tests of several modules.
 import time
+import ./roster { Man }
 import ./scorebook { BoxScore, Lines, PrintedLine, Scorebook, TeamSheet }
 
 // The visitors bat a1 to a9, with ap pitching, and the home team l1 to l9, with lp.
@@ -37,3 +38,6 @@ pub fn short_game(hero: Str = "l1") -> Scorebook {
   for code in ["a1", "a2", "a3"] { book.visitor.box.batting[code] = batting_line(1, 0, 0) }
   book
 }
+
+// A man for each of these words, who has it as his code and his name.
+pub fn men(codes: Str) -> List<Man> { codes.words().map(code => Man { code, name: code }) }

@@ -69,7 +69,9 @@ pub fn Scorebook.game_id(self) -> Text {
   "{@date}-{teams}-{@number}"
 }
 
+pub fn Scorebook.season(self) -> Int { season_on(@date) }
+
 // A season runs from July to June, and is known by the year in which it begins.
-pub fn Scorebook.season(self) -> Int {
-  if @date.month >= 7 { @date.year } else { @date.year - 1 }
+pub fn season_on(day: time.Date) -> Int {
+  if day.month >= 7 { day.year } else { day.year - 1 }
 }
