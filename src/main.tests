@@ -642,6 +642,40 @@ test "a roster needs a team's code, and a year from 1899 to 2999" with scenarios
   })
 }
 
+// A copy of the example, whose scorer wrote one player's code another way.
+fn respelled(date: Str, code: Str, written: Str) -> Scorebook {
+  json.decode<Scorebook>(json.encode(example_on(date)).replace(code, written))
+}
+
+// The problems at this path of a reply, each with its fields in order, as in "LIC yan same_player".
+fn problems_at(reply: Reply, path: Str) -> List<Text> {
+  json.decode<List<Map<Text, Text>>>(reply.json_at(path)).map(fields => fields.values().join(" "))
+}
+
+test "every report has a game's problems with the rosters as they now stand" with scenarios {
+  with_server(() => {
+    head = statistician()
+    _ = put_roster(head, samples.men("a2 a3 a4 a5 a6 a7 a8 a9 ap"), "/seasons/1985/rosters/TOR")
+    _ = put_roster(head, samples.men("l1 l2 l3 l4 l5 l6 l7 l8 l9"))
+    var games = [samples.short_game(), impossible_game(), misprinted_game()]
+    for edit game in games { game.visitor.team = "TOR" }
+
+    created = upload(head, games)
+    expect created.text_at("games.0.verdict") == "sound"
+    expect created.json_at("games.0.roster_problems")
+      == `[{"team":"LIC","player":"lp","kind":"not_on_roster"},`
+        + `{"team":"TOR","player":"a1","kind":"not_on_roster"}]`
+    expect created.json_at("games.1.roster_problems") == "[]"
+    expect created.json_at("games.2.roster_problems") == created.json_at("games.0.roster_problems")
+
+    path = "/uploads/{created.text_at("id")}"
+    expect head.get(path).body == created.body
+    expect head.delete(lic_1985).status() == 204
+    details = head.get("{path}/games/1985-11-02-LIC-TOR-1")
+    expect problems_at(details, "report.roster_problems") == ["TOR a1 not_on_roster"]
+  })
+}
+
 // Games at the edges of two seasons, against two opponents.
 table Fixture | date: Str    | season: Int | visitor: Str | id: Str {
   opener      | "1985-07-01" | 1985        | "AGU"        | "1985-07-01-AGU-LIC-1"

@@ -5,8 +5,10 @@ import ./baseball/box_score { Disagreement }
 import ./baseball/checked_game { CheckedGame }
 import ./baseball/fault { FaultKind }
 import ./baseball/replay
+import ./baseball/roster_fit { Problem }
 import ./baseball/scorebook { Scorebook }
 import ./baseball/tally { Player, Section, Stat, Tally }
+import ./state { State }
 
 pub type Verdict = sound | impossible_play | totals_disagree
 
@@ -25,23 +27,29 @@ pub data DisagreementReport {
   replayed: Int? = none,
 }
 
+// `outdated` and `roster_problems` are judged now, and the other fields are as they were stored.
 pub data GameReport {
   game: Text,
   verdict: Verdict,
-  outdated: Bool,  // The other fields are as they were stored.
+  outdated: Bool,
   impossible_play: PlayReport? = none,
   score: Map<Text, Int>? = none,  // by team, with the visitors first
   disagreements: List<DisagreementReport> = [],
+  roster_problems: List<Problem> = [],
 }
 
 pub GameReport is Json
 
-pub fn game_report(checked: CheckedGame) -> GameReport { report_of(checked, checked.is_outdated()) }
+pub fn game_report(state: State, checked: CheckedGame) -> GameReport {
+  report_of(state, checked, checked.is_outdated())
+}
 
 // For a game that has just been checked, which needn't be replayed again.
-pub fn new_game_report(checked: CheckedGame) -> GameReport { report_of(checked, outdated: false) }
+pub fn new_game_report(state: State, checked: CheckedGame) -> GameReport {
+  report_of(state, checked, outdated: false)
+}
 
-fn report_of(checked: CheckedGame, outdated: Bool) -> GameReport {
+fn report_of(state: State, checked: CheckedGame, outdated: Bool) -> GameReport {
   book = checked.book
   match checked.findings {
     :impossible(play) => GameReport {
@@ -64,6 +72,7 @@ fn report_of(checked: CheckedGame, outdated: Bool) -> GameReport {
         (book.home.team, replay.runs_of(replay.home, played.halves)),
       ]),
       disagreements: disagreements.map(disagreement_report),
+      roster_problems: state.roster_problems(checked),
     }
   }
 }
@@ -110,8 +119,8 @@ pub data GameDetails {
 
 pub GameDetails is Json
 
-pub fn game_details(checked: CheckedGame) -> GameDetails {
-  var details = GameDetails { report: game_report(checked), scorebook: checked.book }
+pub fn game_details(state: State, checked: CheckedGame) -> GameDetails {
+  var details = GameDetails { report: game_report(state, checked), scorebook: checked.book }
   :replayed(played, _) = checked.findings else return details
 
   details.players = player_reports(played.tally)

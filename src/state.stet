@@ -4,6 +4,7 @@ import server/saved_state { Tx }
 import server/store
 import ./baseball/checked_game { CheckedGame }
 import ./baseball/roster { Roster }
+import ./baseball/roster_fit { Problem }
 
 // A scorer's role is 0.
 pub const statistician_role = 1
@@ -52,6 +53,18 @@ pub fn State.is_accepted(self, upload: Str, game: Str, version: CheckedGame) -> 
 // Whether this upload's version of the game, or a later upload's, has ever been withdrawn.
 pub fn State.was_withdrawn(self, upload: Str, game: Str) -> Bool {
   @withdrawn.get(game) is some(latest) and upload <= latest
+}
+
+// What keeps a game from fitting the rosters as they now stand, by team and then player.
+pub fn State.roster_problems(self, version: CheckedGame) -> List<Problem> {
+  (visitors, hosts) = (version.book.visitor.team, version.book.home.team)
+  (first, second) = if visitors < hosts { (visitors, hosts) } else { (hosts, visitors) }
+  @problems_of(first, version) + @problems_of(second, version)
+}
+
+fn State.problems_of(self, team: Str, version: CheckedGame) -> List<Problem> {
+  roster = @rosters.get((version.book.season(), team)) else return []
+  roster_fit.problems(roster.value, team, version)
 }
 
 // The rules each look at one change. This is what they add up to, and what the totals rely on:

@@ -44,7 +44,8 @@ fn create(caller: SignedIn<Text>, request: Request, new: NewUpload) -> Response 
 
     state.uploads.insert(id, upload)
     for game in games.value { state.versions.insert((id, game.book.game_id()), game) }
-    Created(upload_reply(id, upload, games.map(reports.new_game_report))).respond()
+    found = games.map(game => reports.new_game_report(state, game))
+    Created(upload_reply(id, upload, found)).respond()
   })
 }
 
@@ -65,16 +66,15 @@ fn show(_: SignedIn<Text>, request: Request, id: Str) -> UploadReply {
     upload_reply(
       id,
       upload,
-      state.versions.all().under(id).map(row => row.read(reports.game_report)),
+      state.versions.all().under(id).map(row => row.read(game => reports.game_report(state, game))),
     )
   })
 }
 
 fn show_game(_: SignedIn<Text>, request: Request, id: Str, game: Str) -> GameDetails {
-  database.read(
-    request,
-    state => error.found(state.versions.read((id, game), reports.game_details)),
-  )
+  database.read(request, state => {
+    error.found(state.versions.read((id, game), version => reports.game_details(state, version)))
+  })
 }
 
 type PageSize = Int where 1 <= it <= 200

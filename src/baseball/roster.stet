@@ -87,8 +87,8 @@ pub fn Roster.new(take men: Men) -> Roster {
   Roster { men, places }
 }
 
-// The man whom a scorebook of that day means by this code.
-pub fn Roster.man(self, code: Str, day: time.Date) -> read Man? {
+// The place in `men` of the man whom a scorebook of that day means by this code.
+pub fn Roster.place_of(self, code: Str, day: time.Date) -> Size? {
   places = try @places.get(code)
-  @men[try places.first_where(place => @men[place].is_there_on(day))]
+  places.first_where(place => @men[place].is_there_on(day))
 }

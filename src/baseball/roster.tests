@@ -74,7 +74,8 @@ test "a roster agrees with a calendar of who has each code on each day" (drawn: 
   roster = Roster(men else return)
   for code in Letter.all {
     for day in 1..=4 {
-      expect roster.man(code.name, november(day))?.code == calendar.get((code, day))?.name
+      found = roster.place_of(code.name, november(day))
+      expect found.map(place => roster.men[place].code) == calendar.get((code, day))?.name
     }
   }
 }

@@ -132,3 +132,13 @@ pub fn Tally.players(self) -> List<Player> {
   for (player, _), _ in @counts { players.add(player) }
   players.keys().sorted_by(player => (player.team[..], player.code[..]))
 }
+
+// The codes of one team's players, in order.
+pub fn Tally.codes_of(self, team: Str) -> List<Text> {
+  var codes = Set<Text>()
+  for (player, _), _ in @counts {
+    if player.team == team { codes.add(player.code) }
+  }
+
+  codes.keys().sorted()
+}
