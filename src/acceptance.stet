@@ -20,6 +20,7 @@ type Outcome =
   | superseded
   | withdrawn
   | outdated
+  | off_roster
 
 // What the head statistician asked to accept. Only naming a game brings back a withdrawn version.
 type Scope = whole_upload | one_game
@@ -60,6 +61,7 @@ fn accept_game(caller: Staff<Text>, request: Request, id: Str, game: Str) -> Res
       :superseded => fail error.conflict("a later version is accepted", code: "superseded")
       :outdated =>
         fail error.conflict("the scoring has changed, so upload it again", code: "outdated")
+      :off_roster => fail error.conflict("the game doesn't fit a roster", code: "off_roster")
       :withdrawn => panic("only a whole upload passes over a withdrawn game")
     }
   })
@@ -67,8 +69,8 @@ fn accept_game(caller: Staff<Text>, request: Request, id: Str, game: Str) -> Res
 
 fn accept(edit state: State, upload: Str, game: Str, scope: Scope, now: Moment) -> Outcome {
   // The store's rules would hold if this refused everything. So a sound version does count
-  // afterward, unless a later one already did or it's withdrawn or outdated, and no other game is
-  // touched.
+  // afterward, unless a later one already did or it's withdrawn, outdated or off a roster, and no
+  // other game is touched.
   claim match (old state).versions.row((upload, game)) {
     none => fails
     some(version) => {
@@ -77,6 +79,7 @@ fn accept(edit state: State, upload: Str, game: Str, scope: Scope, now: Moment) 
         some(current) if current.upload >= upload => current.upload == upload
         else => (scope == :one_game or not (old state).was_withdrawn(upload, game))
           and not version.is_outdated()
+          and (old state).fits(version)
       }
 
       succeeds
@@ -102,6 +105,7 @@ fn accept(edit state: State, upload: Str, game: Str, scope: Scope, now: Moment) 
 
   if scope == :whole_upload and state.was_withdrawn(upload, game) { return :withdrawn }
   if version.is_outdated() { return :outdated }
+  if not state.fits(version) { return :off_roster }
 
   state.accepted.put(key, Acceptance { upload, accepted_at: now })
   if current is none { :accepted } else { :replaced }

@@ -676,6 +676,140 @@ test "every report has a game's problems with the rosters as they now stand" wit
   })
 }
 
+// Puts a roster that an accepted game doesn't fit, and returns the problems.
+fn refused_problems(head: TestClient, men: [Man], path: Str = lic_1985) -> List<Text> {
+  before = [path, "/seasons/1985"].map(it => head.get(it).body)
+  reply = put_roster(head, men, path)
+  expect reply.status() == 409 and reply.text_at("error") == "off_roster"
+  expect [path, "/seasons/1985"].map(it => head.get(it).body) == before
+  problems_at(reply, "problems")
+}
+
+test "a roster keeps a man's spellings for as long as accepted games use them" with scenarios {
+  with_server(() => {
+    (head, copies) = (statistician(), ["1985-11-04-AGU-LIC-1", "1985-11-03-AGU-LIC-1"])
+    games = [
+      example_on("1985-11-02"),
+      respelled("1985-11-04", "pena", "t_pena"),
+      respelled("1985-11-03", "pena", "t_pena"),
+    ]
+    ids = games.map(game => upload(head, [game]).text_at("id"))
+    for id in ids { expect accept(head, id) == ["accepted"] }
+    expect put_roster(head, replacing("pena", [Man { ..pena, also: ["t_pena"] }])).status() == 200
+    kill()
+    start([])
+
+    expect head.get("/uploads/{ids[1]}/games/{copies[0]}")
+      .json_at("players")
+      .contains(`"player":"t_pena","batting"`)
+
+    expect refused_problems(head, plain_roster()).size == 1
+    expect put_roster(head, plain_roster()).json_at("problems")
+      == `[{"game":"1985-11-03-AGU-LIC-1","team":"LIC","player":"t_pena","kind":"not_on_roster"}]`
+
+    for game in copies { withdraw(head, game) }
+    expect put_roster(head, plain_roster()).status() == 200
+    expect accept(head, ids[1]) == ["withdrawn"]
+    expect accept_game(head, ids[1], copies[0]) == "409 off_roster"
+  })
+}
+
+test "a correction that doesn't fit is accepted once the roster is mended" with scenarios {
+  with_server(() => {
+    head = statistician()
+    _ = put_roster(head, plain_roster())
+    first = upload(head, [example_on("1985-11-02")]).text_at("id")
+    expect accept(head, first) == ["accepted"]
+
+    created = upload(head, [respelled("1985-11-02", "yan", "yann")])
+    id = created.text_at("id")
+    expect created.text_at("games.0.verdict") == "sound"
+    expect problems_at(created, "games.0.roster_problems") == ["LIC yann not_on_roster"]
+    expect accept(head, id) == ["off_roster"]
+    expect head.get("/seasons/1985").text_at("games.0.upload") == first
+
+    expect put_roster(head, replacing("yan", [Man { ..yan, also: ["yann"] }])).status() == 200
+    expect head.get("/uploads/{id}").json_at("games.0.roster_problems") == "[]"
+    expect accept(head, id) == ["replaced"]
+  })
+}
+
+test "one man can't take part in a game under two codes" with scenarios {
+  with_server(() => {
+    head = statistician()
+    men = replacing("pena", [Man { ..pena, also: ["yan"] }]).filter(man => man != yan)
+    expect put_roster(head, men).status() == 200
+    created = upload(head, [example_on("1985-11-02")])
+    expect created.text_at("games.0.verdict") == "sound"
+    expect problems_at(created, "games.0.roster_problems")
+      == ["LIC pena same_player", "LIC yan same_player"]
+    expect accept_game(head, created.text_at("id"), first_game) == "409 off_roster"
+
+    expect head.delete(lic_1985).status() == 204
+    expect accept_game(head, created.text_at("id"), first_game) == "200 accepted"
+    expect refused_problems(head, men)
+      == ["{first_game} LIC pena same_player", "{first_game} LIC yan same_player"]
+    expect head.get(lic_1985).status() == 404
+  })
+}
+
+test "a refused roster's problems are sorted by player and kind, whatever their games"
+    with scenarios {
+  with_server(() => {
+    head = statistician()
+    games = ["1985-06-30", "1985-11-02", "1985-11-03", "1985-11-04"].map(date => example_on(date))
+    _ = accept(head, upload(head, games).text_at("id"))
+    leaver = Man { ..pena, also: ["yan"], to: samples.date("1985-11-02") }
+    expect refused_problems(head, replacing("pena", [leaver]).filter(man => man != yan)) == [
+      "1985-11-03-AGU-LIC-1 LIC pena not_on_roster",
+      "1985-11-02-AGU-LIC-1 LIC pena same_player",
+      "1985-11-03-AGU-LIC-1 LIC yan not_on_roster",
+      "1985-11-02-AGU-LIC-1 LIC yan same_player",
+    ]
+  })
+}
+
+test "an outdated game has to fit a new roster by its stored figures" with scenarios {
+  after_upgrade(() => {
+    (head, men) = (statistician(), samples.men("a1 a2 a3 a4 a5 a6 a7 a8 ap"))
+    before = shown_figures(json.parse(head.get("/seasons/1985").body).at("totals"))
+    expect refused_problems(head, men, agu_1985)
+      == ["{OldUpload.lost_steal.game} AGU a9 not_on_roster"]
+    expect put_roster(head, men + samples.men("a9"), agu_1985).status() == 200
+
+    season = head.get("/seasons/1985")
+    expect season.int_at("games.size") == 1 and season.json_at("games.0.outdated") == "true"
+    expect shown_figures(json.parse(season.body).at("totals")) == before
+  })
+}
+
+test "every other refusal comes before off_roster" with scenarios {
+  after_upgrade(() => {
+    head = statistician()
+    expect put_roster(head, samples.men("l1 l2 l3 l4 l5 l6 l7 l8 l9 lp")).status() == 200
+    misspelled = upload(head, [samples.short_game("pena")]).text_at("id")
+    expect accept(head, upload(head, [samples.short_game()]).text_at("id")) == ["accepted"]
+    expect accept(head, misspelled) == ["superseded"]
+
+    for game in [first_game, OldUpload.lost_steal.game] { withdraw(head, game) }
+    expect put_roster(head, [pena]).status() == 200
+    expect accept(head, OldUpload.late_run.id(head)) == ["outdated", "withdrawn"]
+    expect accept(head, upload(head, [misprinted_game()]).text_at("id")) == ["not_sound"]
+  })
+}
+
+test "of a game and a roster that it doesn't fit, sent at once, just one gets in" with scenarios {
+  with_server(() => {
+    head = statistician()
+    id = upload(head, [samples.short_game()]).text_at("id")
+    (outcomes, status) = simulate(
+      only: [],
+      () => tasks.all(() => accept(head, id), () => put_roster(head, [pena]).status()),
+    )
+    expect (outcomes[0], status) is ("accepted", 409) | ("off_roster", 200)
+  })
+}
+
 // Games at the edges of two seasons, against two opponents.
 table Fixture | date: Str    | season: Int | visitor: Str | id: Str {
   opener      | "1985-07-01" | 1985        | "AGU"        | "1985-07-01-AGU-LIC-1"
@@ -858,8 +992,10 @@ fn set_up_scorer(name: Str) -> Customer {
   id = upload(person, [samples.short_game(name), impossible_game()]).text_at("id")
   _ = accept(head, id)
   _ = upload(person, [samples.short_game("pena")])
-  men = two_penas("1985-11-04") + samples.men("a1 a2 a3 a4 a5 a6 a7 a8 a9 ap")
-  expect put_roster(head, men, agu_1985).status() == 200
+
+  // TOR has no games, so a roster that the tests make up for it is never refused.
+  expect put_roster(head, two_penas("1985-11-04"), "/seasons/1985/rosters/TOR").status() == 200
+  expect put_roster(head, samples.men("a1 a2 a3 a4 a5 a6 a7 a8 a9 ap"), agu_1985).status() == 200
   Customer {
     people: [person],
     staff: [head],

@@ -6,8 +6,9 @@ import time
 import server/http { Request, Response, SignedIn, Staff }
 import server/verbs { Verbs }
 import ./baseball/roster { Men, Roster }
+import ./baseball/roster_fit { ProblemKind }
 import ./baseball/scorebook { TeamCode }
-import ./state { database }
+import ./state { database, State }
 
 pub fn add_routes(edit router: http.Router<Text>) {
   // A full roster is over the usual limit on a body.
@@ -26,6 +27,15 @@ fn show(_: SignedIn<Text>, request: Request, season: Int, team: Str) -> RosterBo
   database.read(request, state => RosterBody {
     players: error.found(state.rosters.get((season, team))).men,
   })
+}
+
+data GameProblem { game: Text, team: Text, player: Text, kind: ProblemKind }
+
+// This has the fields of every other error, and `problems` too.
+data OffRoster is Json {
+  error: Text = "off_roster",
+  message: Text = "an accepted game wouldn't fit this roster",
+  problems: List<GameProblem>,
 }
 
 type Season = Int where 1899 <= it <= 2999
@@ -47,6 +57,9 @@ fn put(
 
   new = Frozen.of(Roster(body.players))
   database.write(request, caller, (state, _) => {
+    problems = accepted_problems(state, year, code, new.value)
+    if not problems.is_empty() { return http.json(409, json.encode(OffRoster { problems })) }
+
     state.rosters.put((year, code), new)
     http.json_of(200, body)
   })
@@ -58,6 +71,26 @@ fn check_day(field: Str, day: time.Date?, season: Season) {
   if day is some(given) and scorebook.season_on(given) != season {
     fail error.with_field(error.bad_request("must be within the season"), field)
   }
+}
+
+// Each problem that the team's accepted games would have with this roster, with the first game that
+// has it.
+fn accepted_problems(state: State, season: Int, team: Str, roster: Roster) -> List<GameProblem> {
+  var first_games = Map<(Text, ProblemKind), Text>()
+  for ((_, game), acceptance) in state.accepted.all().under(season).to_list() {
+    found = state.versions.read(
+      (acceptance.upload, game),
+      version => roster_fit.problems(roster, team, version),
+    ) else panic("an accepted game is kept")
+
+    for problem in found {
+      _ = first_games.get_or_insert((problem.player, problem.kind), game)
+    }
+  }
+
+  first_games
+    .map(((player, kind), game) => GameProblem { game, team, player, kind })
+    .sorted_by(problem => (problem.player[..], problem.kind.name))
 }
 
 fn delete(caller: Staff<Text>, request: Request, season: Int, team: Str) -> Response {

@@ -55,6 +55,8 @@ pub fn State.was_withdrawn(self, upload: Str, game: Str) -> Bool {
   @withdrawn.get(game) is some(latest) and upload <= latest
 }
 
+pub fn State.fits(self, version: CheckedGame) -> Bool { @roster_problems(version).is_empty() }
+
 // What keeps a game from fitting the rosters as they now stand, by team and then player.
 pub fn State.roster_problems(self, version: CheckedGame) -> List<Problem> {
   (visitors, hosts) = (version.book.visitor.team, version.book.home.team)

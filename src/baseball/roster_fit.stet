@@ -10,6 +10,8 @@ pub data Problem { team: Text, player: Text, kind: ProblemKind }
 // They're in the order of the codes. This goes by the stored figures, where every starter and
 // substitute has at least a `G`, so it needs no replay and suits an outdated game too.
 pub fn problems(roster: Roster, team: Str, game: CheckedGame) -> List<Problem> {
+  if not game.book.has_team(team) { return [] }
+
   :replayed(played, _) = game.findings else return []
   (codes, day) = (played.tally.codes_of(team), game.book.date)
   by_man = codes.group_by(code => roster.place_of(code, day))

@@ -69,6 +69,8 @@ pub fn Scorebook.game_id(self) -> Text {
   "{@date}-{teams}-{@number}"
 }
 
+pub fn Scorebook.has_team(self, team: Str) -> Bool { @visitor.team == team or @home.team == team }
+
 pub fn Scorebook.season(self) -> Int { season_on(@date) }
 
 // A season runs from July to June, and is known by the year in which it begins.
