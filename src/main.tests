@@ -676,6 +676,12 @@ test "every report has a game's problems with the rosters as they now stand" wit
   })
 }
 
+// One team's lines of totals, in order, by their `player`.
+fn lines_of(client: TestClient, team: Str, season: Int = 1985) -> Map<Text, ShownLine> {
+  lines = json.decode<List<ShownLine>>(client.get("/seasons/{season}").json_at("totals"))
+  Map.of(lines.filter(line => line.team == team), line => (line.player, line))
+}
+
 // Puts a roster that an accepted game doesn't fit, and returns the problems.
 fn refused_problems(head: TestClient, men: [Man], path: Str = lic_1985) -> List<Text> {
   before = [path, "/seasons/1985"].map(it => head.get(it).body)
@@ -685,7 +691,7 @@ fn refused_problems(head: TestClient, men: [Man], path: Str = lic_1985) -> List<
   problems_at(reply, "problems")
 }
 
-test "a roster keeps a man's spellings for as long as accepted games use them" with scenarios {
+test "a man's spellings make one line, and stay while accepted games use them" with scenarios {
   with_server(() => {
     (head, copies) = (statistician(), ["1985-11-04-AGU-LIC-1", "1985-11-03-AGU-LIC-1"])
     games = [
@@ -699,6 +705,10 @@ test "a roster keeps a man's spellings for as long as accepted games use them" w
     kill()
     start([])
 
+    lines = lines_of(head, "LIC")
+    expect lines["pena"].name == "Peña" and not lines.has("t_pena")
+    expect ["G", "PA", "AB", "H", "RBI"].map(it => lines["pena"].batting[it]) == [3, 12, 9, 3, 3]
+    expect lines_of(head, "AGU").all((_, line) => line.name is none)
     expect head.get("/uploads/{ids[1]}/games/{copies[0]}")
       .json_at("players")
       .contains(`"player":"t_pena","batting"`)
@@ -731,6 +741,7 @@ test "a correction that doesn't fit is accepted once the roster is mended" with 
     expect put_roster(head, replacing("yan", [Man { ..yan, also: ["yann"] }])).status() == 200
     expect head.get("/uploads/{id}").json_at("games.0.roster_problems") == "[]"
     expect accept(head, id) == ["replaced"]
+    expect ["G", "R"].map(it => lines_of(head, "LIC")["yan"].batting[it]) == [1, 1]
   })
 }
 
@@ -747,6 +758,7 @@ test "one man can't take part in a game under two codes" with scenarios {
 
     expect head.delete(lic_1985).status() == 204
     expect accept_game(head, created.text_at("id"), first_game) == "200 accepted"
+    expect lines_of(head, "LIC").has("pena") and lines_of(head, "LIC").has("yan")
     expect refused_problems(head, men)
       == ["{first_game} LIC pena same_player", "{first_game} LIC yan same_player"]
     expect head.get(lic_1985).status() == 404
@@ -810,6 +822,56 @@ test "of a game and a roster that it doesn't fit, sent at once, just one gets in
   })
 }
 
+test "two men who share a spelling each get the games of their own days" with scenarios {
+  with_server(() => {
+    head = statistician()
+    expect put_roster(head, two_penas("1985-11-04")).status() == 200
+    id = upload(head, [2, 3, 4, 5].map(day => example_on("1985-11-0{day}"))).text_at("id")
+    expect accept(head, id) == ["accepted", "off_roster", "accepted", "accepted"]
+
+    lines = lines_of(head, "LIC")
+    expect lines["pena_1"].batting["H"] == 1 and lines["pena_2"].batting["H"] == 2
+    expect not lines.has("pena")
+  })
+}
+
+test "a man's code may be another's spelling on other days" with scenarios {
+  with_server(() => {
+    head = statistician()
+    _ = accept(head, upload(head, [2, 3, 4].map(day => example_on("1985-11-0{day}"))).text_at("id"))
+    men = replacing("pena", [
+      Man { code: "r_pena", name: "Ramón", also: ["pena"], from: samples.date("1985-11-03") },
+      Man { ..pena, also: ["r_pena"], to: samples.date("1985-11-02") },
+    ])
+    expect put_roster(head, men).status() == 200
+
+    lines = lines_of(head, "LIC")
+    expect lines["pena"].name == "Peña" and lines["pena"].batting["H"] == 1
+    expect lines["r_pena"].name == "Ramón" and lines["r_pena"].batting["H"] == 2
+  })
+}
+
+test "a roster regroups just its own season, and only until it's deleted" with scenarios {
+  with_server(() => {
+    head = statistician()
+    vargas = Man { code: "a_vargas", name: "a_vargas", also: ["vargas"] }
+    expect put_roster(head, replacing("vargas", [vargas]) + samples.men("bench")).status() == 200
+    id = upload(head, [example_on("1985-11-02"), respelled("1986-07-01", "yan", "yann")])
+      .text_at("id")
+    expect accept(head, id) == ["accepted", "accepted"]
+
+    rostered = lines_of(head, "LIC")
+    expect rostered.keys()[0] == "a_vargas" and rostered["a_vargas"].pitching["OUTS"] == 27
+    expect not rostered.has("bench")
+    expect lines_of(head, "LIC", 1986).has("vargas") and lines_of(head, "LIC", 1986).has("yann")
+    expect not head.get("/seasons/1986").body.contains(`"name"`)
+
+    expect head.delete(lic_1985).status() == 204
+    expect lines_of(head, "LIC")["vargas"].pitching["OUTS"] == 27
+    expect not head.get("/seasons/1985").body.contains(`"name"`)
+  })
+}
+
 // Games at the edges of two seasons, against two opponents.
 table Fixture | date: Str    | season: Int | visitor: Str | id: Str {
   opener      | "1985-07-01" | 1985        | "AGU"        | "1985-07-01-AGU-LIC-1"
@@ -861,6 +923,7 @@ fn upload_drawn(client: TestClient, fixture: Fixture, seed: u32, is_sound: Bool)
 data ShownLine is Json {
   team: Text,
   player: Text,
+  name: Text?,
   batting: Map<Text, Int>,
   pitching: Map<Text, Int> = Map(),
 }

@@ -99,10 +99,12 @@ fn disagreement_report(found: Disagreement) -> DisagreementReport {
 
 pub data HalfInningReport { half: Text, batters: Int, outs: Int, runs: Int, left_on_base: Int }
 
-// The figures are by column. `pitching` is left out for someone who didn't pitch.
+// The figures are by column. `pitching` is left out for someone who didn't pitch. Only a rostered
+// team's season totals have a `name`.
 pub data PlayerReport {
   team: Text,
   player: Text,
+  name: Text? = none,
   batting: Map<Text, Int>,
   pitching: Map<Text, Int>?,
 }

@@ -79,5 +79,9 @@ fn season_reply(state: State, season: Int) -> SeasonReply {
     AcceptedGame { game, upload: acceptance.upload, accepted_at: acceptance.accepted_at, outdated }
   })
 
-  SeasonReply { season, games, totals: reports.player_reports(totals.season_totals(state, season)) }
+  lines = reports.player_reports(totals.season_totals(state, season)).map(line => {
+    PlayerReport { ..line, name: totals.name_of(state, season, line.team, line.player) }
+  })
+
+  SeasonReply { season, games, totals: lines }
 }

@@ -31,6 +31,14 @@ fn is_in_order(from: time.Date?, to: time.Date?) -> Bool {
   first <= last
 }
 
+// Whether this is one of his spellings, and one of his days. Claims use it, so it calls none of the
+// code's helpers.
+pub spec fn Man.goes_by(self, code: Str, day: time.Date) -> Bool {
+  (code == @code or (@also is some(others) and any other in others { other == code }))
+    and (@from else day) <= day
+    and day <= (@to else day)
+}
+
 fn Man.spellings(self) -> List<PlayerCode> { [@code] + (@also else []) }
 
 fn Man.is_there_on(self, day: time.Date) -> Bool {

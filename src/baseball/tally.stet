@@ -105,18 +105,22 @@ pub fn Tally.credit(edit self, player: Player, stat: Stat) {
   @counts.get_or_insert((player, stat), 0) += 1
 }
 
-pub fn Tally.add(edit self, other: Tally) {
-  claim every player: Player, stat: Stat {
-    @count(player, stat) == (old self).count(player, stat) + other.count(player, stat)
-  }
+// One figure, added up over the players who pass a test.
+pub spec fn Tally.sum_where(self, stat: Stat, is_counted: fn(Player) -> Bool) -> Int {
+  @counts.entry_list().sum(entry => {
+    if entry.key.1 == stat and is_counted(entry.key.0) { entry.value } else { 0 }
+  })
+}
 
+// Adds each player's figures to his team's, under the code that `code_of` gives him, or else his
+// own.
+pub fn Tally.add(edit self, other: Tally, code_of: fn(Player) -> Text?) {
   for key, count in other.counts {
-    invariant every player: Player, stat: Stat {
-      added = if _rest.has((player, stat)) { 0 } else { other.count(player, stat) }
-      @count(player, stat) == (old self).count(player, stat) + added
+    if code_of(key.0) is some(code) {
+      @counts.get_or_insert((Player { team: key.0.team, code }, key.1), 0) += count
+    } else {
+      @counts.get_or_insert(key, 0) += count
     }
-
-    @counts.get_or_insert(key, 0) += count
   }
 }
 
