@@ -879,6 +879,45 @@ table Fixture | date: Str    | season: Int | visitor: Str | id: Str {
   next_opener | "1986-07-01" | 1986        | "AGU"        | "1986-07-01-AGU-LIC-1"
 }
 
+// Kinds of roster for the drawn games, whose substitutes are x9, x10 and so on.
+type Plan = everyone | starters | merged | clashing | until_new_year | new_men_in_new_year
+
+fn Plan.men(self, season: Int) -> List<Man> {
+  starters = samples.men("a1 a2 a3 a4 a5 a6 a7 a8 a9 ap")
+  everyone = starters + List.filled_by(30, number => Man { code: "x{number + 9}", name: "X" })
+  early = everyone.map(man => Man { ..man, to: samples.date("{season}-12-31") })
+  match self {
+    :everyone => everyone
+    :starters => starters
+    :merged => as_one_man(everyone, "ap", "x9")  // No team has both in one game.
+    :clashing => as_one_man(everyone, "ap", "a1")
+    :until_new_year => early
+    :new_men_in_new_year => early + everyone.map(man => {
+      Man {
+        code: "new_{man.code}",
+        name: "New",
+        also: [man.code],
+        from: samples.date("{season + 1}-01-01"),
+      }
+    })
+  }
+}
+
+fn as_one_man(men: [Man], first: Str, second: Str) -> List<Man> {
+  men.filter(man => man.code != first and man.code != second)
+    + [Man { code: "both", name: "Both", also: [first, second] }]
+}
+
+table Rostered | season: Int | team: Str {
+  hosts        | 1985        | "LIC"
+  visitors     | 1985        | "AGU"
+  next_hosts   | 1986        | "LIC"
+}
+
+fn Rostered.path(self) -> Text { "/seasons/{@season}/rosters/{@team}" }
+
+type ModelRosters = Map<(Int, Text), List<Man>>
+
 type Pick = Int where 0 <= it <= 3
 
 type Action =
@@ -887,6 +926,8 @@ type Action =
   | accept_game(Pick)
   | withdraw(Fixture)
   | discard(Pick)
+  | put_roster(Rostered, Plan)
+  | delete_roster(Rostered)
   | crash
 
 type Actions = List<Action> where it.size <= 16
@@ -900,8 +941,33 @@ data ModelUpload {
   was_withdrawn: Bool = false,
 }
 
+// A game's figures under its men's codes, or none if it doesn't fit.
+fn ModelUpload.regrouped(self, by_team: ModelRosters) -> Figures? {
+  day = samples.date(@fixture.date)
+  var figures: Figures = Map()
+  for (team, written, section, column), count in @figures {
+    var code = copy written
+    if by_team.get((@fixture.season, team)) is some(men) {
+      present = men.filter(man => (man.from else day) <= day <= (man.to else day))
+      code =
+        try present.first_where(man => man.code == written or (man.also else []).has(written))?.code
+    }
+
+    // Everyone has a G, so two codes for one man meet there.
+    if figures.put((team, code, section, column), count) is not none { return none }
+  }
+
+  figures
+}
+
 // What accepting `uploads[index]` should give. `counted` is the upload whose version counts.
-fn model_outcome(uploads: [ModelUpload], index: Int, counted: Int?, is_whole: Bool) -> Text {
+fn model_outcome(
+  uploads: [ModelUpload],
+  index: Int,
+  counted: Int?,
+  is_whole: Bool,
+  by_team: ModelRosters,
+) -> Text {
   it = uploads[index]
   if not it.is_sound { return "not_sound" }
   if counted == index { return "already_accepted" }
@@ -909,6 +975,7 @@ fn model_outcome(uploads: [ModelUpload], index: Int, counted: Int?, is_whole: Bo
 
   since = uploads[index..].filter(later => later.fixture == it.fixture)
   if is_whole and since.any(version => version.was_withdrawn) { return "withdrawn" }
+  if it.regrouped(by_team) is none { return "off_roster" }
   if counted is none { "accepted" } else { "replaced" }
 }
 
@@ -946,17 +1013,25 @@ fn shown_figures(players: json.Node) -> Figures {
 }
 
 // `counted` is in the order of the games' dates.
-fn expect_seasons(client: TestClient, counted: [ModelUpload]) {
+fn expect_seasons(client: TestClient, counted: [ModelUpload], by_team: ModelRosters) {
   var summaries = List<Text>()
   for season in [1985, 1986] {
     games = counted.filter(it => it.fixture.season == season)
     var sums: Figures = Map()
     for game in games {
-      for key, count in game.figures { sums.get_or_insert(key, 0) += count }
+      figures = game.regrouped(by_team) else panic("an accepted game doesn't fit")
+      for key, count in figures { sums.get_or_insert(key, 0) += count }
     }
 
     reply = json.parse(client.get("/seasons/{season}").body)
     expect shown_figures(reply.at("totals")) == sums
+    lines = reply.at("totals").decode<List<ShownLine>>()
+    expect lines.map(line => (line.team, line.player)).is_sorted()
+    for line in lines {
+      men = by_team.get((season, line.team)) else []
+      expect line.name == men.first_where(man => man.code == line.player)?.name
+    }
+
     expect reply.at("games").items().map(it => "{it.at("game").text()} {it.at("upload").text()}")
       == games.map(it => "{it.fixture.id} {it.id}")
     if games.size > 0 {
@@ -973,6 +1048,7 @@ test "the seasons agree with a plain list of accepted games" (seed: u32, actions
   with_server(() => {
     head = statistician()
     var uploads = List<ModelUpload>(), counted = Map<Fixture, Int>()  // to an upload's index
+    var by_team: ModelRosters = Map()
     start_with: List<Action> = [
       :upload(:opener, true),
       :accept(0),
@@ -993,7 +1069,7 @@ test "the seasons agree with a plain list of accepted games" (seed: u32, actions
           index = uploads.size - 1 - pick
           it = uploads[index]
           is_whole = action is :accept(_)
-          outcome = model_outcome(uploads, index, counted.get(it.fixture), is_whole)
+          outcome = model_outcome(uploads, index, counted.get(it.fixture), is_whole, by_team)
           counts = outcome is "accepted" | "replaced" | "already_accepted"
           if it.is_discarded {
             path = if is_whole { "accept" } else { "games/{it.fixture.id}/accept" }
@@ -1019,13 +1095,25 @@ test "the seasons agree with a plain list of accepted games" (seed: u32, actions
             == if uploads[index].is_discarded { 404 } else if is_counted { 409 } else { 204 }
           if not is_counted { uploads[index].is_discarded = true }
         }
+        :put_roster(of, plan) => {
+          var wanted = copy by_team
+          wanted[(of.season, of.team)] = plan.men(of.season)
+          fits = counted.all((_, index) => uploads[index].regrouped(wanted) is not none)
+          expect put_roster(head, plan.men(of.season), of.path()).status()
+            == if fits { 200 } else { 409 }
+          if fits { by_team = wanted }
+        }
+        :delete_roster(of) => {
+          status = head.delete(of.path()).status()
+          expect status == if by_team.swap_remove((of.season, of.team)) is none { 404 } else { 204 }
+        }
         :crash => {
           kill()
           start([])
         }
       }
 
-      expect_seasons(head, Fixture.all.filter_map(it => uploads[try counted.get(it)]))
+      expect_seasons(head, Fixture.all.filter_map(it => uploads[try counted.get(it)]), by_team)
     }
   })
 }

@@ -1,11 +1,13 @@
-// Runs the built server on its largest uploads, and kills it to see that what it accepted is kept.
+// Runs the built server on its largest uploads and rosters, and kills it to see that what it
+// accepted is kept.
 import error
 import exec
 import json
 import settings
 import time
 import web
-import /src/baseball/scorebook { Scorebook }
+import /src/baseball/roster { Man }
+import /src/baseball/scorebook { PlayerCode, Scorebook }
 
 const example: [u8] = embed "../examples/upload.json"
 const password = "a long password"
@@ -64,6 +66,43 @@ fn uploads_until_full(api: web.Client, take book: Scorebook, at_most: Int) -> In
   at_most
 }
 
+// The largest roster, whose last men are also spelled by the example's codes.
+fn full_roster(book: Scorebook) -> List<Man> {
+  written =
+    [book.visitor.box, book.home.box].flat_map(box => box.batting.keys() + box.pitching.keys())
+  List.filled_by(200, number => {
+    var also: List<PlayerCode> = List.filled_by(10, other => "{number.zero_pad(30)}_{other}")
+    if written.get(199 - number) is some(code) { also[9] = code }
+    Man {
+      code: number.zero_pad(32),
+      name: "ñ".repeat(50),
+      also,
+      from: time.Date.of(1985, 7, 1),
+      to: time.Date.of(1986, 6, 30),
+    }
+  })
+}
+
+fn put_full_rosters(api: web.Client, book: Scorebook) {
+  body = json.object().put("players", full_roster(book)).finish()
+  for team in ["ESC", "EST", "GIG", "TOR", "AGU", "LIC"] {
+    began = Clock.monotonic()
+    _ = api.request("/seasons/1985/rosters/{team}", web.Request {
+      method: "PUT",
+      body: :json(body),
+    })
+
+    if Clock.monotonic() - began >= 1s { panic("a roster took a second to put") }
+  }
+}
+
+fn read_full_season(api: web.Client) {
+  began = Clock.monotonic()
+  games = api.get_json<json.Tree>("/seasons/1985").at("games").items().count()
+  if games != 300 { panic("the season has {games} games") }
+  if Clock.monotonic() - began >= 1s { panic("a season of 300 games took a second to read") }
+}
+
 fn main() {
   url = settings.url("URL") else panic("URL isn't set")
   var api = web.Client { site: web.site(url) }, server = start()
@@ -82,10 +121,9 @@ fn main() {
   if abreu.at("G").int() != 200 or abreu.at("H").int() != 400 { panic("the totals are wrong") }
 
   expect_outcomes(import_games(api, Scorebook { ..book, number: 2 }, 100), "accepted")
-  began = Clock.monotonic()
-  games = api.get_json<json.Tree>("/seasons/1985").at("games").items().count()
-  if games != 300 { panic("the season has {games} games") }
-  if Clock.monotonic() - began >= 1s { panic("a season of 300 games took a second to read") }
+  read_full_season(api)
+  put_full_rosters(api, book)
+  read_full_season(api)
 
   // The quota is 200 MB, of which the uploads above took 3.
   taken = uploads_until_full(api, book, 120)
