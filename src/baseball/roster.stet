@@ -31,15 +31,23 @@ fn is_in_order(from: time.Date?, to: time.Date?) -> Bool {
   first <= last
 }
 
-// Whether this is one of his spellings, and one of his days. Claims use it, so it calls none of the
-// code's helpers.
+// Whether this is one of his spellings, and one of his days. Claims use these two, so they call
+// none of the code's helpers.
 pub spec fn Man.goes_by(self, code: Str, day: time.Date) -> Bool {
-  (code == @code or (@also is some(others) and any other in others { other == code }))
-    and (@from else day) <= day
-    and day <= (@to else day)
+  @is_spelled(code) and (@from else day) <= day and day <= (@to else day)
 }
 
-fn Man.spellings(self) -> List<PlayerCode> { [@code] + (@also else []) }
+spec fn Man.is_spelled(self, code: Str) -> Bool {
+  code == @code or (@also is some(others) and any other in others { other == code })
+}
+
+fn Man.spellings(self) -> List<PlayerCode> {
+  claim every code: Text {
+    @is_spelled(code) == any listed in result { listed == code }
+  }
+
+  [@code] + (@also else [])
+}
 
 fn Man.is_there_on(self, day: time.Date) -> Bool {
   is_in_order(@from, day) and is_in_order(day, @to)
@@ -77,6 +85,18 @@ pub type Roster {
   pub readonly men: Men,
   places: Map<Text, List<Size>>,  // by spelling, where the men who have it are in `men`
 }
+  claim every code, found in @places {
+    every place in found { place < @men.size and @men[place].is_spelled(code) }
+  }
+  claim every place, man in @men {
+    every code: Text {
+      if man.is_spelled(code) { is_listed(@places, code, place) }
+    }
+  }
+
+spec fn is_listed(places: Map<Text, List<Size>>, code: Str, place: Int) -> Bool {
+  places.get(code) is some(found) and any listed in found { listed == place }
+}
 
 pub Roster is store.Row
 
@@ -89,14 +109,47 @@ pub Roster is StandIn {
 pub fn Roster.new(take men: Men) -> Roster {
   var places = Map<Text, List<Size>>()
   for place, man in men {
-    for code in man.spellings() { places.get_or_insert(code, []).push(place) }
+    invariant every code, found in places {
+      every listed in found { listed < men.size and men[listed].is_spelled(code) }
+    }
+
+    invariant every done in 0..place {
+      every code: Text {
+        if men[done].is_spelled(code) { is_listed(places, code, done) }
+      }
+    }
+
+    list_under(edit places, man.spellings(), place)
   }
 
   Roster { men, places }
 }
 
+fn list_under(edit places: Map<Text, List<Size>>, codes: [PlayerCode], place: Size) {
+  claim every code: Text, other: Size {
+    is_listed(places, code, other)
+      == (is_listed(old places, code, other)
+        or (other == place and any new in codes { new == code }))
+  }
+
+  for done, spelling in codes {
+    invariant every code: Text, other: Size {
+      is_listed(places, code, other)
+        == (is_listed(old places, code, other)
+          or (other == place and any new in codes[..done] { new == code }))
+    }
+
+    places.get_or_insert(spelling, []).push(place)
+  }
+}
+
 // The place in `men` of the man whom a scorebook of that day means by this code.
 pub fn Roster.place_of(self, code: Str, day: time.Date) -> Size? {
+  claim if result is some(place) { place < @men.size }
+
+  // So a code never means two men on one day.
+  claim every place, man in @men { man.goes_by(code, day) == (result == place) }
+
   places = try @places.get(code)
   places.first_where(place => @men[place].is_there_on(day))
 }

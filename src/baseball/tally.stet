@@ -137,12 +137,31 @@ pub fn Tally.players(self) -> List<Player> {
   players.keys().sorted_by(player => (player.team[..], player.code[..]))
 }
 
+pub spec fn Tally.has_player(self, player: Player) -> Bool {
+  opaque
+  any stat: Stat { @counts.has((player, stat)) }
+}
+
 // The codes of one team's players, in order.
 pub fn Tally.codes_of(self, team: Str) -> List<Text> {
+  claim every code: Text { result.has(code) == @has_player(Player { team, code }) }
+
   var codes = Set<Text>()
   for (player, _), _ in @counts {
+    invariant every code: Text {
+      if codes.has(code) { @has_player(Player { team, code }) }
+    }
+
+    invariant every other: Player, stat: Stat {
+      if other.team == team and @counts.has((other, stat)) and not _rest.has((other, stat)) {
+        codes.has(other.code)
+      }
+    }
+
     if player.team == team { codes.add(player.code) }
   }
 
+  prove every code: Text { codes.has(code) == @has_player(Player { team, code }) }
+  prove every code: Text { codes.has(code) == codes.keys().has(code) }
   codes.keys().sorted()
 }
