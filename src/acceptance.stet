@@ -105,7 +105,7 @@ fn accept(edit state: State, upload: Str, game: Str, scope: Scope, now: Moment) 
 
   if scope == :whole_upload and state.was_withdrawn(upload, game) { return :withdrawn }
   if version.is_outdated() { return :outdated }
-  if not state.fits(version) { return :off_roster }
+  if not state.roster_problems(version).is_empty() { return :off_roster }
 
   state.accepted.put(key, Acceptance { upload, accepted_at: now })
   if current is none { :accepted } else { :replaced }

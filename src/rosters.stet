@@ -76,14 +76,26 @@ fn check_day(field: Str, day: time.Date?, season: Season) {
 // Each problem that the team's accepted games would have with this roster, with the first game that
 // has it.
 fn accepted_problems(state: State, season: Int, team: Str, roster: Roster) -> List<GameProblem> {
+  claim result.is_empty() == state.season_fits(season, team, roster)
+
   var first_games = Map<(Text, ProblemKind), Text>()
-  for ((_, game), acceptance) in state.accepted.all().under(season).to_list() {
+  rows = state.accepted.all().under(season).to_list()
+  prove every row in rows { row.0.0 == season }
+  for done, ((_, game), acceptance) in rows {
+    invariant first_games.is_empty() == every row in rows[..done] {
+      state.versions.row((row.1.upload, row.0.1)) is some(version)
+        and roster_fit.fits(roster, team, version)
+    }
+
     found = state.versions.read(
       (acceptance.upload, game),
       version => roster_fit.problems(roster, team, version),
     ) else panic("an accepted game is kept")
 
-    for problem in found {
+    spec had_none = first_games.is_empty()
+    for index, problem in found {
+      invariant first_games.is_empty() == (had_none and index == 0)
+
       _ = first_games.get_or_insert((problem.player, problem.kind), game)
     }
   }

@@ -55,10 +55,18 @@ pub fn State.was_withdrawn(self, upload: Str, game: Str) -> Bool {
   @withdrawn.get(game) is some(latest) and upload <= latest
 }
 
-pub fn State.fits(self, version: CheckedGame) -> Bool { @roster_problems(version).is_empty() }
+pub spec fn State.fits(self, version: CheckedGame) -> Bool {
+  every team: Text {
+    if @rosters.row((version.book.season(), team)) is some(roster) {
+      roster_fit.fits(roster.value, team, version)
+    }
+  }
+}
 
 // What keeps a game from fitting the rosters as they now stand, by team and then player.
 pub fn State.roster_problems(self, version: CheckedGame) -> List<Problem> {
+  claim result.is_empty() == @fits(version)
+
   (visitors, hosts) = (version.book.visitor.team, version.book.home.team)
   (first, second) = if visitors < hosts { (visitors, hosts) } else { (hosts, visitors) }
   @problems_of(first, version) + @problems_of(second, version)
@@ -82,6 +90,27 @@ pub spec fn State.has_accepted_games(self) -> Bool {
 }
 
 pub proof fn new_state_has_accepted_games() { claim State {}.has_accepted_games() }
+
+// Every game that's accepted in this season fits this roster.
+pub spec fn State.season_fits(self, season: Int, team: Str, roster: Roster) -> Bool {
+  every game: Text {
+    if @accepted.row((season, game)) is some(acceptance) {
+      @versions.row((acceptance.upload, game)) is some(version)
+        and roster_fit.fits(roster, team, version)
+    }
+  }
+}
+
+spec fn State.fits_its_rosters(self) -> Bool {
+  every season: Int, team: Text {
+    if @rosters.row((season, team)) is some(roster) { @season_fits(season, team, roster.value) }
+  }
+}
+
+// That's so at the start, whether the data is new or is from before there were rosters.
+pub proof fn state_without_rosters_fits(state: State) {
+  claim State { ..state, rosters: store.Table() }.fits_its_rosters()
+}
 
 // Whatever has been accepted since `before` is sound by this program's rules, with the figures that
 // they give, whichever release stored it.
@@ -200,6 +229,11 @@ pub State is saved_state.Stored {
       tx.keeps_rule("only the head statistician changes a roster", rosters_by_statistician)
     proved require kept_rosters_by_statistician
 
+    same_games = rosters.all_changes(before.rosters, (_, _, _) => false)
+      or accepted.all_changes(before.accepted, (_, _, _) => false)
+    kept_same_games = tx.keeps_rule("changing a roster never changes which games count", same_games)
+    proved require kept_same_games
+
     // A count of games isn't enough, since one game can be as large as a whole upload.
     within_quota = uploads.all_new_values(
       before.uploads,
@@ -220,6 +254,11 @@ pub State is saved_state.Stored {
 
       // This isn't also guarded, since that would replay each game again while other writers wait.
       proved require after.accepts_by_current_rules(before)
+
+      // Nor is this, which would go through a season's games again.
+      proved require if before.has_accepted_games() and before.fits_its_rosters() {
+        after.fits_its_rosters()
+      }
     }
   }
 }

@@ -102,6 +102,13 @@ test "only the head statistician changes a roster" {
   expect is_allowed(before, state => state.rosters.remove((1985, "LIC")), role) == may
 }
 
+test "changing a roster never changes which games count" {
+  expect not is_allowed(with_accepted_game(), state => {
+    withdraw(edit state, "u2")
+    put_roster(edit state, "l1")
+  })
+}
+
 fn upload_by(scorer: Str, games: Int) -> Upload {
   Upload { scorer_id: scorer, scorer_name: scorer, uploaded_at: Moment.epoch(), games }
 }
