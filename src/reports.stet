@@ -151,6 +151,11 @@ pub spec fn PlayerReport.shown(self, stat: Stat) -> Int? {
   }
 }
 
+// What a client gets by adding up one column of a team's lines.
+pub spec fn column_sum(lines: [PlayerReport], team: Text, stat: Stat) -> Int {
+  lines.sum(line => if line.team == team { line.shown(stat) else 0 } else { 0 })
+}
+
 pub fn player_reports(figures: Tally) -> List<PlayerReport> {
   claim every line in result {
     every stat: Stat {
@@ -166,7 +171,19 @@ pub fn player_reports(figures: Tally) -> List<PlayerReport> {
 
   claim result.all_distinct(line => (line.team, line.player))
 
-  figures.players().map(player => player_report(figures, player))
+  claim every team: Text, stat: Stat {
+    column_sum(result, team, stat) == figures.total(:team(team), stat)
+  }
+
+  players = figures.players()
+  lines = players.map(player => player_report(figures, player))
+  prove every team: Text, stat: Stat {
+    column_sum(lines, team, stat) == figures.total(:team(team), stat)
+  } by {
+    tally.players_add_up(figures, players, team, stat)
+  }
+
+  lines
 }
 
 fn player_report(figures: Tally, player: Player) -> PlayerReport {

@@ -52,7 +52,7 @@ fn season_reply(state: State, season: Int) -> SeasonReply {
       and listed.outdated == version.is_outdated()
   }
 
-  // Every figure that's shown is the sum of those games.
+  // Every figure that's shown is the sum of that man's in those games.
   claim every line in result.totals {
     every stat: Stat {
       player = Player { team: line.team, code: line.player }
@@ -68,6 +68,11 @@ fn season_reply(state: State, season: Int) -> SeasonReply {
   }
 
   claim result.totals.all_distinct(line => (line.team, line.player))
+
+  // Whatever the rosters are, no figure is lost, counted twice or moved to another team.
+  claim every team: Text, stat: Stat {
+    reports.column_sum(result.totals, team, stat) == totals.team_sum(state, season, team, stat)
+  }
 
   rows = state.accepted.all().under(season).to_list()
   prove every row in rows { row.0.0 == season }

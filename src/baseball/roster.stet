@@ -146,10 +146,19 @@ fn list_under(edit places: Map<Text, List<Size>>, codes: [PlayerCode], place: Si
 // The place in `men` of the man whom a scorebook of that day means by this code.
 pub fn Roster.place_of(self, code: Str, day: time.Date) -> Size? {
   claim if result is some(place) { place < @men.size }
-
-  // So a code never means two men on one day.
   claim every place, man in @men { man.goes_by(code, day) == (result == place) }
 
   places = try @places.get(code)
   places.first_where(place => @men[place].is_there_on(day))
+}
+
+// A code never means two men on one day, so no figure is counted for both.
+pub proof fn one_man_at_most(roster: Roster) {
+  claim every code: Text, day: time.Date {
+    every place, man in roster.men {
+      every other_place, other in roster.men {
+        if man.goes_by(code, day) and other.goes_by(code, day) { place == other_place }
+      }
+    }
+  }
 }

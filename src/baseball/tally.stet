@@ -112,16 +112,81 @@ pub spec fn Tally.sum_where(self, stat: Stat, is_counted: fn(Player) -> Bool) ->
   })
 }
 
-// Adds each player's figures to his team's, under the code that `code_of` gives him, or else his
+pub proof fn same_sum(
+  figures: Tally,
+  stat: Stat,
+  one: fn(Player) -> Bool,
+  other: fn(Player) -> Bool,
+) {
+  require every player: Player {
+    if figures.has_player(player) { one(player) == other(player) }
+  }
+
+  claim figures.sum_where(stat, one) == figures.sum_where(stat, other)
+
+  prove every entry in figures.counts.entry_list() {
+    figures.counts.has((entry.key.0, entry.key.1)) and figures.has_player(entry.key.0)
+  }
+}
+
+// Whether `add` gives the figures of `written` to this player.
+pub spec fn goes_to(codes: Map<Player, Text>, written: Player, player: Player) -> Bool {
+  written.team == player.team and (codes.get(written) else written.code) == player.code
+}
+
+// Adds each player's figures to his team's, under the code that `codes` gives him, or else his
 // own.
-pub fn Tally.add(edit self, other: Tally, code_of: fn(Player) -> Text?) {
+pub fn Tally.add(edit self, other: Tally, codes: Map<Player, Text>) {
+  claim every player: Player, stat: Stat {
+    @count(player, stat)
+      == (old self).count(player, stat)
+        + other.sum_where(stat, written => goes_to(codes, written, player))
+  }
+
+  claim every team: Text, stat: Stat {
+    @gain(old self, :team(team), stat) == other.total(:team(team), stat)
+  }
+
   for key, count in other.counts {
-    if code_of(key.0) is some(code) {
-      @counts.get_or_insert((Player { team: key.0.team, code }, key.1), 0) += count
+    invariant every player: Player, stat: Stat {
+      @count(player, stat)
+        == (old self).count(player, stat)
+          + other.counts.entry_list()[..other.counts.size - _rest.size()].sum(entry => {
+            if entry.key.1 == stat and goes_to(codes, entry.key.0, player) {
+              entry.value
+            } else {
+              0
+            }
+          })
+    }
+
+    invariant every team: Text, stat: Stat {
+      @gain(old self, :team(team), stat)
+        == other.counts.entry_list()[..other.counts.size - _rest.size()].sum(entry => {
+          if entry.key.0.team == team and entry.key.1 == stat { entry.value } else { 0 }
+        })
+    }
+
+    if codes.get(key.0) is some(code) {
+      @raise((Player { team: key.0.team, code }, key.1), count)
     } else {
-      @counts.get_or_insert(key, 0) += count
+      @raise(key, count)
     }
   }
+}
+
+fn Tally.raise(edit self, key: (Player, Stat), amount: Int) {
+  claim every player: Player, stat: Stat {
+    @count(player, stat)
+      == (old self).count(player, stat) + if key == (player, stat) { amount } else { 0 }
+  }
+
+  claim every team: Text, stat: Stat {
+    @gain(old self, :team(team), stat)
+      == if key.0.team == team and key.1 == stat { amount } else { 0 }
+  }
+
+  @counts.get_or_insert(key, 0) += amount
 }
 
 // Everyone who has any figure, in the order of their teams and codes.
@@ -135,6 +200,67 @@ pub fn Tally.players(self) -> List<Player> {
   var players = Set<Player>()
   for (player, _), _ in @counts { players.add(player) }
   players.keys().sorted_by(player => (player.team[..], player.code[..]))
+}
+
+// A team's total is the sum of its players' figures, in any list that has each of them once.
+pub proof fn players_add_up(figures: Tally, players: [Player], team: Text, stat: Stat) {
+  require players.all_distinct(player => player)
+  require every player: Player {
+    if figures.count(player, stat) != 0 { players.has(player) }
+  }
+
+  claim figures.total(:team(team), stat)
+    == players.sum(player => if player.team == team { figures.count(player, stat) } else { 0 })
+
+  entries = figures.counts.entry_list()
+  prove every player in players {
+    (if player.team == team { figures.count(player, stat) } else { 0 })
+      == entries.sum(entry => if player.team == team and entry.key == (player, stat) {
+        entry.value
+      } else {
+        0
+      })
+  } by {
+    if entries.find_where(entry => entry.key == (player, stat)) is some(at) {
+      sum_differs_at(
+        entries,
+        at,
+        entry => if player.team == team and entry.key == (player, stat) { entry.value } else { 0 },
+        _ => 0,
+      )
+    }
+  }
+
+  prove every entry in entries {
+    (if entry.key.0.team == team and entry.key.1 == stat { entry.value } else { 0 })
+      == players.sum(player => if player.team == team and entry.key == (player, stat) {
+        entry.value
+      } else {
+        0
+      })
+  } by {
+    prove figures.count(entry.key.0, entry.key.1) == entry.value
+    if players.find_where(player => player == entry.key.0) is some(at) {
+      sum_differs_at(
+        players,
+        at,
+        player => if player.team == team and entry.key == (player, stat) { entry.value } else { 0 },
+        _ => 0,
+      )
+    }
+  }
+
+  sum_by_rows_or_columns(
+    players,
+    entries,
+    (player, entry) => if player.team == team and entry.key == (player, stat) {
+      entry.value
+    } else {
+      0
+    },
+    player => if player.team == team { figures.count(player, stat) } else { 0 },
+    entry => if entry.key.0.team == team and entry.key.1 == stat { entry.value } else { 0 },
+  )
 }
 
 pub spec fn Tally.has_player(self, player: Player) -> Bool {
