@@ -108,19 +108,7 @@ pub Roster is StandIn {
 
 pub fn Roster.new(take men: Men) -> Roster {
   var places = Map<Text, List<Size>>()
-  for place, man in men {
-    invariant every code, found in places {
-      every listed in found { listed < men.size and men[listed].is_spelled(code) }
-    }
-
-    invariant every done in 0..place {
-      every code: Text {
-        if men[done].is_spelled(code) { is_listed(places, code, done) }
-      }
-    }
-
-    list_under(edit places, man.spellings(), place)
-  }
+  for place, man in men { list_under(edit places, man.spellings(), place) }
 
   Roster { men, places }
 }

@@ -48,13 +48,6 @@ spec fn has_problem(
   }
 }
 
-proof fn fits_without_problems(roster: Roster, team: Str, game: CheckedGame) {
-  claim fits(roster, team, game) == every code: Text {
-    not has_problem(roster, team, game, code, :not_on_roster)
-      and not has_problem(roster, team, game, code, :same_player)
-  }
-}
-
 // They're in the order of the codes. This goes by the stored figures, where every starter and
 // substitute has at least a `G`, so it needs no replay and suits an outdated game too.
 pub fn problems(roster: Roster, team: Str, game: CheckedGame) -> List<Problem> {
@@ -68,12 +61,7 @@ pub fn problems(roster: Roster, team: Str, game: CheckedGame) -> List<Problem> {
     }
   }
 
-  claim result.is_empty() == fits(roster, team, game) by {
-    fits_without_problems(roster, team, game)
-    prove if result.size > 0 {
-      has_problem(roster, team, game, result[0].player, result[0].kind)
-    }
-  }
+  claim result.is_empty() == fits(roster, team, game)
 
   if not game.book.has_team(team) { return [] }
 
@@ -90,10 +78,6 @@ pub fn problems(roster: Roster, team: Str, game: CheckedGame) -> List<Problem> {
 
   var found = List<Problem>()
   for done, code in codes {
-    invariant every it in found {
-      it.team == team and has_problem(roster, team, game, it.player, it.kind)
-    }
-
     invariant every earlier in codes[..done] {
       every kind: ProblemKind {
         if has_problem(roster, team, game, earlier, kind) {

@@ -123,10 +123,6 @@ pub proof fn same_sum(
   }
 
   claim figures.sum_where(stat, one) == figures.sum_where(stat, other)
-
-  prove every entry in figures.counts.entry_list() {
-    figures.counts.has((entry.key.0, entry.key.1)) and figures.has_player(entry.key.0)
-  }
 }
 
 // Whether `add` gives the figures of `written` to this player.
@@ -213,42 +209,6 @@ pub proof fn players_add_up(figures: Tally, players: [Player], team: Text, stat:
     == players.sum(player => if player.team == team { figures.count(player, stat) } else { 0 })
 
   entries = figures.counts.entry_list()
-  prove every player in players {
-    (if player.team == team { figures.count(player, stat) } else { 0 })
-      == entries.sum(entry => if player.team == team and entry.key == (player, stat) {
-        entry.value
-      } else {
-        0
-      })
-  } by {
-    if entries.find_where(entry => entry.key == (player, stat)) is some(at) {
-      sum_differs_at(
-        entries,
-        at,
-        entry => if player.team == team and entry.key == (player, stat) { entry.value } else { 0 },
-        _ => 0,
-      )
-    }
-  }
-
-  prove every entry in entries {
-    (if entry.key.0.team == team and entry.key.1 == stat { entry.value } else { 0 })
-      == players.sum(player => if player.team == team and entry.key == (player, stat) {
-        entry.value
-      } else {
-        0
-      })
-  } by {
-    prove figures.count(entry.key.0, entry.key.1) == entry.value
-    if players.find_where(player => player == entry.key.0) is some(at) {
-      sum_differs_at(
-        players,
-        at,
-        player => if player.team == team and entry.key == (player, stat) { entry.value } else { 0 },
-        _ => 0,
-      )
-    }
-  }
 
   sum_by_rows_or_columns(
     players,
@@ -288,6 +248,5 @@ pub fn Tally.codes_of(self, team: Str) -> List<Text> {
   }
 
   prove every code: Text { codes.has(code) == @has_player(Player { team, code }) }
-  prove every code: Text { codes.has(code) == codes.keys().has(code) }
   codes.keys().sorted()
 }
