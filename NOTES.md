@@ -35,4 +35,5 @@
 - An `(E)` or an out applies to the last base of a move. So `SB 1-3(E)` and `SB 1X3` are each a steal of second, and `SB 1-2(E)` is no steal.
 - On a `CS` with nobody out, the first runner who is marked `(E)` is the one caught stealing.
 - A game's year makes no difference to its scoring. So an `SF` is never an at-bat.
+- Only a roster's `PUT` gets 400 for a bad year or team code. `GET` and `DELETE` find no roster there, and give 404.
 - A scorer's uploads hold at most 20,000 games, and 200 MB of scorebooks. A disabled scorer's uploads stay.

@@ -29,10 +29,12 @@ That makes the head statistician's account. It listens on `HOST` and `PORT` (127
 | `GET /uploads/:id` | anyone signed in | The same reports again, in the order of the games' ids |
 | `GET /uploads/:id/games/:game` | anyone signed in | One game's report, half innings, replayed figures and scorebook |
 | `DELETE /uploads/:id` | its scorer, or the statistician | Discards an upload, unless one of its games is the accepted version |
-| `POST /uploads/:id/accept` | the statistician | Accepts its sound games, and gives each game's outcome: `accepted`, `replaced`, `already_accepted`, `not_sound`, `superseded`, `withdrawn` or `outdated`. If several of the last five apply, it gives the first |
-| `POST /uploads/:id/games/:game/accept` | the statistician | Accepts one game, even a withdrawn one. `not_sound`, `superseded` and `outdated` get 409 |
+| `POST /uploads/:id/accept` | the statistician | Accepts its sound games, and gives each game's outcome: `accepted`, `replaced`, `already_accepted`, `not_sound`, `superseded`, `withdrawn`, `outdated` or `off_roster`. If several of the last six apply, it gives the first |
+| `POST /uploads/:id/games/:game/accept` | the statistician | Accepts one game, even a withdrawn one. `not_sound`, `superseded`, `outdated` and `off_roster` get 409 |
 | `GET /seasons`, `GET /seasons/:year` | anyone signed in | The seasons, or one season's accepted games and players' totals. 1985 is July 1985 to June 1986 |
 | `DELETE /seasons/:year/games/:game` | the statistician | Withdraws an accepted game |
+| `GET /seasons/:year/rosters/:team` | anyone signed in | A team's roster for a season, or 404 |
+| `PUT` or `DELETE /seasons/:year/rosters/:team` | the statistician | Puts a whole roster, in 2 MB, or deletes it |
 | `POST /scorers`, `GET /scorers`, `DELETE /scorers/:id` | the statistician | Adds, lists and disables scorers |
 | `POST /login` | anyone | Takes `name` and `password`, and returns a `token` |
 | `POST /logout`, `POST /password` | anyone signed in | The second takes `password` and `new_password` |
@@ -44,7 +46,7 @@ An upload with a date before 1900-01-01, or after the day of the upload in UTC, 
 
 Its id is its date, teams and number, as in `1985-11-02-AGU-LIC-1`. To correct a game, upload it again and have that accepted. If the date, a team or the number was wrong, the id changes, so the old game has to be withdrawn too.
 
-Each team has a code in capitals, a `lineup` of nine, a starting `pitcher` and a `box`. A player's code is made of a-z, 0-9 and _, and has to be the same all season. Only the columns that you enter are compared:
+Each team has a code in capitals, a `lineup` of nine, a starting `pitcher` and a `box`. A player's code is made of a-z, 0-9 and _, and has to be the same all season, unless a roster lists his spellings. Only the columns that you enter are compared:
 - `batting` needs `AB`, `R` and `H`, and may have `G PA 2B 3B HR RBI BB SO HBP SH SF SB CS`.
 - `pitching` may be left out. It needs `OUTS` (25 for 8⅓ innings), and may have `G BF H R ER HR BB SO HBP WP BK`.
 
@@ -59,6 +61,23 @@ A game keeps the verdict and figures that it got when it was uploaded. It's *out
 An outdated game can't be accepted, so upload it again. One that's already accepted keeps counting with its stored figures until it's replaced or withdrawn, so an upgrade never changes the totals. After one, look through each season's `games`.
 
 Each read replays the games that it reports on. A season of 300 ordinary games takes about 20 ms.
+
+## Rosters
+A roster gives each man one line of totals, however the scorebooks spell him. A team may have one for each season from 1899 to 2999, with 1 to 200 players:
+
+    {"players": [
+      {"code": "t_pena", "name": "Tony Peña", "also": ["pena"], "to": "1985-11-30"},
+      {"code": "r_pena", "name": "Ramón Peña", "also": ["pena"], "from": "1985-12-01"},
+      {"code": "yan", "name": "Yan"}
+    ]}
+
+Each has his own `code`, and a `name` of 1 to 100 bytes. `also` has up to 10 other codes for him. `from` and `to` are his first and last days, which lie within the season and default to its ends. His *spellings* are his `code` and his `also`, with no repeats, and two men may share one only if they have no day in common. A `PUT` that breaks any of this gets 400, with the `field` and the reason. A roster reads back as it was put, with no defaults filled in.
+
+A game *fits* if each starter's and substitute's code, on a team with a roster, spells a man on the game's date, and no two spell the same man. Each game's report has `roster_problems`, by the rosters as they now stand. They're `{team, player, kind}`, by team and then player, where `kind` is `not_on_roster` or `same_player`. A game with an impossible play has none. Rosters never change a game's verdict or its own figures.
+
+A game that doesn't fit is refused as `off_roster`, and the same upload can be accepted once the roster is mended. A roster that an accepted game wouldn't fit, even an outdated one, gets 409 with that code. Its `problems` has each player and kind once, in that order, as `{game, team, player, kind}` with the lowest id of such a game.
+
+In a season's totals, a rostered team has a line for each man who has played, with his `code` as `player`, and his `name`. Putting or deleting a roster regroups them at once. With 300 ordinary games and six full rosters, a season takes about 40 ms to read, and a roster 20 ms to put.
 
 ## The code for a line
 A play is the half inning, the batter, the result and the runners' moves. `T3 pena S8 2-H 1X3` says that in the top of the third, Peña singled to center, the runner on second scored, and the one on first was out at third.
@@ -105,35 +124,41 @@ A game is sound exactly when its own scorebook replays to the last line, everyon
 No route, including any that's added later:
 - accepts a game that isn't sound, or in another season than its own
 - accepts a game that the running program's rules find unsound, or would give other figures
+- leaves an accepted game that doesn't fit its teams' rosters
+- changes which games count while it changes a roster
 - withdraws a game without recording it, or forgets a withdrawal
 - saves a new game that's dated before 1900, or after that day in UTC
 - replaces a game's accepted version with an earlier upload's, unless it's withdrawn first
 - adds a game to an existing upload, or removes one from it
 - edits an uploaded game, saves it under another game's id, or discards the version that's accepted
-- lets a scorer change which games are accepted, or discard another's upload
+- lets a scorer change a roster or which games are accepted, or discard another's upload
 
-Accepting a sound game does make it count, unless a later version already does, or it's outdated, or it's passed over as withdrawn. It changes no other game. Accepting a whole upload never brings back a version that's recorded as withdrawn, or an earlier one.
+Accepting a sound game does make it count, unless a later version already does, or it's outdated, or it doesn't fit a roster, or it's passed over as withdrawn. It changes no other game. Accepting a whole upload never brings back a version that's recorded as withdrawn, or an earlier one.
 
 A game is outdated exactly when checking it now gives another verdict or figure, so one that has just been checked never is.
 
-A season's reply lists just its accepted games, each once, and marks just the outdated ones. Every figure in it is the sum of that player's stored figures in those games, nobody with a figure is left out, and nobody has two lines.
+On a roster, a code never means two men on one day. Checking a game against a roster finds all of its problems, each with the right kind, and no others. Checking a new roster against a season finds no problem exactly when all of its accepted games fit.
+
+A season's reply lists just its accepted games, each once, and marks just the outdated ones. Every figure in it is the sum of that player's stored figures in those games, which for a man on a roster are those under all his spellings, on his own days. Nobody with a figure is left out, and nobody has two lines. Whatever the rosters are, each column of a team's lines adds up to that team's figures in those games.
 
 ### Where the proofs stop
 - They begin with a line that has been read, and end with the reply's value. Reading the code and the JSON, and writing the JSON, are only tested.
 - The claims on a pinch runner, and on who gets a run, are about one step. That the replay gives those steps the right players is only tested.
 - The rules about a run on the third out take the half inning's word for where each out was made, and how it's marked. That those are the line's is only tested.
+- The rules about fitting take a game's stored figures as the list of who took part. That every starter and substitute is in them is only tested.
 - The proofs take the server library's word for how its tables behave and who is signed in.
 - They're about calls that return, so they don't rule out a panic.
 - A stored game keeps the findings that it got when it was uploaded, so one that an older release accepted may break the rules above. If one of its plays is now impossible, it's marked `outdated`.
 
 ### Checked at run time
-A change that would take a scorer's uploads past 20,000 games or 200 MB is refused. The rules about routes above are checked on every change too, except the one on the running program's rules, which would replay each game twice.
+A change that would take a scorer's uploads past 20,000 games or 200 MB is refused. The rules about routes above are checked on every change too, except those on the running program's rules and on fitting the rosters, which would go through the games twice. A roster's sizes, codes and shared spellings are checked whenever one is read from a request or the disk.
 
 ### Only tested
 - The batting order and substitutions, whether a result fits its moves, the other rules on when a run counts, that possible plays aren't refused, and which line is reported as the first impossible one.
 - Which pitcher is charged with what, and a player's columns other than `PA` and `R`.
 - A game's id and season, that an upload saves the games that were sent, that accepting an upload reaches all of its games, which outcome a refused game gets, that only a withdrawal is recorded as one, and the other replies, including a report's `outdated`.
+- That a roster is saved as it was sent, which rosters get 400, the order of problems and of lines, which problems a refused roster's reply lists, and the names in the totals.
 
 Hand-written cases cover those, and so do whole random games with pinch hitters, pinch runners, relievers and marks. Every unmarked play is tried too, with any outs and runners. A separate scorer, in src/baseball/model.tests, has to agree on each of their players' figures, and on which lines are impossible. It follows the same reading of the rules, and no real scorebook has been tried.
 
-Other tests compare every column of two seasons with that scorer's sums while games are corrected, withdrawn and discarded, and put the server through races, crashes and disk faults. Some start it on the data in fixtures/, which an older release saved under its own scoring rules.
+Other tests compare every column of two seasons with that scorer's sums while games are corrected, withdrawn and discarded and rosters change, and put the server through races, crashes and disk faults. Some start it on the data in fixtures/, which an older release saved under its own scoring rules.
