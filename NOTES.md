@@ -1,10 +1,15 @@
 # Notes
 
+## Open questions
+- Should a move have any way past rules 5 and 9? Its ticket lists no refusal for them, but they must always hold, so for now they win:
+  - Moving an outdated game gets 409 with `outdated`. Its old figures would break rule 5, and new ones rule 13. Upload it again and accept that, and then it can be moved.
+  - Moving a game to a day on which it wouldn't fit its teams' rosters gets 409 with `off_roster`. Mend the roster first.
+
 ## Rules that must always hold
 1. No accepted play leaves two runners on a base.
 2. No accepted play continues a half inning after three outs.
 3. Every batter who finishes a turn is accounted for as out, scored or left on base.
-4. Season totals always equal the sum of the accepted games: each line is the sum of that man's figures in them. They change only when the head statistician accepts or withdraws a game, or puts or deletes a roster.
+4. Season totals always equal the sum of the accepted games: each line is the sum of that man's figures in them. They change only when the head statistician accepts, withdraws or moves a game, or puts or deletes a roster.
 5. At the moment when a game is accepted, all of its plays are possible and its box score agrees with them by the running program's rules, and it has the figures that those rules give.
 6. A corrected game replaces its earlier version. It's never counted twice, and the earlier version never displaces it.
 7. Only the head statistician changes which games are accepted.
@@ -12,6 +17,9 @@
 9. Every accepted game fits its teams' rosters, at all times.
 10. Changing a roster never changes which games count, or a team's sum in any column.
 11. Only the head statistician changes a roster.
+12. A move is all or nothing. The game never counts under both ids, or under neither, even after a crash.
+13. A move changes none of the game's figures, and no other accepted game.
+14. Only the head statistician moves a game.
 
 ## Other rules
 - An upload whose JSON has the wrong shape, or that has the same game twice, is refused whole with 400. A line that can't be read only makes its own game unsound.
@@ -36,4 +44,5 @@
 - On a `CS` with nobody out, the first runner who is marked `(E)` is the one caught stealing.
 - A game's year makes no difference to its scoring. So an `SF` is never an at-bat.
 - Only a roster's `PUT` gets 400 for a bad year or team code. `GET` and `DELETE` find no roster there, and give 404.
-- A scorer's uploads hold at most 20,000 games, and 200 MB of scorebooks. A disabled scorer's uploads stay.
+- A move's `date` or `number` may be left out, but a null gets 400, as it does in an upload.
+- A scorer's uploads hold at most 20,000 games, and 200 MB of scorebooks. So do the head statistician's, including those that moves make, and a move past that gets 409. A disabled scorer's uploads stay.
