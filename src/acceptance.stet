@@ -111,13 +111,12 @@ fn accept(edit state: State, upload: Str, game: Str, scope: Scope, now: Moment) 
   if current is none { :accepted } else { :replaced }
 }
 
-// This is for a game that was entered under the wrong date or teams, whose correction has another
-// id and so can't replace it.
+// This is for a game that was entered under the wrong teams, whose correction has another id and so
+// can't replace it.
 fn withdraw(caller: Staff<Text>, request: Request, season: Int, game: Str) -> Response {
   database.write(request, caller, (state, _) => {
     upload = error.found(state.accepted.get((season, game))).upload
-    state.accepted.remove((season, game))
-    if not state.was_withdrawn(upload, game) { state.withdrawn.put(game, upload) }
+    state.withdraw(season, game, through: upload)
     http.empty(204)
   })
 }

@@ -11,6 +11,7 @@ import server/members
 import server/saved_state
 import ./acceptance
 import ./accounts
+import ./moves
 import ./rosters
 import ./seasons
 import ./state { database, statistician_role }
@@ -20,6 +21,7 @@ fn add_routes(edit router: http.Router<Text>) {
   accounts.add_routes(edit router)
   uploads.add_routes(edit router)
   acceptance.add_routes(edit router)
+  moves.add_routes(edit router)
   seasons.add_routes(edit router)
   rosters.add_routes(edit router)
   router.health("/healthz", () => true)

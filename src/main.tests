@@ -872,6 +872,187 @@ test "a roster regroups just its own season, and only until it's deleted" with s
   })
 }
 
+fn move(client: TestClient, game: Str, body: Str, season: Int = 1985) -> Reply {
+  client.post("/seasons/{season}/games/{game}/move", body)
+}
+
+fn to_date(date: Str) -> Text { json.object().put("date", date).finish() }
+
+// Asks for a move that has to save nothing, and returns the status with the field or else the code.
+fn refused_move(client: TestClient, game: Str, body: Str, season: Int = 1985) -> Text {
+  paths = ["/seasons", "/seasons/{season}", "/uploads"]
+  before = paths.map(path => client.get(path).body)
+  reply = move(client, game, body, season)
+  expect paths.map(path => client.get(path).body) == before
+  "{reply.status()} {reply.text_at(if reply.status() == 400 { "field" } else { "error" })}"
+}
+
+// Uploads a game and has it accepted, and returns the upload's id.
+fn enter(client: TestClient, book: Scorebook) -> Text {
+  id = upload(client, [book]).text_at("id")
+  expect accept(statistician(), id) == ["accepted"]
+  id
+}
+
+fn lic_total(client: TestClient, player: Str, column: Str) -> Int {
+  lines_of(client, "LIC")[player].batting[column]
+}
+
+test "a move takes a game to its new season, in an upload of the statistician's" with scenarios {
+  with_server(() => {
+    (head, ana) = (statistician(), scorer("ana"))
+    (wrong, right) = ("1985-01-04-AGU-LIC-1", "1986-01-04-AGU-LIC-1")
+    first = enter(ana, example_on("1985-01-04"))
+    totals = ana.get("/seasons/1984").json_at("totals")
+
+    reply = move(head, wrong, to_date("1986-01-04"), 1984)
+    id = reply.text_at("upload")
+    expect reply.status() == 200
+    expect reply.body
+      == json.object().put("game", right).put("season", 1985).put("upload", id).finish()
+    kill()
+    start([])
+
+    expect ana.get("/seasons").json_at("seasons") == `[{"season":1985,"games":1}]`
+    expect ["G", "AB", "H"].map(it => lic_total(ana, "mejia", it)) == [1, 4, 2]
+    expect ana.get("/seasons/1985").json_at("totals") == totals
+
+    listed = ana.get("/uploads")
+    expect listed.text_at("uploads.0.id") == id and listed.text_at("uploads.0.scorer") == "head"
+    expect ["games", "sound", "accepted"].map(it => listed.int_at("uploads.0.{it}")) == [1, 1, 1]
+    expect ana.get("/uploads/{id}/games/{right}").json_at("scorebook")
+      == json.encode(example_on("1986-01-04"))
+    expect head.delete("/uploads/{id}").status() == 409
+
+    expect ana.get("/uploads/{first}/games/{wrong}").text_at("scorebook.date") == "1985-01-04"
+    expect ana.delete("/uploads/{first}").status() == 204
+  })
+}
+
+test "a move parts a doubleheader, and keeps whichever field is left out" with scenarios {
+  with_server(() => {
+    (head, ana) = (statistician(), scorer("ana"))
+    first = enter(ana, example_on("1985-11-02"))
+    second = upload(ana, [respelled("1985-11-02", "yan", "yann")]).text_at("id")
+    expect accept(head, second) == ["replaced"]
+
+    expect move(head, first_game, `{"number":2}`).text_at("game") == "1985-11-02-AGU-LIC-2"
+    expect accept_game(head, first, first_game) == "200 accepted"
+    expect lic_total(ana, "mejia", "H") == 4
+    expect lic_total(ana, "yan", "R") == 1 and lic_total(ana, "yann", "R") == 1
+
+    expect move(head, "1985-11-02-AGU-LIC-2", to_date("1985-11-03")).text_at("game")
+      == "1985-11-03-AGU-LIC-2"
+  })
+}
+
+fn expect_counted_once(client: TestClient) {
+  expect client.get("/seasons").json_at("seasons") == `[{"season":1985,"games":1}]`
+  expect lic_total(client, "mejia", "H") == 2
+}
+
+test "a move withdraws every version under the old id, but not a later upload's" with scenarios {
+  with_server(() => {
+    (head, ana, book) = (statistician(), scorer("ana"), example_on("1985-11-02"))
+    ids = [enter(ana, book), upload(ana, [book]).text_at("id")]
+    expect_counted_once(ana)
+
+    for (game, date, outcome) in [
+      (first_game, "1985-11-03", "withdrawn"),
+      ("1985-11-03-AGU-LIC-1", "1985-11-02", "superseded"),
+    ] {
+      expect move(head, game, to_date(date)).status() == 200
+      expect_counted_once(ana)
+      for id in ids { expect accept(head, id) == [outcome] }
+      expect_counted_once(ana)
+    }
+
+    expect accept(head, upload(ana, [book]).text_at("id")) == ["replaced"]
+    expect_counted_once(ana)
+  })
+}
+
+test "a game can't be moved onto an accepted one, even itself" with scenarios {
+  with_server(() => {
+    (head, ana) = (statistician(), scorer("ana"))
+    for date in ["1985-11-02", "1985-11-03"] { _ = enter(ana, example_on(date)) }
+    for body in [`{"date":"1985-11-03"}`, `{"date":"1985-11-02","number":1}`, `{}`] {
+      expect refused_move(head, first_game, body) == "409 id_taken"
+    }
+
+    withdraw(head, "1985-11-03-AGU-LIC-1")
+    expect move(head, first_game, to_date("1985-11-03")).status() == 200
+  })
+}
+
+test "a move needs the statistician, an accepted game, and an upload's date and number"
+    with scenarios {
+  with_server(() => {
+    (head, ana) = (statistician(), scorer("ana"))
+    _ = enter(ana, example_on("1985-11-02"))
+    for date in ["1899-12-31", "1985-02-30", "2027-03-02"] {  // A scene begins on 2027-03-01.
+      expect refused_move(head, first_game, to_date(date)) == "400 date"
+    }
+
+    expect refused_move(head, first_game, `{"date":null,"number":2}`) == "400 date"
+    for body in [`{"number":0}`, `{"number":4}`, `{"number":null}`] {
+      expect refused_move(head, first_game, body) == "400 number"
+    }
+
+    for body in [to_date("1985-11-03"), to_date("1899-12-31"), `{"number":0}`] {
+      expect refused_move(head, first_game, body, 1984) == "404 not_found"
+    }
+
+    expect refused_move(ana, first_game, to_date("1985-11-03")) == "403 forbidden"
+
+    expect move(head, first_game, to_date("2027-03-01")).int_at("season") == 2026
+    expect move(head, "2027-03-01-AGU-LIC-1", to_date("1900-01-01"), 2026).int_at("season") == 1899
+    expect head.delete("/seasons/1899/games/1900-01-01-AGU-LIC-1").status() == 204
+    expect refused_move(head, "1900-01-01-AGU-LIC-1", to_date("1985-11-03"), 1899)
+      == "404 not_found"
+  })
+}
+
+test "a stored game whose date would now be refused has to be given a new one" with scenarios {
+  after_upgrade(() => {
+    (head, game) = (statistician(), OldUpload.misdated.game)
+    for body in [`{"number":2}`, `{}`] { expect refused_move(head, game, body, 2985) == "400 date" }
+    expect move(head, game, to_date("1985-11-02"), 2985).status() == 200
+    expect head.get("/seasons").json_at("seasons") == `[{"season":1985,"games":2}]`
+    expect lic_total(head, "mejia", "H") == 2
+  })
+}
+
+test "an outdated game can't be moved until it's replaced" with scenarios {
+  after_upgrade(() => {
+    (head, stored) = (statistician(), OldUpload.lost_steal)
+    expect refused_move(head, stored.game, to_date("1985-11-07")) == "409 outdated"
+    expect refused_move(head, stored.game, `{}`) == "409 id_taken"
+
+    expect accept(head, stored.upload_again(head).text_at("id")) == ["replaced"]
+    expect move(head, stored.game, to_date("1985-11-07")).status() == 200
+  })
+}
+
+test "a moved game has to fit the rosters of its new day, and counts for that day's men"
+    with scenarios {
+  with_server(() => {
+    head = statistician()
+    _ = enter(head, example_on("1985-11-02"))
+    expect put_roster(head, two_penas("1985-11-04")).status() == 200
+    expect put_roster(head, replacing("yan", []), "/seasons/1986/rosters/LIC").status() == 200
+
+    for (date, player) in [("1985-11-03", "pena"), ("1986-07-01", "yan")] {
+      expect refused_move(head, first_game, to_date(date)) == "409 off_roster"
+      expect problems_at(move(head, first_game, to_date(date)), "problems")
+        == ["{date}-AGU-LIC-1 LIC {player} not_on_roster"]
+    }
+
+    expect move(head, first_game, to_date("1985-11-04")).status() == 200
+    expect lic_total(head, "pena_2", "H") == 1 and not lines_of(head, "LIC").has("pena_1")
+  })
+}
+
 // Games at the edges of two seasons, against two opponents.
 table Fixture | date: Str    | season: Int | visitor: Str | id: Str {
   opener      | "1985-07-01" | 1985        | "AGU"        | "1985-07-01-AGU-LIC-1"
@@ -1144,6 +1325,11 @@ fn set_up_scorer(name: Str) -> Customer {
   _ = accept(head, id)
   _ = upload(person, [samples.short_game("pena")])
 
+  // This shows the tests a move that works, and leaves its date free for the next scorer's.
+  _ = enter(person, game_on("1985-11-09", name))
+  expect move(head, "1985-11-09-AGU-LIC-1", `{"date":"1985-11-10","number":2}`).status() == 200
+  withdraw(head, "1985-11-10-AGU-LIC-2")
+
   // TOR has no games, so a roster that the tests make up for it is never refused.
   expect put_roster(head, two_penas("1985-11-04"), "/seasons/1985/rosters/TOR").status() == 200
   expect put_roster(head, samples.men("a1 a2 a3 a4 a5 a6 a7 a8 a9 ap"), agu_1985).status() == 200
@@ -1155,6 +1341,7 @@ fn set_up_scorer(name: Str) -> Customer {
       "POST /uploads/:id/accept",
       "POST /uploads/:id/games/:game/accept",
       "DELETE /seasons/:season/games/:game",
+      "POST /seasons/:season/games/:game/move",
       "PUT DELETE /seasons/:season/rosters/:team",
     ],
   }

@@ -29,10 +29,10 @@ fn show(_: SignedIn<Text>, request: Request, season: Int, team: Str) -> RosterBo
   })
 }
 
-data GameProblem { game: Text, team: Text, player: Text, kind: ProblemKind }
+pub data GameProblem { game: Text, team: Text, player: Text, kind: ProblemKind }
 
 // This has the fields of every other error, and `problems` too.
-data OffRoster is Json {
+pub data OffRoster is Json {
   error: Text = "off_roster",
   message: Text = "an accepted game wouldn't fit this roster",
   problems: List<GameProblem>,

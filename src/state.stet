@@ -37,7 +37,8 @@ pub type State {
   pub versions: store.Table<(Text, Text), CheckedGame> = store.Table(),
   // By season and game id, so that one version of a game counts at most.
   pub accepted: store.Table<(Int, Text), Acceptance> = store.Table(),
-  // By game id, the latest upload whose version was ever withdrawn. That upload may be gone.
+  // By game id, the latest upload whose version was ever withdrawn, or that a move from this id
+  // made. That upload may be gone.
   pub withdrawn: store.Table<Text, Text> = store.Table(),
   // By season and team. They're frozen so that looking one up for each game doesn't copy it.
   pub rosters: store.Table<(Int, Text), Frozen<Roster>> = store.Table(),
@@ -50,9 +51,16 @@ pub fn State.is_accepted(self, upload: Str, game: Str, version: CheckedGame) -> 
   @accepted.get((version.book.season(), game))?.upload == upload
 }
 
-// Whether this upload's version of the game, or a later upload's, has ever been withdrawn.
+// Whether this upload's version of the game, or a later upload's, has ever been withdrawn, or the
+// game has been moved from this id since.
 pub fn State.was_withdrawn(self, upload: Str, game: Str) -> Bool {
   @withdrawn.get(game) is some(latest) and upload <= latest
+}
+
+// Stops counting a game, and records its versions up to this upload's as withdrawn.
+pub fn State.withdraw(edit self, season: Int, game: Str, through: Str) {
+  @accepted.remove((season, game))
+  if not @was_withdrawn(through, game) { @withdrawn.put(game, through) }
 }
 
 pub spec fn State.fits(self, version: CheckedGame) -> Bool {

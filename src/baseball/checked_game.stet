@@ -1,10 +1,11 @@
-// A scorebook together with what its replay found. Only `check` can make one, but for a stored game
-// that may have been an older release's `check`.
+// A scorebook together with what its replay found. Only `check` can make findings, but for a stored
+// game that may have been an older release's `check`.
+import time
 import server/store
 import ./box_score { Disagreement }
 import ./game_facts
 import ./replay { ImpossiblePlay, Replay }
-import ./scorebook { Scorebook }
+import ./scorebook { GameNumber, Scorebook }
 import ./tally { Player, Stat }
 
 // There are no figures to compare unless the replay reaches the end.
@@ -41,6 +42,11 @@ pub fn check(take book: Scorebook) -> CheckedGame {
     + box_score.disagreements(book.home, played.tally)
 
   CheckedGame { book, findings: :replayed(played, disagreements) }
+}
+
+// The same game under another date and number, which make no difference to its replay.
+pub fn CheckedGame.moved_to(self, date: time.Date, number: GameNumber) -> CheckedGame {
+  CheckedGame { book: Scorebook { ..@book, date, number }, findings: @findings }
 }
 
 pub fn CheckedGame.is_sound(self) -> Bool {
