@@ -1053,11 +1053,94 @@ test "a moved game has to fit the rosters of its new day, and counts for that da
   })
 }
 
+// The ids of the games that count in 1985.
+fn counted_games(client: TestClient) -> List<Text> {
+  json.parse(client.get("/seasons/1985").body).at("games").items().map(it => it.at("game").text())
+}
+
+// This runs many times, with a crash, a power loss or a disk fault at each write in turn.
+test "whatever fails, a move is made wholly or not at all" with scenarios {
+  with_server(() => {
+    head = statistician()
+    id = enter(head, game_on("1985-11-02", "pena"))
+    reply = simulate(() => move(head, first_game, `{"number":2}`))
+
+    found = (counted_games(head), head.get("/uploads").int_at("uploads.size"))
+    if found != (["1985-11-02-AGU-LIC-2"], 2) {
+      expect found == ([first_game], 1) and reply.end is not :status(200)
+      expect move(head, first_game, `{"number":2}`).status() == 200
+    }
+
+    expect accept(head, id) == ["withdrawn"]
+    expect home_runs(head, 1985) == ["pena 1"]
+  })
+}
+
+test "of two moves at once, from one id or to one id, just one is made" with scenarios {
+  with_server(() => {
+    (head, second_game) = (statistician(), "1985-11-03-AGU-LIC-1")
+    _ = enter(head, game_on("1985-11-02", "pena"))
+    _ = enter(head, game_on("1985-11-03", "alou"))
+    (other, date, refusal) = each((first_game, "1985-11-05", 404), (second_game, "1985-11-04", 409))
+    statuses = simulate(
+      only: [],
+      () => tasks.all(
+        () => move(head, first_game, to_date("1985-11-04")).status(),
+        () => move(head, other, to_date(date)).status(),
+      ),
+    )
+
+    expect statuses == (200, refusal) or statuses == (refusal, 200)
+    expect home_runs(head, 1985) == ["alou 1", "pena 1"]
+    expect head.get("/uploads").int_at("uploads.size") == 3
+  })
+}
+
+test "a game counts once if it's moved while its correction is accepted" with scenarios {
+  with_server(() => {
+    head = statistician()
+    _ = enter(head, samples.short_game("pena"))
+    corrected = upload(head, [samples.short_game("alou")]).text_at("id")
+    (outcomes, status) = simulate(
+      only: [],
+      () => tasks.all(
+        () => accept(head, corrected),
+        () => move(head, first_game, `{"number":2}`).status(),
+      ),
+    )
+
+    expect status == 200 and counted_games(head) == ["1985-11-02-AGU-LIC-2"]
+    expect (outcomes, home_runs(head, 1985)) is (["replaced"], ["alou 1"])
+      | (["withdrawn"], ["pena 1"])
+  })
+}
+
+test "a move withdraws the older versions even after the clock is set back" with scenarios {
+  with_server(() => {
+    _ = enter(statistician(), samples.short_game("pena"))
+    waiting = upload(statistician(), [samples.short_game("alou")]).text_at("id")
+    kill()
+    move_clock(-24h)
+    start([])
+
+    head = statistician()
+    expect move(head, first_game, `{"number":2}`).status() == 200
+    expect accept(head, waiting) == ["withdrawn"]
+  })
+}
+
 // Games at the edges of two seasons, against two opponents.
 table Fixture | date: Str    | season: Int | visitor: Str | id: Str {
   opener      | "1985-07-01" | 1985        | "AGU"        | "1985-07-01-AGU-LIC-1"
   closer      | "1986-06-30" | 1985        | "TOR"        | "1986-06-30-LIC-TOR-1"
   next_opener | "1986-07-01" | 1986        | "AGU"        | "1986-07-01-AGU-LIC-1"
+}
+
+// Where the model moves a game. TOR has only the one, so it's sent to its own date.
+table destination(of: Fixture) -> Fixture {
+  :opener      => :next_opener
+  :closer      => :closer
+  :next_opener => :opener
 }
 
 // Kinds of roster for the drawn games, whose substitutes are x9, x10 and so on.
@@ -1106,6 +1189,7 @@ type Action =
   | accept(Pick)
   | accept_game(Pick)
   | withdraw(Fixture)
+  | move(Fixture)
   | discard(Pick)
   | put_roster(Rostered, Plan)
   | delete_roster(Rostered)
@@ -1158,6 +1242,38 @@ fn model_outcome(
   if is_whole and since.any(version => version.was_withdrawn) { return "withdrawn" }
   if it.regrouped(by_team) is none { return "off_roster" }
   if counted is none { "accepted" } else { "replaced" }
+}
+
+// Moves a game on the server and in the model, and compares how that ends.
+fn move_both(
+  head: TestClient,
+  from: Fixture,
+  edit uploads: List<ModelUpload>,
+  edit counted: Map<Fixture, Int>,
+  by_team: ModelRosters,
+) {
+  to = destination(from)
+  reply = move(head, from.id, to_date(to.date), from.season)
+  index = counted.get(from) else {
+    expect reply.status() == 404
+    return
+  }
+
+  moved = ModelUpload { id: "", fixture: to, figures: uploads[index].figures, is_sound: true }
+  if counted.has(to) or moved.regrouped(by_team) is none {
+    expect reply.status() == 409
+    expect reply.text_at("error") == if counted.has(to) { "id_taken" } else { "off_roster" }
+    return
+  }
+
+  expect reply.text_at("game") == to.id and reply.int_at("season") == to.season
+  for edit older in uploads {
+    if older.fixture == from { older.was_withdrawn = true }
+  }
+
+  _ = counted.swap_remove(from)
+  counted[to] = uploads.size
+  uploads.push(ModelUpload { ..moved, id: reply.text_at("upload") })
 }
 
 fn upload_drawn(client: TestClient, fixture: Fixture, seed: u32, is_sound: Bool) -> ModelUpload {
@@ -1242,7 +1358,18 @@ test "the seasons agree with a plain list of accepted games" (seed: u32, actions
     // Few drawn runs would try an upload after its game was withdrawn, so each ends by doing that.
     end_with =
       Fixture.all.map(it => Action.withdraw(it)) + [:accept(3), :accept(2), :accept(1), :accept(0)]
-    for step, action in start_with + actions + end_with {
+
+    // Nor would many move a game while a correction waits, and then try both of its uploads.
+    then_move: List<Action> = [
+      :upload(:opener, true),
+      :accept(0),
+      :upload(:opener, true),
+      :move(:opener),
+      :accept(1),
+      :accept(2),
+    ]
+
+    for step, action in start_with + actions + end_with + then_move {
       match action {
         :upload(fixture, is_sound) =>
           uploads.push(upload_drawn(head, fixture, seed +% u32(step), is_sound))
@@ -1269,6 +1396,7 @@ test "the seasons agree with a plain list of accepted games" (seed: u32, actions
           if counted.get(fixture) is some(index) { uploads[index].was_withdrawn = true }
           expect status == if counted.swap_remove(fixture) is none { 404 } else { 204 }
         }
+        :move(fixture) => move_both(head, fixture, edit uploads, edit counted, by_team)
         :discard(pick) => {
           index = uploads.size - 1 - pick
           is_counted = counted.values().has(index)
