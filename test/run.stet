@@ -1,5 +1,5 @@
-// Runs the built server on its largest uploads and rosters, and kills it to see that what it
-// accepted is kept.
+// Runs the built server on its largest uploads, rosters and moves, and kills it to see that what
+// it accepted is kept.
 import error
 import exec
 import json
@@ -7,7 +7,7 @@ import settings
 import time
 import web
 import /src/baseball/roster { Man }
-import /src/baseball/scorebook { PlayerCode, Scorebook }
+import /src/baseball/scorebook { BoxScore, Figure, PlayerCode, Scorebook }
 
 const example: [u8] = embed "../examples/upload.json"
 const password = "a long password"
@@ -61,6 +61,34 @@ fn uploads_until_full(api: web.Client, take book: Scorebook, at_most: Int) -> In
   book.plays = List.filled(1_000, "x".repeat(200))
   for done in 0..at_most {
     _ = import_games(api, book, 9) catch error.Error { code: "409", .. } { return done }
+  }
+
+  at_most
+}
+
+// The longest game, with a box score that makes it sound, as a doubleheader's third game.
+fn longest_sound_game(book: Scorebook) -> Scorebook {
+  var long = Scorebook { ..longest_game(book), number: 3 }
+  strikeout = Map.of_pairs<Text, Figure>([("AB", 1), ("R", 0), ("H", 0)])
+  long.visitor.box = BoxScore { batting: Map.of_pairs([("p998", strikeout)]) }
+  long.home.box = BoxScore { batting: Map() }
+  long
+}
+
+// Moves the longest game to 1900 and each year after it, and returns how many moves are made before
+// one is refused.
+fn moves_until_full(api: web.Client, at_most: Int) -> Int {
+  var season = 1985
+  for done in 0..at_most {
+    path: Url = "/seasons/{season}/games/{season}-10-01-AGU-LIC-3/move"
+    body = json.object().put("date", "{1900 + done}-10-01").finish()
+    began = Clock.monotonic()
+    moved = api.post_json<json.Tree>(path, body) catch error.Error { code: "409", .. } {
+      return done
+    }
+
+    if Clock.monotonic() - began >= 1s { panic("a game took a second to move") }
+    season = moved.at("season").int()
   }
 
   at_most
@@ -125,9 +153,24 @@ fn main() {
   put_full_rosters(api, book)
   read_full_season(api)
 
+  // Its 1,000 players wouldn't fit a roster.
+  for team in ["AGU", "LIC"] {
+    _ = api.request("/seasons/1985/rosters/{team}", web.Request { method: "DELETE" })
+  }
+
+  expect_outcomes(import_games(api, longest_sound_game(book), 1), "accepted")
+
   // The quota is 200 MB, of which the uploads above took 3.
   taken = uploads_until_full(api, book, 120)
   if not 105 <= taken <= 109 { panic("{taken} large uploads were taken") }
+
+  // Discarding one of those leaves 1.86 MB, and each move's upload takes 27.2 KB of it.
+  newest = api.get_json<json.Tree>("/uploads").at("uploads").item(0).at("id").text()
+  _ = api.request("/uploads/{newest}", web.Request { method: "DELETE" })
+  moves = moves_until_full(api, 80)
+  if moves != 68 { panic("{moves} moves were made") }
+  last = api.get_json<json.Tree>("/seasons/{1899 + moves}").at("games").items().count()
+  if last != 1 { panic("a refused move lost its game") }
 
   if exec.stop(server, :term, 10s) is not :exited(0) { panic("the server didn't stop cleanly") }
 }
