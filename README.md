@@ -33,6 +33,7 @@ That makes the head statistician's account. It listens on `HOST` and `PORT` (127
 | `POST /uploads/:id/games/:game/accept` | the statistician | Accepts one game, even a withdrawn one. `not_sound`, `superseded`, `outdated` and `off_roster` get 409 |
 | `GET /seasons`, `GET /seasons/:year` | anyone signed in | The seasons, or one season's accepted games and players' totals. 1985 is July 1985 to June 1986 |
 | `DELETE /seasons/:year/games/:game` | the statistician | Withdraws an accepted game |
+| `POST /seasons/:year/games/:game/move` | the statistician | Changes an accepted game's `date`, `number` or both |
 | `GET /seasons/:year/rosters/:team` | anyone signed in | A team's roster for a season, or 404 |
 | `PUT` or `DELETE /seasons/:year/rosters/:team` | the statistician | Puts a whole roster, in 2 MB, or deletes it |
 | `POST /scorers`, `GET /scorers`, `DELETE /scorers/:id` | the statistician | Adds, lists and disables scorers |
@@ -44,7 +45,7 @@ That makes the head statistician's account. It listens on `HOST` and `PORT` (127
 
 An upload with a date before 1900-01-01, or after the day of the upload in UTC, is refused whole with 400, and the reply's `field` names the first, as in `games[1].date`. Games that an older release stored with such dates stay as they are.
 
-Its id is its date, teams and number, as in `1985-11-02-AGU-LIC-1`. To correct a game, upload it again and have that accepted. If the date, a team or the number was wrong, the id changes, so the old game has to be withdrawn too.
+Its id is its date, teams and number, as in `1985-11-02-AGU-LIC-1`. To correct a game, upload it again and have that accepted. If an accepted game's date or number was wrong, move it. If a team was wrong, the correction has another id, so the old game has to be withdrawn too.
 
 Each team has a code in capitals, a `lineup` of nine, a starting `pitcher` and a `box`. A player's code is made of a-z, 0-9 and _, and has to be the same all season, unless a roster lists his spellings. Only the columns that you enter are compared:
 - `batting` needs `AB`, `R` and `H`, and may have `G PA 2B 3B HR RBI BB SO HBP SH SF SB CS`.
@@ -53,12 +54,26 @@ Each team has a code in capitals, a `lineup` of nine, a starting `pitcher` and a
 A game's `verdict` is `sound`, `impossible_play` (with the line, counted from 1, and the reason) or `totals_disagree` (with each disagreement).
 
 ## Withdrawn games
-Accepting a whole upload passes over a game, as `withdrawn`, if that version or a later upload's has ever been withdrawn, even if that upload has been discarded. A still later upload's version is accepted as usual. To bring back a withdrawn version, accept it by its own route. Releases from before this rule kept no record of their withdrawals, so those games aren't passed over.
+Accepting a whole upload passes over a game, as `withdrawn`, if that version or a later upload's has ever been withdrawn, even if that upload has been discarded, or if the game has been moved from that id since it was uploaded. A still later upload's version is accepted as usual. To bring back a withdrawn version, accept it by its own route. Releases from before this rule kept no record of their withdrawals, so those games aren't passed over.
+
+## Moving a game
+    curl -s $api/seasons/1985/games/1985-11-02-AGU-LIC-1/move -H "$head" --json '{"date": "1986-01-04"}'
+
+The body has `date`, `number` or both, and whichever is left out stays as it was. The game then counts under its new id, in that date's season, with the same figures. The reply has that id as `game`, its `season`, and `upload`. That's a new upload in the statistician's name, which holds just this game and behaves like any other.
+
+Older uploads stay as they were. Every version that they hold under the old id counts as withdrawn, even one that was never accepted. Accepting one by its own route makes it count beside the moved game, as is needed when a doubleheader was entered under one id.
+
+A move that's refused saves nothing. It gets the first of these that applies:
+- 404 if that game isn't accepted in that season.
+- 400, with the `field`, if the game would end up with a date or number that an upload can't have.
+- 409 `id_taken` if a game is accepted under the new id, even this one.
+- 409 `outdated` if the game is. Upload it again and accept that first.
+- 409 `off_roster` if it wouldn't fit the rosters of its new day. `problems` lists why, as `{game, team, player, kind}` with the new id.
 
 ## Outdated games
 A game keeps the verdict and figures that it got when it was uploaded. It's *outdated* if the running program's rules would give it another verdict, or give any player another figure. Another line or reason for the same verdict isn't enough. Each game's report, and each entry in a season's `games`, has `outdated`, true or false.
 
-An outdated game can't be accepted, so upload it again. One that's already accepted keeps counting with its stored figures until it's replaced or withdrawn, so an upgrade never changes the totals. After one, look through each season's `games`.
+An outdated game can't be accepted or moved, so upload it again. One that's already accepted keeps counting with its stored figures until it's replaced or withdrawn, so an upgrade never changes the totals. After one, look through each season's `games`.
 
 Each read replays the games that it reports on. A season of 300 ordinary games takes about 20 ms.
 
@@ -135,6 +150,8 @@ No route, including any that's added later:
 
 Accepting a sound game does make it count, unless a later version already does, or it's outdated, or it doesn't fit a roster, or it's passed over as withdrawn. It changes no other game. Accepting a whole upload never brings back a version that's recorded as withdrawn, or an earlier one.
 
+A move either changes nothing, or makes the game count under the reply's id and not the old one. The game keeps its verdict, its half innings, all of its figures, and its scorebook but for the date and number that were asked for. No other accepted game changes, and nor does any game in an older upload. Under the old id, the versions of every upload with a lower id than the new one count as withdrawn. An accepted game is moved exactly when its new date is from 1900 to today, no game is accepted under its new id, and under that id it isn't outdated and fits the rosters, unless the quota or the disk then refuses the change.
+
 A game is outdated exactly when checking it now gives another verdict or figure, so one that has just been checked never is.
 
 On a roster, a code never means two men on one day. Checking a game against a roster finds all of its problems, each with the right kind, and no others. Checking a new roster against a season finds no problem exactly when all of its accepted games fit.
@@ -146,19 +163,20 @@ A season's reply lists just its accepted games, each once, and marks just the ou
 - The claims on a pinch runner, and on who gets a run, are about one step. That the replay gives those steps the right players is only tested.
 - The rules about a run on the third out take the half inning's word for where each out was made, and how it's marked. That those are the line's is only tested.
 - The rules about fitting take a game's stored figures as the list of who took part. That every starter and substitute is in them is only tested.
-- The proofs take the server library's word for how its tables behave and who is signed in.
+- The proofs take the server library's word for how its tables behave, that a change is saved wholly or not at all, that later uploads get greater ids, and who is signed in.
 - They're about calls that return, so they don't rule out a panic.
 - A stored game keeps the findings that it got when it was uploaded, so one that an older release accepted may break the rules above. If one of its plays is now impossible, it's marked `outdated`.
 
 ### Checked at run time
-A change that would take a scorer's uploads past 20,000 games or 200 MB is refused. The rules about routes above are checked on every change too, except those on the running program's rules and on fitting the rosters, which would go through the games twice. A roster's sizes, codes and shared spellings are checked whenever one is read from a request or the disk.
+A change that would take a scorer's uploads past 20,000 games or 200 MB is refused. The rules about routes above are checked on every change too, except those on the running program's rules and on fitting the rosters, which would go through the games twice. Each move checks that its game is stored as sound, and that its new upload's id is greater than the old one's. A roster's sizes, codes and shared spellings are checked whenever one is read from a request or the disk.
 
 ### Only tested
 - The batting order and substitutions, whether a result fits its moves, the other rules on when a run counts, that possible plays aren't refused, and which line is reported as the first impossible one.
 - Which pitcher is charged with what, and a player's columns other than `PA` and `R`.
-- A game's id and season, that an upload saves the games that were sent, that accepting an upload reaches all of its games, which outcome a refused game gets, that only a withdrawal is recorded as one, and the other replies, including a report's `outdated`.
+- A game's id and season, that an upload saves the games that were sent, that accepting an upload reaches all of its games, which outcome a refused game gets, that only a withdrawal or a move is recorded as one, and the other replies, including a report's `outdated`.
+- Which refusal a move gets and the problems that it lists, its upload's name and size, and that a new date or number never makes a game outdated.
 - That a roster is saved as it was sent, which rosters get 400, the order of problems and of lines, which problems a refused roster's reply lists, and the names in the totals.
 
 Hand-written cases cover those, and so do whole random games with pinch hitters, pinch runners, relievers and marks. Every unmarked play is tried too, with any outs and runners. A separate scorer, in src/baseball/model.tests, has to agree on each of their players' figures, and on which lines are impossible. It follows the same reading of the rules, and no real scorebook has been tried.
 
-Other tests compare every column of two seasons with that scorer's sums while games are corrected, withdrawn and discarded and rosters change, and put the server through races, crashes and disk faults. Some start it on the data in fixtures/, which an older release saved under its own scoring rules.
+Other tests compare every column of two seasons with that scorer's sums while games are corrected, moved, withdrawn and discarded and rosters change, and put the server through races, crashes and disk faults. Some start it on the data in fixtures/, which an older release saved under its own scoring rules.
