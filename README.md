@@ -148,18 +148,30 @@ No route, including any that's added later:
 - edits an uploaded game, saves it under another game's id, or discards the version that's accepted
 - lets a scorer change a roster or which games are accepted, or discard another's upload
 
-Accepting a sound game does make it count, unless a later version already does, or it's outdated, or it doesn't fit a roster, or it's passed over as withdrawn. It changes no other game. Accepting a whole upload never brings back a version that's recorded as withdrawn, or an earlier one.
+Accepting:
+- A sound game then counts, unless a later version already does, or it's outdated, doesn't fit a roster or is passed over as withdrawn. No other game changes.
+- A whole upload never brings back a version that's recorded as withdrawn, or an earlier one. That a still later version isn't passed over too is only tested.
 
-A move either changes nothing, or makes the game count under the reply's id and not the old one. The game keeps its verdict, its half innings, all of its figures, and its scorebook but for the date and number that were asked for. No other accepted game changes, and nor does any game in an older upload. Under the old id, the versions of every upload with a lower id than the new one count as withdrawn. An accepted game is moved exactly when its new date is from 1900 to today, no game is accepted under its new id, and under that id it isn't outdated and fits the rosters, unless the quota or the disk then refuses the change.
+Moving:
+- A move either changes nothing, or makes the game count under the reply's id and not the old one.
+- The game keeps its verdict, its half innings and its own figures. In its scorebook, only the date and number change, as asked. The rosters of its new day decide whose totals those figures go to.
+- No other accepted game changes, and nor does any game in an older upload.
+- Every older upload's version under the old id counts as withdrawn.
+- An accepted game is moved exactly when its new date is from 1900 to today, no game is accepted under its new id, it isn't outdated, and it fits the rosters of its new day. The quota or the disk may still refuse the change.
 
 A game is outdated exactly when checking it now gives another verdict or figure, so one that has just been checked never is.
 
 On a roster, a code never means two men on one day. Checking a game against a roster finds all of its problems, each with the right kind, and no others. Checking a new roster against a season finds no problem exactly when all of its accepted games fit.
 
-A season's reply lists just its accepted games, each once, and marks just the outdated ones. Every figure in it is the sum of that player's stored figures in those games, which for a man on a roster are those under all his spellings, on his own days. Nobody with a figure is left out, and nobody has two lines. Whatever the rosters are, each column of a team's lines adds up to that team's figures in those games.
+A season's reply:
+- It lists just the season's accepted games, each once, and marks just the outdated ones.
+- Every figure is the sum of that player's stored figures in those games. A man on a roster gets those under all his spellings, on his own days.
+- Nobody with a figure is left out, and no team has two lines with the same code. Without a roster, a man who is spelled two ways still has two lines.
+- Whatever the rosters are, each column of a team's lines adds up to that team's figures in those games.
 
 ### Where the proofs stop
 - They begin with a line that has been read, and end with the reply's value. Reading the code and the JSON, and writing the JSON, are only tested.
+- The rules on accepting, moving and a season's reply are proved of the functions that those routes call. That each route passes on what was asked, and sends back the answer, is only tested.
 - The claims on a pinch runner, and on who gets a run, are about one step. That the replay gives those steps the right players is only tested.
 - The rules about a run on the third out take the half inning's word for where each out was made, and how it's marked. That those are the line's is only tested.
 - The rules about fitting take a game's stored figures as the list of who took part. That every starter and substitute is in them is only tested.
@@ -173,7 +185,7 @@ A change that would take a scorer's uploads past 20,000 games or 200 MB is refus
 ### Only tested
 - The batting order and substitutions, whether a result fits its moves, the other rules on when a run counts, that possible plays aren't refused, and which line is reported as the first impossible one.
 - Which pitcher is charged with what, and a player's columns other than `PA` and `R`.
-- A game's id and season, that an upload saves the games that were sent, that accepting an upload reaches all of its games, which outcome a refused game gets, that only a withdrawal or a move is recorded as one, and the other replies, including a report's `outdated`.
+- A game's id and season, that an upload saves the games that were sent, that accepting an upload reaches all of its games and no others, which outcome a refused game gets, that only a withdrawal or a move is recorded as one, and the other replies, including a report's `verdict`, `outdated` and `roster_problems`.
 - Which refusal a move gets and the problems that it lists, its upload's name and size, and that a new date or number never makes a game outdated.
 - That a roster is saved as it was sent, which rosters get 400, the order of problems and of lines, which problems a refused roster's reply lists, and the names in the totals.
 
