@@ -375,12 +375,14 @@ table OldUpload | game: Str {
   misdated      | "2985-11-02-AGU-LIC-1"
 }
 
-fn after_upgrade(scene: fn()) {
-  paths = old_data.map(file => "data/{file.0}")
+fn with_data(saved: [(Str, [u8])], scene: fn()) {
+  paths = saved.map(file => "data/{file.0}")
   var files = List<(Str, [u8])>()
-  for index, path in paths { files.push((path, old_data[index].1)) }
+  for index, path in paths { files.push((path, saved[index].1)) }
   scenarios.run(main, settings: head_settings, files: files, scene)
 }
+
+fn after_upgrade(scene: fn()) { with_data(old_data, scene) }
 
 fn OldUpload.id(self, client: TestClient) -> Text {
   uploads = client.get("/uploads")
@@ -1126,6 +1128,26 @@ test "a move withdraws the older versions even after the clock is set back" with
     head = statistician()
     expect move(head, first_game, `{"number":2}`).status() == 200
     expect accept(head, waiting) == ["withdrawn"]
+  })
+}
+
+// What commit 3a653f6 saved, with these games accepted. The second is the example with LICEY for
+// LIC, and fixtures/make_old_data.py has the last two.
+const clashing_data = embed "../fixtures/clashing_data/"
+const misspelled_game = "1985-11-02-AGU-LICEY-1"
+
+const stored_games: List<Text> = [
+  first_game,
+  misspelled_game,
+  "1985-11-03-AGU-LIC-1",
+  "1985-11-04-AGU-LIC-1",
+]
+
+test "every game that the last release accepted still counts" with scenarios {
+  with_data(clashing_data, () => {
+    head = statistician()
+    expect counted_games(head) == stored_games
+    expect total_of(head, "abreu", "H") == 4
   })
 }
 
