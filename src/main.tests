@@ -1151,6 +1151,73 @@ test "every game that the last release accepted still counts" with scenarios {
   })
 }
 
+// Uploads these games, and accepts the whole upload.
+fn accept_new(head: TestClient, games: [Scorebook]) -> List<Text> {
+  accept(head, upload(head, games).text_at("id"))
+}
+
+// The example, with a second hit for Ortiz in place of the error that he reached on.
+fn correction() -> Scorebook {
+  var book = example_on("1985-11-02")
+  book.plays[27] = "B4 ortiz S5"
+  book.plays[28] = "B4 pena D8 1-H"
+  book.home.box.batting["ortiz"]["H"] = 2
+  book.visitor.box.pitching["jimenez"]["H"] = 7
+  book.visitor.box.pitching["jimenez"]["ER"] = 2
+  book
+}
+
+test "an old file doesn't undo a correction, except by the game's own route" with scenarios {
+  with_server(() => {
+    head = statistician()
+    first = head.post("/uploads", example.utf8_lossy()).text_at("id")
+    expect accept(head, first) == ["accepted"] and accept_new(head, [correction()]) == ["replaced"]
+    expect head.delete("/uploads/{first}").status() == 204
+    kill()
+    start([])
+
+    // Unlike the example's file, this is sent with its defaults written out.
+    var unmended = example_on("1985-11-02")
+    unmended.home.box.batting =
+      Map.of(unmended.home.box.batting.entry_list().reversed(), it => (it.key, it.value))
+    id = upload(head, [unmended, example_on("1986-11-03")]).text_at("id")
+    expect accept(head, id) == ["stale", "accepted"]
+    expect lic_total(head, "ortiz", "H") == 2
+
+    expect accept_game(head, id, first_game) == "200 replaced"
+    expect lic_total(head, "ortiz", "H") == 1
+    expect accept_new(head, [example_on("1985-11-02")]) == ["replaced"]
+    expect accept_new(head, [correction()]) == ["stale"]
+  })
+}
+
+test "an old file doesn't undo a move or a withdrawal" with scenarios {
+  with_server(() => {
+    (head, book, game) = (statistician(), example_on("1985-01-04"), "1985-01-04-AGU-LIC-1")
+    first = enter(head, book)
+    expect move(head, game, to_date("1986-01-04"), 1984).status() == 200
+    expect accept(head, first) == ["withdrawn"]
+    expect accept_new(head, [book]) == ["stale"]
+    expect_counted_once(head)
+
+    expect move(head, "1986-01-04-AGU-LIC-1", to_date("1985-01-04")).status() == 200
+    expect head.delete("/seasons/1984/games/{game}").status() == 204
+    expect accept_new(head, [book]) == ["stale"]
+    expect accept_new(head, [respelled("1985-01-04", "yan", "yann")]) == ["accepted"]
+  })
+}
+
+test "a scorebook that counted at the upgrade becomes stale, which comes before off_roster"
+    with scenarios {
+  with_data(clashing_data, () => {
+    head = statistician()
+    expect accept_new(head, [respelled("1985-11-02", "yan", "yann")]) == ["replaced"]
+    men = replacing("yan", samples.men("yann l1 l2 l3 l4 l5 l6 l7 l8 l9 lp"))
+    expect put_roster(head, men).status() == 200
+    expect accept_new(head, [example_on("1985-11-02")]) == ["stale"]
+  })
+}
+
 // Games at the edges of two seasons, against two opponents.
 table Fixture | date: Str    | season: Int | visitor: Str | id: Str {
   opener      | "1985-07-01" | 1985        | "AGU"        | "1985-07-01-AGU-LIC-1"
