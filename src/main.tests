@@ -1275,6 +1275,7 @@ type Pick = Int where 0 <= it <= 3
 
 type Action =
   | upload(Fixture, is_sound: Bool)
+  | upload_again(Pick)
   | accept(Pick)
   | accept_game(Pick)
   | withdraw(Fixture)
@@ -1289,8 +1290,10 @@ type Actions = List<Action> where it.size <= 16
 data ModelUpload {
   id: Text,
   fixture: Fixture,
+  book: Scorebook,
   figures: Figures,
   is_sound: Bool,
+  has_counted: Bool = false,
   is_discarded: Bool = false,
   was_withdrawn: Bool = false,
 }
@@ -1329,6 +1332,10 @@ fn model_outcome(
 
   since = uploads[index..].filter(later => later.fixture == it.fixture)
   if is_whole and since.any(version => version.was_withdrawn) { return "withdrawn" }
+
+  has_counted = uploads.any(other => other.has_counted and other.book == it.book)
+  counts_now = counted is some(current) and uploads[current].book == it.book
+  if is_whole and has_counted and not counts_now { return "stale" }
   if it.regrouped(by_team) is none { return "off_roster" }
   if counted is none { "accepted" } else { "replaced" }
 }
@@ -1348,7 +1355,8 @@ fn move_both(
     return
   }
 
-  moved = ModelUpload { id: "", fixture: to, figures: uploads[index].figures, is_sound: true }
+  book = Scorebook { ..uploads[index].book, date: samples.date(to.date) }
+  moved = ModelUpload { id: "", fixture: to, book, figures: uploads[index].figures, is_sound: true }
   if counted.has(to) or moved.regrouped(by_team) is none {
     expect reply.status() == 409
     expect reply.text_at("error") == if counted.has(to) { "id_taken" } else { "off_roster" }
@@ -1362,7 +1370,7 @@ fn move_both(
 
   _ = counted.swap_remove(from)
   counted[to] = uploads.size
-  uploads.push(ModelUpload { ..moved, id: reply.text_at("upload") })
+  uploads.push(ModelUpload { ..moved, id: reply.text_at("upload"), has_counted: true })
 }
 
 fn upload_drawn(client: TestClient, fixture: Fixture, seed: u32, is_sound: Bool) -> ModelUpload {
@@ -1370,7 +1378,12 @@ fn upload_drawn(client: TestClient, fixture: Fixture, seed: u32, is_sound: Bool)
   var book = Scorebook { ..game.book, date: samples.date(fixture.date) }
   if not is_sound { book.visitor.box.batting.clear() }
   id = upload(client, [book]).text_at("id")
-  ModelUpload { id, fixture, figures: game.model.figures, is_sound }
+  ModelUpload { id, fixture, book, figures: game.model.figures, is_sound }
+}
+
+fn ModelUpload.upload_again(self, client: TestClient) -> ModelUpload {
+  id = upload(client, [@book]).text_at("id")
+  ModelUpload { id, fixture: @fixture, book: @book, figures: @figures, is_sound: @is_sound }
 }
 
 data ShownLine is Json {
@@ -1458,10 +1471,14 @@ test "the seasons agree with a plain list of accepted games" (seed: u32, actions
       :accept(2),
     ]
 
-    for step, action in start_with + actions + end_with + then_move {
+    // Or upload the moved game's old file again.
+    then_again: List<Action> = [:upload_again(2), :accept(0)]
+
+    for step, action in start_with + actions + end_with + then_move + then_again {
       match action {
         :upload(fixture, is_sound) =>
           uploads.push(upload_drawn(head, fixture, seed +% u32(step), is_sound))
+        :upload_again(pick) => uploads.push(uploads[uploads.size - 1 - pick].upload_again(head))
         :accept(pick) | :accept_game(pick) => {
           index = uploads.size - 1 - pick
           it = uploads[index]
@@ -1478,7 +1495,10 @@ test "the seasons agree with a plain list of accepted games" (seed: u32, actions
             expect accept_game(head, it.id, it.fixture.id) == "{status} {outcome}"
           }
 
-          if counts and not it.is_discarded { counted[it.fixture] = index }
+          if counts and not it.is_discarded {
+            counted[it.fixture] = index
+            uploads[index].has_counted = true
+          }
         }
         :withdraw(fixture) => {
           status = head.delete("/seasons/{fixture.season}/games/{fixture.id}").status()
