@@ -20,6 +20,7 @@
 12. A move is all or nothing. The game never counts under both ids, or under neither, even after a crash.
 13. A move changes none of the game's figures, and no other accepted game.
 14. Only the head statistician moves a game.
+15. Accepting a whole upload never brings back a scorebook that has stopped counting.
 
 ## Other rules
 - An upload whose JSON has the wrong shape, or that has the same game twice, is refused whole with 400. A line that can't be read only makes its own game unsound.

@@ -4,6 +4,7 @@ import json { Json }
 import server/http { Request, Response, Staff }
 import server/verbs { Verbs }
 import ./state { Acceptance, database, State }
+import ./baseball/scorebook { Scorebook }
 
 pub fn add_routes(edit router: http.Router<Text>) {
   router.write("POST /uploads/:id/accept", accept_upload)
@@ -11,7 +12,8 @@ pub fn add_routes(edit router: http.Router<Text>) {
   router.write("DELETE /seasons/:season/games/:game", withdraw)
 }
 
-// `superseded` means that a later upload's version of the game is already accepted.
+// `superseded` means that a later upload's version of the game is already accepted, and `stale`
+// that the same scorebook has counted before, and doesn't now.
 type Outcome =
   | accepted
   | replaced
@@ -19,10 +21,12 @@ type Outcome =
   | not_sound
   | superseded
   | withdrawn
+  | stale
   | outdated
   | off_roster
 
-// What the head statistician asked to accept. Only naming a game brings back a withdrawn version.
+// What the head statistician asked to accept. Only naming a game brings back a withdrawn version or
+// a stale one.
 type Scope = whole_upload | one_game
 
 data GameOutcome is Json { game: Text, outcome: Outcome }
@@ -44,6 +48,11 @@ fn accept_all(edit state: State, upload: Str, now: Moment) -> List<GameOutcome> 
     }
   }
 
+  // Nor a scorebook that has stopped counting, whichever upload it comes in.
+  claim every game: Text, book: Scorebook {
+    if (old state).has_stopped_counting(game, book) { state.has_stopped_counting(game, book) }
+  }
+
   var games = List<GameOutcome>()
   for (_, game) in state.versions.all().under(upload).keys() {
     games.push(GameOutcome { game, outcome: accept(edit state, upload, game, :whole_upload, now) })
@@ -62,22 +71,24 @@ fn accept_game(caller: Staff<Text>, request: Request, id: Str, game: Str) -> Res
       :outdated =>
         fail error.conflict("the scoring has changed, so upload it again", code: "outdated")
       :off_roster => fail error.conflict("the game doesn't fit a roster", code: "off_roster")
-      :withdrawn => panic("only a whole upload passes over a withdrawn game")
+      :withdrawn | :stale => panic("only a whole upload passes over a withdrawn or stale game")
     }
   })
 }
 
 fn accept(edit state: State, upload: Str, game: Str, scope: Scope, now: Moment) -> Outcome {
   // The store's rules would hold if this refused everything. So a sound version does count
-  // afterward, unless a later one already did or it's withdrawn, outdated or off a roster, and no
-  // other game is touched.
+  // afterward, unless a later one already did or it's withdrawn, stale, outdated or off a roster,
+  // and no other game is touched.
   claim match (old state).versions.row((upload, game)) {
     none => fails
     some(version) => {
       (before, key) = (old state.accepted, (version.book.season(), game))
+      is_passed_over = (old state).was_withdrawn(upload, game)
+        or (old state).has_stopped_counting(game, version.book)
       should_count = version.is_sound() and match before.row(key) {
         some(current) if current.upload >= upload => current.upload == upload
-        else => (scope == :one_game or not (old state).was_withdrawn(upload, game))
+        else => (scope == :one_game or not is_passed_over)
           and not version.is_outdated()
           and (old state).fits(version)
       }
@@ -104,10 +115,11 @@ fn accept(edit state: State, upload: Str, game: Str, scope: Scope, now: Moment) 
   }
 
   if scope == :whole_upload and state.was_withdrawn(upload, game) { return :withdrawn }
+  if scope == :whole_upload and state.is_stale(game, version.book) { return :stale }
   if version.is_outdated() { return :outdated }
   if not state.roster_problems(version).is_empty() { return :off_roster }
 
-  state.accepted.put(key, Acceptance { upload, accepted_at: now })
+  state.accept(key.0, game, Acceptance { upload, accepted_at: now })
   if current is none { :accepted } else { :replaced }
 }
 

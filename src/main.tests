@@ -310,7 +310,8 @@ test "a withdrawn game comes back by its own route, and not with its upload" wit
 test "a withdrawal covers the earlier versions, and outlasts its upload" with scenarios {
   with_server(() => {
     head = statistician()
-    ids = List.filled_by(3, _ => upload(head, [example_on("1985-11-02")]).text_at("id"))
+    book = example_on("1985-11-02")
+    ids = [book, book, correction()].map(it => upload(head, [it]).text_at("id"))
     expect accept(head, ids[0]) == ["accepted"] and accept(head, ids[1]) == ["replaced"]
     withdraw(head, first_game)
     expect head.delete("/uploads/{ids[1]}").status() == 204

@@ -47,12 +47,11 @@ fn with_accepted_game() -> State {
 }
 
 fn accept(edit state: State, upload: Str, season: Int = 1985) {
-  state.accepted.put((season, game_id), Acceptance { upload, accepted_at: Moment.epoch() })
+  state.accept(season, game_id, Acceptance { upload, accepted_at: Moment.epoch() })
 }
 
 fn withdraw(edit state: State, recorded_upload: Str) {
-  state.accepted.remove((1985, game_id))
-  state.withdrawn.put(game_id, recorded_upload)
+  state.withdraw(1985, game_id, through: recorded_upload)
 }
 
 test "only the head statistician changes which games are accepted" {
@@ -73,7 +72,10 @@ test "a game is replaced only by a later upload" {
 test "a withdrawal is recorded" {
   expect is_allowed(with_accepted_game(), state => withdraw(edit state, "u2"))
   expect not is_allowed(with_accepted_game(), state => withdraw(edit state, "u1"))
-  expect not is_allowed(with_accepted_game(), state => state.accepted.remove((1985, game_id)))
+  expect not is_allowed(with_accepted_game(), state => {
+    state.retire(1985, game_id)
+    state.accepted.remove((1985, game_id))
+  })
 }
 
 test "a withdrawal is never forgotten" {
@@ -82,6 +84,23 @@ test "a withdrawal is never forgotten" {
   expect is_allowed(before, state => state.withdrawn.put(game_id, "u3"))
   expect not is_allowed(before, state => state.withdrawn.put(game_id, "u1"))
   expect not is_allowed(before, state => state.withdrawn.remove(game_id))
+}
+
+test "a scorebook that stops counting is retired" {
+  expect not is_allowed(with_accepted_game(), state => {
+    if each(true, false) { accept(edit state, "u3") } else { withdraw(edit state, "u2") }
+    state.retired.remove((game_id, 0))
+    if each(true, false) { state.retired.put((game_id, 0), samples.short_game("pena")) }
+  })
+}
+
+test "a retired scorebook is never forgotten" {
+  var before = State {}
+  before.retired.put((game_id, 0), samples.short_game())
+  other = samples.short_game("pena")
+  expect is_allowed(before, state => state.retired.put((game_id, 1), other))
+  expect not is_allowed(before, state => state.retired.put((game_id, 0), other))
+  expect not is_allowed(before, state => state.retired.remove((game_id, 0)))
 }
 
 test "an accepted version is never discarded" {
