@@ -27,6 +27,49 @@ test "the example isn't sound with any one line left out, or entered twice" {
   expect not check(book).is_sound()
 }
 
+fn verdict(book: Scorebook) -> Text {
+  match check(book).findings {
+    :impossible(play) => "line {play.line}: {play.fault.kind}"
+    :replayed(_, disagreements) => if disagreements.is_empty() {
+      "sound"
+    } else {
+      "totals_disagree"
+    }
+  }
+}
+
+test "Cruz can't pass Abreu, or steal his base, on the way to being put out" {
+  var book = example_game()
+  book.plays[40] = "T6 cruz T7 BXH"
+  expect verdict(book) == "line 41: runner_passed"
+
+  book.plays[40] = "T6 cruz S7"
+  book.plays.insert(41, "T6 diaz SB 1X3")
+  expect verdict(book) == "line 42: two_runners_on_base"
+}
+
+// A game that's called in T1. `box` has AB, R and H for a1, a2 and so on.
+fn short_verdict(plays: Str, box: [(Int, Int, Int)]) -> Text {
+  var book = Scorebook { ..samples.game(plays.split(',').map(line => "T1 {line}")), called: true }
+  for index, (at_bats, runs, hits) in box {
+    book.visitor.box.batting["a{index + 1}"] = samples.batting_line(at_bats, runs, hits)
+  }
+
+  verdict(book)
+}
+
+test short_verdict {
+  "a1 S,a2 D BX3", [(1, 0, 1), (1, 0, 1)]        => "line 2: runner_passed"
+  "a1 S,a2 D BX2", [(1, 0, 1), (1, 0, 1)]        => "line 2: runner_passed"
+  "a1 S,a2 BB BX2", [(1, 0, 1), (0, 0, 0)]       => "line 2: two_runners_on_base"
+  "a1 S,a2 S BX1", [(1, 0, 1), (1, 0, 1)]        => "line 2: two_runners_on_base"
+  "a1 S,a2 D 1-3 BX3", [(1, 0, 1), (1, 0, 1)]    => "sound"
+  "a1 S,a2 T 1-H BXH", [(1, 1, 1), (1, 0, 1)]    => "sound"
+  "a1 S,a2 D 1XH BX3", [(1, 0, 1), (1, 0, 1)]    => "sound"
+  "a1 S,a2 G63", [(1, 0, 1), (1, 0, 0)]          => "sound"
+  "a1 D,a2 BB,a3 CS 1X2", [(1, 0, 1), (0, 0, 0)] => "sound"
+}
+
 fn pick<T: Copy>(edit rng: random.Rng, choices: [T]) -> T { choices[rng.below(choices.size)] }
 
 // Any line at all for this half inning, which is impossible more often than not.
