@@ -21,6 +21,7 @@
 13. A move changes none of the game's figures, and no other accepted game.
 14. Only the head statistician moves a game.
 15. Accepting a whole upload never brings back a scorebook that has stopped counting.
+16. No accepted play takes a man level with or past a runner ahead who ends safe on a base, even if he's then put out.
 
 ## Other rules
 - An upload whose JSON has the wrong shape, or that has the same game twice, is refused whole with 400. A line that can't be read only makes its own game unsound.

@@ -68,6 +68,15 @@ pub fn HalfInning.play(edit self, play: Play) -> Advances {
     }
   }
 
+  // Nobody gets as far as a runner ahead who ends safe on a base, even if he's then put out.
+  claim if succeeds {
+    every behind in 0..4, ahead in 0..4 {
+      if behind < ahead and safe_at(old self, play, ahead) is some(base) and base != home_plate {
+        not reaches(old self, play, behind, base)
+      }
+    }
+  }
+
   // Nobody else is on base.
   claim if succeeds {
     every base in 1..=3 {
@@ -169,6 +178,13 @@ spec fn safe_at(half: HalfInning, play: Play, from: Int) -> Int? {
     some(move) => if move.is_out { none } else { move.to }
     none => if from == 0 { play.result?.base } else { from }
   }
+}
+
+// Whether the line takes him to this base or past it, however the play ends for him.
+spec fn reaches(half: HalfInning, play: Play, from: Int, base: Int) -> Bool {
+  (safe_at(half, play, from) is some(last) and last >= base)
+    or (play.moves.first_where(move => move.from == from) is some(written) and written.to > base)
+    or (from == 0 and play.result?.base is some(given) and given >= base)
 }
 
 fn HalfInning.check_written_moves(self, play: Play) {

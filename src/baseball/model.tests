@@ -236,6 +236,12 @@ fn Action.is_possible(self) -> Bool {
     if safe[i - 1].to >= safe[i].to and safe[i].to != 4 { return false }
   }
 
+  for out in @outs() {
+    var touched = out.bases_reached()
+    if out.from == 0 { touched.append(batter_run(@turn.result).bases_reached()) }
+    if safe.any(run => run.from > out.from and run.to != 4 and touched.has(run.to)) { return false }
+  }
+
   outs = @outs_before + @outs().size
   runs_count = outs < 3 or not safe.any(run => run.scores()) or @outs().any(it => @is_time_play(it))
   outs <= 3 and runs_count and @fits_result() and @fits_running()
