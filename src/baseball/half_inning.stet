@@ -126,7 +126,7 @@ pub fn HalfInning.play(edit self, play: Play) -> Advances {
   @check_written_moves(play)
   advances: Advances = [@advance(play, 0), @advance(play, 1), @advance(play, 2), @advance(play, 3)]
   for behind in 0..4 {
-    for ahead in behind + 1..4 { check_order(advances[behind], advances[ahead]) }
+    for ahead in behind + 1..4 { check_order(play, advances[behind], advances[ahead]) }
   }
 
   outs = @outs + advances.count(it => it is some(advance) and advance.move.is_out)
@@ -218,19 +218,27 @@ fn HalfInning.advance(self, play: Play, from: Origin) -> Advance? {
   Advance { player: play.batter, move: written else implied }
 }
 
-// Of two players who are both safe, the one who began behind stays behind, unless both score.
-fn check_order(behind: Advance?, ahead: Advance?) {
+// A player stays behind any runner ahead who ends safe on a base.
+fn check_order(play: Play, behind: Advance?, ahead: Advance?) {
   (some(trail), some(lead)) = (behind, ahead) else return
-  if trail.move.is_out or lead.move.is_out or lead.move.scores() { return }
+  if lead.move.is_out or lead.move.scores() { return }
 
-  if trail.move.to == lead.move.to {
+  reached = last_reached(play, trail.move)
+  if reached == lead.move.to {
     place = place_name(lead.move.to)
     fail Fault(:two_runners_on_base, "{trail.player} and {lead.player} are both on {place}")
   }
 
-  if trail.move.to > lead.move.to {
+  if reached > lead.move.to {
     fail Fault(:runner_passed, "{trail.player} passes {lead.player} on the bases")
   }
+}
+
+// A man who is put out has reached the base before, and a batter any that his result gives him.
+fn last_reached(play: Play, move: Move) -> Int {
+  if not move.is_out { return move.to }
+  if move.from == 0 and play.result?.base is some(given) { return max(given, move.to - 1) }
+  move.to - 1
 }
 
 fn holder(advances: Advances, base: Int) -> PlayerCode? {
