@@ -1219,6 +1219,63 @@ test "a scorebook that counted at the upgrade becomes stale, which comes before 
   })
 }
 
+test "a copy with a misspelled team is double-booked, by either route or a move" with scenarios {
+  with_server(() => {
+    (head, misspelled) = (statistician(), respelled("1985-11-02", "LIC", "LICEY"))
+    id = upload(head, [misspelled, example_on("1985-11-02")]).text_at("id")
+    expect accept(head, id) == ["accepted", "double_booked"]
+    expect counted_games(head) == [first_game] and total_of(head, "abreu", "H") == 2
+    expect accept_game(head, id, misspelled_game) == "409 double_booked"
+
+    second_game = "1985-11-02-AGU-LICEY-2"
+    expect accept_new(head, [Scorebook { ..misspelled, number: 2 }]) == ["accepted"]
+    expect refused_move(head, second_game, `{"number":1}`) == "409 double_booked"
+    withdraw(head, first_game)
+    expect move(head, second_game, `{"number":1}`).status() == 200
+  })
+}
+
+test "every other refusal comes before double_booked" with scenarios {
+  with_server(() => {
+    (head, misspelled) = (statistician(), respelled("1985-11-02", "LIC", "LICEY"))
+    _ = enter(head, example_on("1985-11-02"))
+    _ = enter(head, respelled("1986-11-02", "LIC", "LICEY"))
+    expect put_roster(head, [pena], "/seasons/1985/rosters/LICEY").status() == 200
+    expect accept_new(head, [misspelled]) == ["off_roster"]
+    expect refused_move(head, "1986-11-02-AGU-LICEY-1", to_date("1985-11-02"), 1986)
+      == "409 off_roster"
+  })
+}
+
+test "games that already clash can be replaced, but can't begin to count again" with scenarios {
+  with_data(clashing_data, () => {
+    head = statistician()
+    id = upload(head, [correction(), respelled("1985-11-02", "LIC", "LICEY")]).text_at("id")
+    expect accept_new(head, [respelled("1985-11-02", "AGU", "TOR")]) == ["double_booked"]
+    expect accept(head, id) == ["replaced", "replaced"]
+
+    withdraw(head, misspelled_game)
+    expect accept_game(head, id, misspelled_game) == "409 double_booked"
+  })
+}
+
+test "of an acceptance and a move that would clash, sent at once, just one is made" with scenarios {
+  with_server(() => {
+    head = statistician()
+    _ = enter(head, example_on("1985-11-03"))
+    id = upload(head, [respelled("1985-11-02", "LIC", "LICEY")]).text_at("id")
+    (outcomes, status) = simulate(
+      only: [],
+      () => tasks.all(
+        () => accept(head, id),
+        () => move(head, "1985-11-03-AGU-LIC-1", to_date("1985-11-02")).status(),
+      ),
+    )
+
+    expect (outcomes[0], status) is ("accepted", 409) | ("double_booked", 200)
+  })
+}
+
 // Games at the edges of two seasons, against two opponents.
 table Fixture | date: Str    | season: Int | visitor: Str | id: Str {
   opener      | "1985-07-01" | 1985        | "AGU"        | "1985-07-01-AGU-LIC-1"
