@@ -22,6 +22,7 @@
 14. Only the head statistician moves a game.
 15. Accepting a whole upload never brings back a scorebook that has stopped counting.
 16. No accepted play takes a man level with or past a runner ahead who ends safe on a base, even if he's then put out.
+17. No acceptance or move adds a second game for a team with the same date and number.
 
 ## Other rules
 - An upload whose JSON has the wrong shape, or that has the same game twice, is refused whole with 400. A line that can't be read only makes its own game unsound.

@@ -8,7 +8,7 @@ import ./baseball/drawn
 import ./baseball/model { Figures, Half }
 import ./baseball/roster { Man }
 import ./baseball/samples
-import ./baseball/scorebook { Scorebook }
+import ./baseball/scorebook { Scorebook, TeamSheet }
 
 const head_settings: [Str] = ["STATISTICIAN_NAME=head", "STATISTICIAN_PASSWORD=head password"]
 
@@ -1273,6 +1273,68 @@ test "of an acceptance and a move that would clash, sent at once, just one is ma
     )
 
     expect (outcomes[0], status) is ("accepted", 409) | ("double_booked", 200)
+  })
+}
+
+// A game between two of four teams, on one of two days.
+data Matchup { visitor: Pick, home: Pick, is_next_day: Bool, is_second: Bool, ends_upload: Bool }
+  where visitor != home
+
+type Matchups = List<Matchup> where it.size <= 12
+
+fn Matchup.book(self) -> Scorebook {
+  teams = ["AGU", "LIC", "LICEY", "TOR"]
+  book = game_on(if @is_next_day { "1985-11-03" } else { "1985-11-02" }, "l1")
+  Scorebook {
+    ..book,
+    number: if @is_second { 2 } else { 1 },
+    visitor: TeamSheet { ..book.visitor, team: teams[@visitor] },
+    home: TeamSheet { ..book.home, team: teams[@home] },
+  }
+}
+
+fn clash(one: Scorebook, other: Scorebook) -> Bool {
+  (one.date, one.number) == (other.date, other.number)
+    and (one.has_team(other.visitor.team) or one.has_team(other.home.team))
+}
+
+test "a game is accepted or moved just when its teams are free" (matchups: Matchups)
+    with scenarios {
+  with_server(() => {
+    head = statistician()
+    var counted = Map<Text, Scorebook>(), waiting = Map<Text, Scorebook>()
+    for index, matchup in matchups {
+      waiting[matchup.book().game_id()] = matchup.book()
+      if not matchup.ends_upload and index < matchups.size - 1 { continue }
+
+      var outcomes = List<Text>()
+      for game in waiting.keys().sorted() {
+        if not counted.has(game) and counted.any((_, other) => clash(waiting[game], other)) {
+          outcomes.push("double_booked")
+        } else {
+          outcomes.push(if counted.has(game) { "replaced" } else { "accepted" })
+          counted[game] = waiting[game]
+        }
+      }
+
+      expect accept_new(head, waiting.values()) == outcomes
+      waiting.clear()
+    }
+
+    for game in counted.keys() {
+      moved = Scorebook { ..counted[game], date: samples.date("1985-11-04"), number: 1 }
+      reply = move(head, game, `{"date":"1985-11-04","number":1}`)
+      if counted.has(moved.game_id()) {
+        expect reply.text_at("error") == "id_taken"
+      } else if counted.any((_, other) => clash(moved, other)) {
+        expect reply.text_at("error") == "double_booked"
+      } else {
+        _ = counted.swap_remove(game)
+        counted[moved.game_id()] = moved
+      }
+
+      expect counted_games(head) == counted.keys().sorted()
+    }
   })
 }
 
