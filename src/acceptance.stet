@@ -24,6 +24,7 @@ type Outcome =
   | stale
   | outdated
   | off_roster
+  | double_booked
 
 // What the head statistician asked to accept. Only naming a game brings back a withdrawn version or
 // a stale one.
@@ -71,15 +72,20 @@ fn accept_game(caller: Staff<Text>, request: Request, id: Str, game: Str) -> Res
       :outdated =>
         fail error.conflict("the scoring has changed, so upload it again", code: "outdated")
       :off_roster => fail error.conflict("the game doesn't fit a roster", code: "off_roster")
+      :double_booked => fail double_booked()
       :withdrawn | :stale => panic("only a whole upload passes over a withdrawn or stale game")
     }
   })
 }
 
+pub fn double_booked() -> error.Error {
+  error.conflict("a team has another game with that date and number", code: "double_booked")
+}
+
 fn accept(edit state: State, upload: Str, game: Str, scope: Scope, now: Moment) -> Outcome {
   // The store's rules would hold if this refused everything. So a sound version does count
-  // afterward, unless a later one already did or it's withdrawn, stale, outdated or off a roster,
-  // and no other game is touched.
+  // afterward, unless a later one already did or it's withdrawn, stale, outdated, off a roster or
+  // double-booked, and no other game is touched.
   claim match (old state).versions.row((upload, game)) {
     none => fails
     some(version) => {
@@ -91,6 +97,7 @@ fn accept(edit state: State, upload: Str, game: Str, scope: Scope, now: Moment) 
         else => (scope == :one_game or not is_passed_over)
           and not version.is_outdated()
           and (old state).fits(version)
+          and (before.row(key) is not none or (old state).games_booked(game) == 0)
       }
 
       succeeds
@@ -118,6 +125,7 @@ fn accept(edit state: State, upload: Str, game: Str, scope: Scope, now: Moment) 
   if scope == :whole_upload and state.is_stale(game, version.book) { return :stale }
   if version.is_outdated() { return :outdated }
   if not state.roster_problems(version).is_empty() { return :off_roster }
+  if current is none and state.games_booked(game) > 0 { return :double_booked }
 
   state.accept(key.0, game, Acceptance { upload, accepted_at: now })
   if current is none { :accepted } else { :replaced }

@@ -5,6 +5,7 @@ import time
 import server/http { Request, Response, Staff }
 import server/saved_state { Tx }
 import server/verbs { Verbs }
+import ./acceptance { double_booked }
 import ./baseball/checked_game { CheckedGame }
 import ./baseball/scorebook { GameNumber, Scorebook }
 import ./rosters { GameProblem, OffRoster }
@@ -50,7 +51,8 @@ fn move_game(edit state: State, edit tx: Tx, season: Int, game: Str, to: Destina
         and wanted.book.date <= time.date(old tx.now)
         and (old state).accepted.row((wanted.book.season(), wanted.book.game_id())) is none
         and not wanted.is_outdated()
-        and (old state).fits(wanted))
+        and (old state).fits(wanted)
+        and (old state).games_booked(wanted.book.game_id()) == 0)
   }
 
   // It counts under the reply's id and not the old one, with all of its figures, and with the same
@@ -112,6 +114,8 @@ fn move_game(edit state: State, edit tx: Tx, season: Int, game: Str, to: Destina
   if not problems.is_empty() {
     fail OffRoster { message: "the game wouldn't fit a roster on that date", problems }
   }
+
+  if state.games_booked(new_game) > 0 { fail double_booked() }
 
   (upload, _) = uploads.save(edit state, edit tx, [version], json.encode([version.book]).size)
   if upload <= acceptance.upload { panic("later uploads have greater ids") }

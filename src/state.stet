@@ -5,7 +5,7 @@ import server/store
 import ./baseball/checked_game { CheckedGame }
 import ./baseball/roster { Roster }
 import ./baseball/roster_fit { Problem }
-import ./baseball/scorebook { Scorebook }
+import ./baseball/scorebook { Booking, Scorebook }
 
 // A scorer's role is 0.
 pub const statistician_role = 1
@@ -31,13 +31,25 @@ pub UploadIndexes is store.Indexes<Text, Upload> {
 // Says which upload has the version of a game that counts.
 pub data Acceptance { upload: Text, accepted_at: Moment }
 
+pub data AcceptanceIndexes { booking: store.Index<Booking> }
+
+// This can't be a unique index, since older releases accepted games that clash.
+pub AcceptanceIndexes is store.Indexes<(Int, Text), Acceptance> {
+  fn add_keys(edit self, key: (Int, Text), _acceptance: Acceptance) {
+    (first, second) = scorebook.bookings(key.1)
+    @booking.add(first)
+    @booking.add(second)
+  }
+}
+
 pub type State {
   // Later uploads have greater ids.
   pub uploads: store.Table<Text, Upload, store.InMemory, UploadIndexes> = store.Table(),
   // Each version of each game, by its upload's id and its game's.
   pub versions: store.Table<(Text, Text), CheckedGame> = store.Table(),
   // By season and game id, so that one version of a game counts at most.
-  pub accepted: store.Table<(Int, Text), Acceptance> = store.Table(),
+  pub accepted: store.Table<(Int, Text), Acceptance, store.InMemory, AcceptanceIndexes> =
+    store.Table(),
   // By game id, the latest upload whose version was ever withdrawn, or that a move from this id
   // made. That upload may be gone.
   pub withdrawn: store.Table<Text, Text> = store.Table(),
@@ -91,6 +103,12 @@ pub fn State.is_stale(self, game: Str, book: Scorebook) -> Bool {
   acceptance = @accepted.get((book.season(), game)) else return true
   @versions.read((acceptance.upload, game), current => current.book != book)
     else panic("an accepted game is kept")
+}
+
+// How many accepted games the busier of this game's teams has with its date and number.
+pub fn State.games_booked(self, game: Str) -> Int {
+  (first, second) = scorebook.bookings(game)
+  max(@accepted.count_by(it => it.booking, first), @accepted.count_by(it => it.booking, second))
 }
 
 // Makes this upload's version of a game the one that counts.
@@ -239,6 +257,14 @@ pub State is saved_state.Stored {
 
     kept_only_later = tx.keeps_rule("a game is replaced only by a later upload", only_later)
     proved require kept_only_later
+
+    booked_once = accepted.all_changes(before.accepted, ((_, game), was, _) => {
+      was is not none or after.games_booked(game) <= 1
+    })
+
+    kept_booked_once =
+      tx.keeps_rule("no team gains a second game with one date and number", booked_once)
+    proved require kept_booked_once
 
     is_recorded = accepted.all_changes(before.accepted, ((_, game), was, now) => {
       (some(acceptance), none) = (was, now) else return true

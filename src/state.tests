@@ -69,6 +69,16 @@ test "a game is replaced only by a later upload" {
   expect not is_allowed(with_accepted_game(), state => accept(edit state, "u1"))
 }
 
+test "no team gains a second game with one date and number" {
+  (number, is_free) = each((1, false), (2, true))
+  var before = with_accepted_game(), book = Scorebook { ..samples.short_game(), number }
+  if each(true, false) { book.home.team = "TOR" } else { book.visitor.team = "TOR" }
+  before.versions.insert(("u1", book.game_id()), checked_game.check(book))
+
+  acceptance = Acceptance { upload: "u1", accepted_at: Moment.epoch() }
+  expect is_allowed(before, state => state.accept(1985, book.game_id(), acceptance)) == is_free
+}
+
 test "a withdrawal is recorded" {
   expect is_allowed(with_accepted_game(), state => withdraw(edit state, "u2"))
   expect not is_allowed(with_accepted_game(), state => withdraw(edit state, "u1"))

@@ -69,6 +69,18 @@ pub fn Scorebook.game_id(self) -> Text {
   "{@date}-{teams}-{@number}"
 }
 
+// A date, a game's number and a team. No team can play two games with the same date and number.
+pub type Booking = (Text, Text, Text)
+
+// The bookings of a game's two teams, as its id gives them.
+pub fn bookings(game_id: Str) -> (Booking, Booking) {
+  (date_and_teams, number) = game_id.cut_last('-')
+  (date_and_team, second) = date_and_teams.cut_last('-')
+  (date, first) = date_and_team.cut_last('-')
+  (some(n), some(one), some(other)) = (number, first, second) else panic("that isn't a game's id")
+  ((date, n, one), (date, n, other))
+}
+
 pub fn Scorebook.has_team(self, team: Str) -> Bool { @visitor.team == team or @home.team == team }
 
 pub fn Scorebook.season(self) -> Int { season_on(@date) }
