@@ -1338,6 +1338,37 @@ test "a game is accepted or moved just when its teams are free" (matchups: Match
   })
 }
 
+// An empty name leaves the settings unset.
+fn restart_as(name: Str) {
+  password = if name == "" { "" } else { "{name} password" }
+  start(["STATISTICIAN_NAME={name}", "STATISTICIAN_PASSWORD={password}"])
+}
+
+fn login_status(name: Str) -> Int { anonymous().post("/login", credentials(name)).status() }
+
+test "a new head statistician shuts out the former one, whose games stay" with scenarios {
+  with_server(() => {
+    (head, ana) = (statistician(), scorer("ana"))
+    id = enter(head, example_on("1985-11-02"))
+    for name in ["second", "second", "head", "ana", ""] {
+      restart_as(name)
+      expect head.delete("/seasons/1985/games/{first_game}").status() == 401
+      expect login_status("head") == 403
+      expect counted_games(ana) == [first_game]
+      expect ana.get("/uploads/{id}").text_at("scorer") == "head"
+      expect put_roster(log_in("second"), plain_roster()).status() == 200
+    }
+  })
+}
+
+test "a start that can't make its new account shuts nobody out" with scenarios {
+  with_server(() => {
+    head = statistician()
+    start(["STATISTICIAN_NAME=second", "STATISTICIAN_PASSWORD={each("", "x")}"])
+    expect head.get("/scorers").status() == 200
+  })
+}
+
 // Games at the edges of two seasons, against two opponents.
 table Fixture | date: Str    | season: Int | visitor: Str | id: Str {
   opener      | "1985-07-01" | 1985        | "AGU"        | "1985-07-01-AGU-LIC-1"
