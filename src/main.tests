@@ -1369,6 +1369,34 @@ test "a start that can't make its new account shuts nobody out" with scenarios {
   })
 }
 
+type Starts = List<Pick> where it.size <= 5
+
+test "after any starts, just the newest head statistician can log in" (starts: Starts)
+    with scenarios {
+  with_server(() => {
+    ana = scorer("ana")
+    var made: List<Text> = ["head"]
+    for pick in starts {
+      name = ["head", "second", "third", "ana"][pick]
+      restart_as(name)
+      if name != "ana" { made.push_unique(name) }
+
+      expect made.map(it => login_status(it)) == List.filled(made.size - 1, 403) + [200]
+      expect ana.get("/seasons").status() == 200 and ana.get("/scorers").status() == 403
+    }
+  })
+}
+
+// This runs many times, with a crash, a power loss or a disk fault at each write in turn.
+test "whatever fails as a statistician is replaced, just one of the two can log in" with scenarios {
+  with_server(() => {
+    simulate(() => restart_as("second"))
+    expect (login_status("head"), login_status("second")) is (403, 200) | (200, 401)
+    restart_as("second")
+    expect (login_status("head"), login_status("second")) == (403, 200)
+  })
+}
+
 // Games at the edges of two seasons, against two opponents.
 table Fixture | date: Str    | season: Int | visitor: Str | id: Str {
   opener      | "1985-07-01" | 1985        | "AGU"        | "1985-07-01-AGU-LIC-1"
