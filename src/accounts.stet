@@ -20,6 +20,24 @@ pub fn add_routes(edit router: http.Router<Text>) {
   })
 }
 
+// Makes the account that the settings name, if it's new, and disables every earlier head
+// statistician's in the same change.
+pub fn appoint_statistician() {
+  members.add_admin_from_env_with(
+    "STATISTICIAN_NAME",
+    "STATISTICIAN_PASSWORD",
+    database,
+    statistician_role,
+    (draft, new) => {
+      for member in draft.tx.members.list().items {
+        if member.role >= statistician_role and member.id != new.id {
+          members.disable(edit draft.tx, member.id, members.allowed_by_app(), database)
+        }
+      }
+    },
+  )
+}
+
 // server/members limits this itself.
 fn log_in(_: Anyone<NoLimit>, request: Request) -> Response {
   members.log_in_by_name(request, database)

@@ -40,12 +40,7 @@ fn main() {
   // Check the settings first, since opening the data may upgrade it, and that can't be undone.
   http_config.validate(host)
   with saved_state.Store = database.open() {
-    members.add_admin_from_env(
-      "STATISTICIAN_NAME",
-      "STATISTICIAN_PASSWORD",
-      database,
-      statistician_role,
-    )
+    accounts.appoint_statistician()
     cores.each(config.core_count(port), _ => {
       http.serve(
         host,
