@@ -48,6 +48,13 @@ test "Cruz can't pass Abreu, or steal his base, on the way to being put out" {
   expect verdict(book) == "line 42: two_runners_on_base"
 }
 
+// Its box score has R 2 and ER 1 for Jiménez.
+test "the example is sound without its (UR), since Ortiz reached on an error" {
+  var book = example_game()
+  book.plays[28] = "B4 pena D8 1-H"
+  expect verdict(book) == "sound"
+}
+
 // A game that's called in T1. `box` has AB, R and H for a1, a2 and so on.
 fn short_verdict(plays: Str, box: [(Int, Int, Int)]) -> Text {
   var book = Scorebook { ..samples.game(plays.split(',').map(line => "T1 {line}")), called: true }

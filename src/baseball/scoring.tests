@@ -41,6 +41,7 @@ test batting {
   "a2", "a1 T,a2 FC6 3-H"                         => "1 PA, 1 AB, 1 RBI"
   "a2", "a1 T,a2 E6 3-H"                          => "1 PA, 1 AB"
   "a2", "a1 T,a2 E6 3-H(RBI)"                     => "1 PA, 1 AB, 1 RBI"
+  "a2", "a1 E6,a2 HR 1-H"                         => "1 PA, 1 AB, 1 R, 1 H, 1 HR, 2 RBI"
   "a2", "a1 D,a2 S 2-H(E)"                        => "1 PA, 1 AB, 1 H"
   "a2", "a1 D,a2 S 2-H(NR)"                       => "1 PA, 1 AB, 1 H"
   "a2", "a1 T,a2 BB+WP 3-H"                       => "1 PA, 1 BB"
@@ -66,6 +67,31 @@ test pitching {
   "r", "a1 BB,PITCHER LIC r,a2 FC 1X2,a3 T 1-H"           => "1 OUTS, 2 BF, 1 H"
   "lp", "a1 BB,PITCHER LIC r,a2 S 1X3,a3 T 1-H"           => "1 BF, 1 BB"
   "lp", "a1 D,PITCHER LIC r,a2 BB,a3 SH 1-2 2XH,a4 D 2-H" => "1 BF, 1 H, 1 R, 1 ER"
+}
+
+fn runs_charged(code: Str, plays: Str) -> Text {
+  pitching(code, plays)
+    .split_text(", ")
+    .filter(it => it.words().last() is some("R" | "ER"))
+    .join(", ")
+}
+
+test runs_charged {
+  "lp", "a1 E6,a2 HR 1-H"                        => "2 R, 1 ER"
+  "lp", "a1 CI,a2 HR 1-H"                        => "2 R, 1 ER"
+  "lp", "a1 E6,a2 HR 1-H(UR)"                    => "2 R, 1 ER"
+  "lp", "a1 E6,SUB AGU x for a1,a2 HR 1-H"       => "2 R, 1 ER"
+  "lp", "a1 E9 B-H"                              => "1 R"
+  "lp", "a1 E6,SUB AGU x for a1,a2 SB 1-2,SUB AGU y for x,a2 S 2-3,a3 WP 3-H" => "1 R"
+
+  // Every other run is earned, even that of a man who takes over his base.
+  "lp", "a1 S B-2(E),a2 HR 2-H"                  => "2 R, 2 ER"
+  "lp", "a1 K B-1(E),a2 HR 1-H"                  => "2 R, 2 ER"
+  "lp", "a1 E6,a2 FC 1X2,a3 HR 1-H"              => "2 R, 2 ER"
+
+  // A fielder's choice changes who is charged with a man's run, but not whether it's earned.
+  "lp", "a1 E6,PITCHER LIC r,a2 FC 1X2,a3 T 1-H" => "1 R, 1 ER"
+  "lp", "a1 D,PITCHER LIC r,a2 E6,a3 FC 1-2 2X3,a4 S 1-2 2-H" => "1 R"
 }
 
 test "everyone who appears has played a game, and a pitcher has pitched just one" {
