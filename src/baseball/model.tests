@@ -12,7 +12,7 @@ pub type Step =
   | sub(side: Int, entering: Text, leaving: Text)
   | pitcher(side: Int, entering: Text)
 
-pub data Runner { code: Text, charged_to: Text }
+pub data Runner { code: Text, charged_to: Text, reached_on: Text }
 
 pub data Club {
   team: Text,
@@ -255,7 +255,7 @@ fn Model.play(edit self, turn: Turn) -> Bool {
   }
 
   if turn.result != "" {
-    @bases[0] = Runner { code: turn.batter, charged_to: fielders.pitcher }
+    @bases[0] = Runner { code: turn.batter, charged_to: fielders.pitcher, reached_on: turn.result }
   }
 
   if turn.runs.any(run => not @bases.has(run.from) or run.to < run.from) { return false }
@@ -296,7 +296,7 @@ fn Model.score(edit self, action: Action, pitcher: Str) {
         1 - side,
         runner.charged_to,
         "pitching",
-        if run.marks.has("UR") { "R" } else { "R ER" },
+        if run.marks.has("UR") or runner.reached_on is "E" | "CI" { "R" } else { "R ER" },
       )
     }
   }
