@@ -37,7 +37,7 @@
 - Nobody comes back after leaving the game. A team loses its designated hitter once its pitcher is in the batting order.
 - A substitution between half innings belongs to the one that follows.
 - A turn belongs wholly to the batter and the pitcher who finish it, since the lines have no ball-strike counts.
-- A run is charged to the pitcher who put the runner on, or who put on the runner whom he replaced by a fielder's choice. It's earned unless it's marked `(UR)`.
+- A run is charged to the pitcher who put the runner on, or who put on the runner whom he replaced by a fielder's choice. It's earned unless it's marked `(UR)`, or its runner reached on `E` or `CI`, or is a pinch runner for one who did. A fielder's choice doesn't pass that on.
 - There's no RBI on a strikeout, an error, a force double play, or a walk that doesn't force the run in, unless the run is marked `(RBI)`.
 - A runner whom a walk forces ahead doesn't steal that base, so `BB+SB` needs a runner who does more.
 - A `WP` or a `PB` needs someone who gains a base by it. If a runner is only thrown out, the line is an `OA`.

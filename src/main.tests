@@ -1152,6 +1152,21 @@ test "every game that the last release accepted still counts" with scenarios {
   })
 }
 
+test "a stored game with a passed runner, or an earned run after an error, is outdated"
+    with scenarios {
+  with_data(clashing_data, () => {
+    head = statistician()
+    season = head.get("/seasons/1985")
+    expect List.filled_by(4, index => season.json_at("games.{index}.outdated"))
+      == ["false", "false", "true", "true"]
+    expect lines_of(head, "LIC")["lp"].pitching["ER"] == 2
+
+    details = head.get("/uploads/{season.text_at("games.3.upload")}/games/{stored_games[3]}")
+    expect accept_new(head, [json.decode<Scorebook>(details.json_at("scorebook"))]) == ["replaced"]
+    expect lines_of(head, "LIC")["lp"].pitching["ER"] == 1
+  })
+}
+
 // Uploads these games, and accepts the whole upload.
 fn accept_new(head: TestClient, games: [Scorebook]) -> List<Text> {
   accept(head, upload(head, games).text_at("id"))

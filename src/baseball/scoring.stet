@@ -8,11 +8,16 @@ pub type Scoresheet {
   pub tally: Tally = Tally.new(),
   // The pitcher who is charged if each runner on base scores, with the lead runner's first.
   responsible: List<Player> = [],
+  // The bases whose runners reached on an E or a CI. Going by base covers their pinch runners too.
+  unearned_bases: List<Int> = [],
 }
 
 pub fn Scoresheet.new() -> Scoresheet { Scoresheet {} }
 
-pub fn Scoresheet.begin_half_inning(edit self) { @responsible.clear() }
+pub fn Scoresheet.begin_half_inning(edit self) {
+  @responsible.clear()
+  @unearned_bases.clear()
+}
 
 // Whether every runner is charged to one of this team's pitchers.
 pub spec fn Scoresheet.charges_only(self, team: Text) -> Bool {
@@ -206,7 +211,7 @@ fn Scoresheet.charge_runs(edit self, play: Play, advances: Advances, pitcher: Pl
 
   lead_first = advances.filter_map(advance => advance?.move).reversed()
   keeps_charges = play.result is some(:fielders_choice | :ground_out | :sacrifice_bunt)
-  var remaining = List<Player>()
+  var remaining = List<Player>(), unearned_bases = List<Int>()
   prove lead_first.count(it => it.scores()) == runs_in(advances)
   for index, move in lead_first {
     invariant every club: Text {
@@ -220,11 +225,20 @@ fn Scoresheet.charge_runs(edit self, play: Play, advances: Advances, pitcher: Pl
     charged = @responsible[if keeps_charges { safe_ahead } else { index }]
     if move.scores() {
       @tally.credit(charged, :runs_allowed)
-      if not move.marks.has(:unearned) { @tally.credit(charged, :earned_runs) }
+      if not @is_unearned(play, move) { @tally.credit(charged, :earned_runs) }
     } else {
       remaining.push(charged)
+      if @is_unearned(play, move) { unearned_bases.push(move.to) }
     }
   }
 
   @responsible = remaining
+  @unearned_bases = unearned_bases
+}
+
+// Whether this man's run is unearned, or will be if he goes on to score.
+fn Scoresheet.is_unearned(self, play: Play, move: Move) -> Bool {
+  move.marks.has(:unearned)
+    or @unearned_bases.has(move.from)
+    or (move.from == 0 and play.result is some(:error | :interference))
 }
