@@ -4,7 +4,7 @@ import json { Json }
 import server/http { Request, Response, Staff }
 import server/verbs { Verbs }
 import ./state { Acceptance, database, State }
-import ./baseball/scorebook { Scorebook }
+import ./baseball/scorebook { Fingerprint }
 
 pub fn add_routes(edit router: http.Router<Text>) {
   router.write("POST /uploads/:id/accept", accept_upload)
@@ -50,8 +50,8 @@ fn accept_all(edit state: State, upload: Str, now: Moment) -> List<GameOutcome> 
   }
 
   // Nor a scorebook that has stopped counting, whichever upload it comes in.
-  claim every game: Text, book: Scorebook {
-    if (old state).has_stopped_counting(game, book) { state.has_stopped_counting(game, book) }
+  claim every season: Int, game: Text, book: Fingerprint {
+    if (old state).is_stale(season, game, book) { state.is_stale(season, game, book) }
   }
 
   var games = List<GameOutcome>()
@@ -91,7 +91,7 @@ fn accept(edit state: State, upload: Str, game: Str, scope: Scope, now: Moment) 
     some(version) => {
       (before, key) = (old state.accepted, (version.book.season(), game))
       is_passed_over = (old state).was_withdrawn(upload, game)
-        or (old state).has_stopped_counting(game, version.book)
+        or (old state).is_stale(key.0, game, version.book.fingerprint())
       should_count = version.is_sound() and match before.row(key) {
         some(current) if current.upload >= upload => current.upload == upload
         else => (scope == :one_game or not is_passed_over)
@@ -122,7 +122,10 @@ fn accept(edit state: State, upload: Str, game: Str, scope: Scope, now: Moment) 
   }
 
   if scope == :whole_upload and state.was_withdrawn(upload, game) { return :withdrawn }
-  if scope == :whole_upload and state.is_stale(game, version.book) { return :stale }
+  if scope == :whole_upload and state.is_stale(key.0, game, version.book.fingerprint()) {
+    return :stale
+  }
+
   if version.is_outdated() { return :outdated }
   if not state.roster_problems(version).is_empty() { return :off_roster }
   if current is none and state.games_booked(game) > 0 { return :double_booked }

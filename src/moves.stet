@@ -44,7 +44,7 @@ fn move_game(edit state: State, edit tx: Tx, season: Int, game: Str, to: Destina
   claim if fails { identical(state, old state) }
 
   // The store's rules would hold if this refused everything. So it says just which games are moved.
-  claim (old state).counted(season, game) is some(was) and {
+  claim counted(old state, season, game) is some(was) and {
     wanted = was.moved_to(to.date else was.book.date, to.number else was.book.number)
     succeeds
       == (wanted.book.date.year >= 1900
@@ -60,8 +60,8 @@ fn move_game(edit state: State, edit tx: Tx, season: Int, game: Str, to: Destina
   claim if succeeds {
     state.accepted.row((season, game)) is none
       and state.accepted.row((result.season, result.game))?.upload == result.upload
-      and (old state).counted(season, game) is some(was)
-      and state.counted(result.season, result.game) is some(now)
+      and counted(old state, season, game) is some(was)
+      and counted(state, result.season, result.game) is some(now)
       and identical(now.findings, was.findings)
       and identical(now.book, Scorebook {
         ..was.book,
@@ -124,4 +124,10 @@ fn move_game(edit state: State, edit tx: Tx, season: Int, game: Str, to: Destina
   state.withdraw(season, game, through: upload)
   state.accept(new_season, new_game, Acceptance { upload, accepted_at: tx.now })
   Moved { game: new_game, season: new_season, upload }
+}
+
+// The version of a game that counts in a season.
+spec fn counted(state: State, season: Int, game: Str) -> CheckedGame? {
+  acceptance = try state.accepted.row((season, game))
+  state.versions.row((acceptance.upload, game))
 }

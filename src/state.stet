@@ -5,7 +5,7 @@ import server/store
 import ./baseball/checked_game { CheckedGame }
 import ./baseball/roster { Roster }
 import ./baseball/roster_fit { Problem }
-import ./baseball/scorebook { Booking, Scorebook }
+import ./baseball/scorebook { Booking, Fingerprint }
 
 // A scorer's role is 0.
 pub const statistician_role = 1
@@ -53,9 +53,9 @@ pub type State {
   // By game id, the latest upload whose version was ever withdrawn, or that a move from this id
   // made. That upload may be gone.
   pub withdrawn: store.Table<Text, Text> = store.Table(),
-  // By game id and a count from 0, each different scorebook that has been replaced, withdrawn or
-  // moved. These are copies, so that they outlast their uploads.
-  pub retired: store.Table<(Text, Int), Scorebook> = store.Table(),
+  // Each scorebook that has been replaced, withdrawn or moved. Its upload may be gone, and it may
+  // count again.
+  pub retired: store.Table<Fingerprint, ()> = store.Table(),
   // By season and team. They're frozen so that looking one up for each game doesn't copy it.
   pub rosters: store.Table<(Int, Text), Frozen<Roster>> = store.Table(),
 }
@@ -73,36 +73,15 @@ pub fn State.was_withdrawn(self, upload: Str, game: Str) -> Bool {
   @withdrawn.get(game) is some(latest) and upload <= latest
 }
 
-// The version of a game that counts in a season.
-pub spec fn State.counted(self, season: Int, game: Str) -> CheckedGame? {
-  acceptance = try @accepted.row((season, game))
-  @versions.row((acceptance.upload, game))
-}
-
-pub spec fn State.has_retired(self, game: Str, book: Scorebook) -> Bool {
-  any number: Int {
-    @retired.row((game, number)) is some(retired) and retired == book
-  }
-}
-
-fn State.was_retired(self, game: Str, book: Scorebook) -> Bool {
-  claim result == @has_retired(game, book)
-
-  @retired.keys_in(:under(game)).any(key => @retired.read(key, retired => retired == book) == true)
+// The fingerprint of the scorebook that counts for this game, if one does.
+fn State.counted_fingerprint(self, season: Int, game: Str) -> Fingerprint? {
+  acceptance = try @accepted.get((season, game))
+  @versions.read((acceptance.upload, game), version => version.book.fingerprint())
 }
 
 // Whether this scorebook has counted before, and isn't the one that counts now.
-pub spec fn State.has_stopped_counting(self, game: Str, book: Scorebook) -> Bool {
-  @has_retired(game, book) and @counted(book.season(), game)?.book != book
-}
-
-pub fn State.is_stale(self, game: Str, book: Scorebook) -> Bool {
-  claim result == @has_stopped_counting(game, book)
-
-  if not @was_retired(game, book) { return false }
-  acceptance = @accepted.get((book.season(), game)) else return true
-  @versions.read((acceptance.upload, game), current => current.book != book)
-    else panic("an accepted game is kept")
+pub fn State.is_stale(self, season: Int, game: Str, book: Fingerprint) -> Bool {
+  @retired.has(book) and @counted_fingerprint(season, game) != book
 }
 
 // How many accepted games the busier of this game's teams has with its date and number.
@@ -124,12 +103,8 @@ pub fn State.withdraw(edit self, season: Int, game: Str, through: Str) {
   if not @was_withdrawn(through, game) { @withdrawn.put(game, through) }
 }
 
-// Keeps a copy of the scorebook that counts for this game, if one does.
 fn State.retire(edit self, season: Int, game: Str) {
-  acceptance = @accepted.get((season, game)) else return
-  book = @versions.read((acceptance.upload, game), version => copy version.book)
-    else panic("an accepted game is kept")
-  if not @was_retired(game, book) { @retired.insert((game, @retired.count_under(game)), book) }
+  if @counted_fingerprint(season, game) is some(book) { @retired.put(book, ()) }
 }
 
 pub spec fn State.fits(self, version: CheckedGame) -> Bool {
@@ -282,16 +257,14 @@ pub State is saved_state.Stored {
     kept_remembered = tx.keeps_rule("a withdrawal is never forgotten", is_remembered)
     proved require kept_remembered
 
-    is_retired = accepted.all_changes(before.accepted, ((_, game), was, _) => {
-      acceptance = was else return true
-      before.versions.read((acceptance.upload, game), it => after.was_retired(game, it.book))
-        == true
+    is_retired = accepted.all_changes(before.accepted, ((season, game), _, _) => {
+      retired.has(before.counted_fingerprint(season, game) else return true)
     })
 
     kept_retired = tx.keeps_rule("a scorebook that stops counting is retired", is_retired)
     proved require kept_retired
 
-    stays_retired = retired.all_old_rows(before.retired, _ => false)
+    stays_retired = retired.all_changes(before.retired, (_, _, now) => now is not none)
     kept_stays_retired = tx.keeps_rule("a retired scorebook is never forgotten", stays_retired)
     proved require kept_stays_retired
 

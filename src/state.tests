@@ -99,18 +99,15 @@ test "a withdrawal is never forgotten" {
 test "a scorebook that stops counting is retired" {
   expect not is_allowed(with_accepted_game(), state => {
     if each(true, false) { accept(edit state, "u3") } else { withdraw(edit state, "u2") }
-    state.retired.remove((game_id, 0))
-    if each(true, false) { state.retired.put((game_id, 0), samples.short_game("pena")) }
+    state.retired.remove(samples.short_game().fingerprint())
   })
 }
 
 test "a retired scorebook is never forgotten" {
   var before = State {}
-  before.retired.put((game_id, 0), samples.short_game())
-  other = samples.short_game("pena")
-  expect is_allowed(before, state => state.retired.put((game_id, 1), other))
-  expect not is_allowed(before, state => state.retired.put((game_id, 0), other))
-  expect not is_allowed(before, state => state.retired.remove((game_id, 0)))
+  book = samples.short_game().fingerprint()
+  before.retired.put(book, ())
+  expect not is_allowed(before, state => state.retired.remove(book))
 }
 
 test "an accepted version is never discarded" {

@@ -1,5 +1,6 @@
 // One game as a scorer enters it, before anything has been checked but its shape.
 import json { Json }
+import sha256
 import time
 import ./tally { Section }
 
@@ -79,6 +80,27 @@ pub fn bookings(game_id: Str) -> (Booking, Booking) {
   (date, first) = date_and_team.cut_last('-')
   (some(n), some(one), some(other)) = (number, first, second) else panic("that isn't a game's id")
   ((date, n, one), (date, n, other))
+}
+
+pub type Fingerprint = [u8; 32]
+
+// Equal scorebooks have the same fingerprint. These are saved, so a later release has to go on
+// giving the same ones.
+pub fn Scorebook.fingerprint(self) -> Fingerprint {
+  book = Scorebook { ..self, visitor: @visitor.sorted(), home: @home.sorted() }
+  sha256.sha256(json.encode(book))
+}
+
+fn TeamSheet.sorted(self) -> TeamSheet {
+  box = BoxScore { batting: sorted_lines(@box.batting), pitching: sorted_lines(@box.pitching) }
+  TeamSheet { ..self, box }
+}
+
+fn sorted_lines(lines: PrintedLines) -> PrintedLines {
+  Map.of(lines.keys().sorted(), player => {
+    line = lines[player]
+    (player, Map.of(line.keys().sorted(), column => (column, line[column])))
+  })
 }
 
 pub fn Scorebook.has_team(self, team: Str) -> Bool { @visitor.team == team or @home.team == team }

@@ -1,3 +1,6 @@
+import codec
+import random
+import ./drawn
 import ./samples
 
 test "a game keeps its id when home and visitor are swapped, but a doubleheader has two" {
@@ -25,6 +28,55 @@ test "a scorebook of the wrong shape isn't read" {
     (`"a2":`, `"a1":`),
   )
   expect json.try_decode<Scorebook>(text.replace(right, wrong)) is none
+}
+
+fn shuffled(lines: PrintedLines, edit rng: random.Rng) -> PrintedLines {
+  var figures =
+    lines.keys().flat_map(player => lines[player].keys().map(column => (player, column)))
+  rng.shuffle(edit figures)
+
+  var mixed: PrintedLines = Map()
+  for (player, column) in figures {
+    mixed.get_or_insert(player, Map())[column] = lines[player][column]
+  }
+
+  mixed
+}
+
+test "a fingerprint ignores the order of a box score's players and columns" (seed: u32) {
+  book = drawn.game(seed, 1).book
+  var rng = random.new(seed), mixed = copy book
+  mixed.visitor.box.batting = shuffled(book.visitor.box.batting, edit rng)
+  mixed.visitor.box.pitching = shuffled(book.visitor.box.pitching, edit rng)
+  mixed.home.box.batting = shuffled(book.home.box.batting, edit rng)
+  mixed.home.box.pitching = shuffled(book.home.box.pitching, edit rng)
+  expect mixed.fingerprint() == book.fingerprint()
+}
+
+test "a scorebook that differs at all has another fingerprint" {
+  (was, now) = each(
+    ("11-02", "11-03"),
+    (`"number":1`, `"number":2`),
+    (`"innings":1`, `"innings":2`),
+    ("false", "true"),
+    ("AGU", "TOR"),
+    (`"a8","a9"`, `"a9","a8"`),
+    (`"lp"`, `"l9"`),
+    (`"H":1`, `"H":2`),
+    (`"H":0`, `"H":0,"SB":0`),
+    (`"pitching":{}`, `"pitching":{"lp":{"OUTS":3}}`),
+    ("G63", "G53"),
+    ("T1 a1", "T1  a1"),
+  )
+  book = samples.short_game()
+  expect json.decode<Scorebook>(json.encode(book).replace(was, now)).fingerprint()
+    != book.fingerprint()
+}
+
+// If this fails, as it will if a field is added, every stale scorebook would be forgotten.
+test "a fingerprint is the one that earlier releases saved" {
+  expect codec.hex(samples.short_game().fingerprint())
+    == "8f8c163db340b96cdf933b971c8ce8db99f36f1d9086b383aaac1d977de425cf"
 }
 
 fn season_of(date: Str) -> Int {
