@@ -4,7 +4,7 @@ import json { Json }
 import server/http { Request, Response, Staff }
 import server/verbs { Verbs }
 import ./state { Acceptance, database, State }
-import ./baseball/scorebook { Fingerprint }
+import ./baseball/scorebook { Booking, Fingerprint }
 
 pub fn add_routes(edit router: http.Router<Text>) {
   router.write("POST /uploads/:id/accept", accept_upload)
@@ -111,6 +111,12 @@ fn accept(edit state: State, upload: Str, game: Str, scope: Scope, now: Moment) 
     }
   }
 
+  // A team gains a game only where it had none.
+  claim every booking: Booking {
+    (had, has) = ((old state).games_with(booking), state.games_with(booking))
+    has == had or (had == 0 and has == 1)
+  }
+
   version = error.found(state.versions.get((upload, game)))
   if not version.is_sound() { return :not_sound }
 
@@ -122,15 +128,14 @@ fn accept(edit state: State, upload: Str, game: Str, scope: Scope, now: Moment) 
   }
 
   if scope == :whole_upload and state.was_withdrawn(upload, game) { return :withdrawn }
-  if scope == :whole_upload and state.is_stale(key.0, game, version.book.fingerprint()) {
-    return :stale
-  }
 
+  fingerprint = version.book.fingerprint()
+  if scope == :whole_upload and state.is_stale(key.0, game, fingerprint) { return :stale }
   if version.is_outdated() { return :outdated }
   if not state.roster_problems(version).is_empty() { return :off_roster }
   if current is none and state.games_booked(game) > 0 { return :double_booked }
 
-  state.accept(key.0, game, Acceptance { upload, accepted_at: now })
+  state.accept(key.0, game, Acceptance { upload, accepted_at: now, fingerprint })
   if current is none { :accepted } else { :replaced }
 }
 

@@ -122,7 +122,8 @@ fn move_game(edit state: State, edit tx: Tx, season: Int, game: Str, to: Destina
 
   // The new upload is the latest, so this covers every version under the old id.
   state.withdraw(season, game, through: upload)
-  state.accept(new_season, new_game, Acceptance { upload, accepted_at: tx.now })
+  fingerprint = version.book.fingerprint()
+  state.accept(new_season, new_game, Acceptance { upload, accepted_at: tx.now, fingerprint })
   Moved { game: new_game, season: new_season, upload }
 }
 

@@ -29,7 +29,12 @@ pub UploadIndexes is store.Indexes<Text, Upload> {
 }
 
 // Says which upload has the version of a game that counts.
-pub data Acceptance { upload: Text, accepted_at: Moment }
+pub data Acceptance {
+  upload: Text,
+  accepted_at: Moment,
+  // Its scorebook's, so that replacing a long game needn't read it. Older releases saved none.
+  fingerprint: Fingerprint? = none,
+}
 
 pub data AcceptanceIndexes { booking: store.Index<Booking> }
 
@@ -76,7 +81,8 @@ pub fn State.was_withdrawn(self, upload: Str, game: Str) -> Bool {
 // The fingerprint of the scorebook that counts for this game, if one does.
 fn State.counted_fingerprint(self, season: Int, game: Str) -> Fingerprint? {
   acceptance = try @accepted.get((season, game))
-  @versions.read((acceptance.upload, game), version => version.book.fingerprint())
+  acceptance.fingerprint
+    else @versions.read((acceptance.upload, game), version => version.book.fingerprint())
 }
 
 // Whether this scorebook has counted before, and isn't the one that counts now.
@@ -87,7 +93,11 @@ pub fn State.is_stale(self, season: Int, game: Str, book: Fingerprint) -> Bool {
 // How many accepted games the busier of this game's teams has with its date and number.
 pub fn State.games_booked(self, game: Str) -> Int {
   (first, second) = scorebook.bookings(game)
-  max(@accepted.count_by(it => it.booking, first), @accepted.count_by(it => it.booking, second))
+  max(@games_with(first), @games_with(second))
+}
+
+pub fn State.games_with(self, booking: Booking) -> Int {
+  @accepted.count_by(it => it.booking, booking)
 }
 
 // Makes this upload's version of a game the one that counts.
@@ -165,12 +175,13 @@ pub proof fn state_without_rosters_fits(state: State) {
 }
 
 // Whatever has been accepted since `before` is sound by this program's rules, with the figures that
-// they give, whichever release stored it.
+// they give, whichever release stored it. It has its own scorebook's fingerprint, too.
 spec fn State.accepts_by_current_rules(self, before: State) -> Bool {
   every season: Int, game: Text {
     if @accepted.row((season, game)) is some(acceptance)
         and before.accepted.row((season, game)) != acceptance {
       @versions.row((acceptance.upload, game)) is some(version)
+        and if version.book.fingerprint() returns own { acceptance.fingerprint == own }
         and if checked_game.check(version.book) returns today {
           today.is_sound() and version.agrees_with(today)
         }

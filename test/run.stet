@@ -42,6 +42,10 @@ fn longest_game(take book: Scorebook) -> Scorebook {
   book
 }
 
+fn respelled(book: Scorebook, code: Str, written: Str) -> Scorebook {
+  json.decode<Scorebook>(json.encode(book).replace(code, written))
+}
+
 // Uploads copies of a game, one a day, and accepts those that are sound.
 fn import_games(api: web.Client, book: Scorebook, count: Int) -> json.Tree {
   first = time.Date.of(1985, 10, 1) else panic("that's a date")
@@ -53,6 +57,12 @@ fn import_games(api: web.Client, book: Scorebook, count: Int) -> json.Tree {
     .at("id")
     .text()
   api.post_json<json.Tree>("/uploads/{id}/accept", json.object().finish())
+}
+
+// Discards the upload that has this many newer ones.
+fn discard(api: web.Client, newer: Int) {
+  id = api.get_json<json.Tree>("/uploads").at("uploads").item(newer).at("id").text()
+  _ = api.request("/uploads/{id}", web.Request { method: "DELETE" })
 }
 
 // Uploads nearly 2 MB at a time, in just nine games, and returns how many are taken before one is
@@ -141,6 +151,10 @@ fn main() {
   book = json.parse(example).at("games").item(0).decode<Scorebook>()
   expect_outcomes(import_games(api, book, 200), "accepted")
   expect_outcomes(import_games(api, book, 200), "replaced")
+  expect_outcomes(import_games(api, respelled(book, "G63", "G53"), 200), "replaced")
+  expect_outcomes(import_games(api, book, 200), "stale")
+  expect_outcomes(import_games(api, respelled(book, "LIC", "LICEY"), 200), "double_booked")
+  for newer in [3, 1, 0] { discard(api, newer) }  // The sums below count on two being left.
   expect_outcomes(import_games(api, longest_game(book), 68), "not_sound")  // This is nearly 2 MB.
 
   _ = exec.stop(server, :kill, 0s)
@@ -165,8 +179,7 @@ fn main() {
   if not 105 <= taken <= 109 { panic("{taken} large uploads were taken") }
 
   // Discarding one of those leaves 1.86 MB, and each move's upload takes 27.2 KB of it.
-  newest = api.get_json<json.Tree>("/uploads").at("uploads").item(0).at("id").text()
-  _ = api.request("/uploads/{newest}", web.Request { method: "DELETE" })
+  discard(api, 0)
   moves = moves_until_full(api, 80)
   if moves != 68 { panic("{moves} moves were made") }
   last = api.get_json<json.Tree>("/seasons/{1899 + moves}").at("games").items().count()
