@@ -182,8 +182,8 @@ spec fn safe_at(half: HalfInning, play: Play, from: Int) -> Int? {
 
 // Whether the line takes him to this base or past it, however the play ends for him.
 spec fn reaches(half: HalfInning, play: Play, from: Int, base: Int) -> Bool {
-  (safe_at(half, play, from) is some(last) and last >= base)
-    or (play.moves.first_where(move => move.from == from) is some(written) and written.to > base)
+  if safe_at(half, play, from) is some(last) { return last >= base }
+  (play.moves.first_where(move => move.from == from) is some(written) and written.to > base)
     or (from == 0 and play.result?.base is some(given) and given >= base)
 }
 
