@@ -4,7 +4,7 @@ import json { Json }
 import server/http { Request, Response, Staff }
 import server/verbs { Verbs }
 import ./state { Acceptance, database, State }
-import ./baseball/scorebook { Booking, Fingerprint }
+import ./baseball/scorebook { Fingerprint }
 
 pub fn add_routes(edit router: http.Router<Text>) {
   router.write("POST /uploads/:id/accept", accept_upload)
@@ -109,12 +109,6 @@ fn accept(edit state: State, upload: Str, game: Str, scope: Scope, now: Moment) 
           state.accepted.row(key) == before.row(key)
         }
     }
-  }
-
-  // A team gains a game only where it had none.
-  claim every booking: Booking {
-    (had, has) = ((old state).games_with(booking), state.games_with(booking))
-    has == had or (had == 0 and has == 1)
   }
 
   version = error.found(state.versions.get((upload, game)))

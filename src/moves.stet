@@ -92,6 +92,12 @@ fn move_game(edit state: State, edit tx: Tx, season: Int, game: Str, to: Destina
       and state.withdrawn.differs_only_at(old state.withdrawn, game)
   }
 
+  // It has its new scorebook's fingerprint, and not the old one's.
+  claim if succeeds {
+    counted(state, result.season, result.game) is some(now)
+      and state.accepted.row((result.season, result.game))?.fingerprint == now.book.fingerprint()
+  }
+
   acceptance = state.accepted.get((season, game)) else panic("the route found the game")
   current = state.versions.get((acceptance.upload, game)) else panic("an accepted game is kept")
   if not current.is_sound() { panic("an accepted game is sound") }

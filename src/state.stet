@@ -93,11 +93,7 @@ pub fn State.is_stale(self, season: Int, game: Str, book: Fingerprint) -> Bool {
 // How many accepted games the busier of this game's teams has with its date and number.
 pub fn State.games_booked(self, game: Str) -> Int {
   (first, second) = scorebook.bookings(game)
-  max(@games_with(first), @games_with(second))
-}
-
-pub fn State.games_with(self, booking: Booking) -> Int {
-  @accepted.count_by(it => it.booking, booking)
+  max(@accepted.count_by(it => it.booking, first), @accepted.count_by(it => it.booking, second))
 }
 
 // Makes this upload's version of a game the one that counts.
@@ -248,9 +244,7 @@ pub State is saved_state.Stored {
       was is not none or after.games_booked(game) <= 1
     })
 
-    kept_booked_once =
-      tx.keeps_rule("no team gains a second game with one date and number", booked_once)
-    proved require kept_booked_once
+    tx.guard_rule("no team gains a second game with one date and number", booked_once)
 
     is_recorded = accepted.all_changes(before.accepted, ((_, game), was, now) => {
       (some(acceptance), none) = (was, now) else return true
@@ -272,8 +266,7 @@ pub State is saved_state.Stored {
       retired.has(before.counted_fingerprint(season, game) else return true)
     })
 
-    kept_retired = tx.keeps_rule("a scorebook that stops counting is retired", is_retired)
-    proved require kept_retired
+    tx.guard_rule("a scorebook that stops counting is retired", is_retired)
 
     stays_retired = retired.all_changes(before.retired, (_, _, now) => now is not none)
     kept_stays_retired = tx.keeps_rule("a retired scorebook is never forgotten", stays_retired)
