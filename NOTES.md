@@ -1,9 +1,7 @@
 # Notes
 
 ## Open questions
-- Should a move have any way past rules 5 and 9? Its ticket lists no refusal for them, but they must always hold, so for now they win:
-  - Moving an outdated game gets 409 with `outdated`. Its old figures would break rule 5, and new ones rule 13. Upload it again and accept that, and then it can be moved.
-  - Moving a game to a day on which it wouldn't fit its teams' rosters gets 409 with `off_roster`. Mend the roster first.
+None.
 
 ## Rules that must always hold
 1. No accepted play leaves two runners on a base.
@@ -44,8 +42,9 @@
 - Nothing can follow a strikeout that's the third out.
 - On an `HBP`, only the batter and the runners whom he forces move, by one base.
 - An `(E)` or an out applies to the last base of a move. So `SB 1-3(E)` and `SB 1X3` are each a steal of second, and `SB 1-2(E)` is no steal.
+- A batter who is safe short of his hit's base, as in `D B-1`, has passed nobody. That line is a `wrong_result`.
 - On a `CS` with nobody out, the first runner who is marked `(E)` is the one caught stealing.
 - A game's year makes no difference to its scoring. So an `SF` is never an at-bat.
 - Only a roster's `PUT` gets 400 for a bad year or team code. `GET` and `DELETE` find no roster there, and give 404.
 - A move's `date` or `number` may be left out, but a null gets 400, as it does in an upload.
-- A scorer's uploads hold at most 20,000 games, and 200 MB of scorebooks. So do the head statistician's, including those that moves make, and a move past that gets 409. A disabled scorer's uploads stay.
+- A scorer's uploads hold at most 20,000 games, and 200 MB of scorebooks. So do the head statistician's, including those that moves make, and a move past that gets 409 if nothing else refuses it. A disabled scorer's uploads stay.
