@@ -3,8 +3,8 @@ import error
 import json { Json }
 import server/http { Request, Response, Staff }
 import server/verbs { Verbs }
-import ./state { Acceptance, database, State }
 import ./baseball/scorebook { Fingerprint }
+import ./state { Acceptance, database, State }
 
 pub fn add_routes(edit router: http.Router<Text>) {
   router.write("POST /uploads/:id/accept", accept_upload)

@@ -1318,17 +1318,22 @@ test "a game is accepted or moved just when its teams are free" (matchups: Match
   with_server(() => {
     head = statistician()
     var counted = Map<Text, Scorebook>(), waiting = Map<Text, Scorebook>()
+    var ever_counted = List<Scorebook>()
     for index, matchup in matchups {
       waiting[matchup.book().game_id()] = matchup.book()
       if not matchup.ends_upload and index < matchups.size - 1 { continue }
 
       var outcomes = List<Text>()
       for game in waiting.keys().sorted() {
-        if not counted.has(game) and counted.any((_, other) => clash(waiting[game], other)) {
+        book = waiting[game]
+        if ever_counted.has(book) and counted[game] != book {
+          outcomes.push("stale")  // A copy with home and visitor swapped has replaced it.
+        } else if not counted.has(game) and counted.any((_, other) => clash(book, other)) {
           outcomes.push("double_booked")
         } else {
           outcomes.push(if counted.has(game) { "replaced" } else { "accepted" })
-          counted[game] = waiting[game]
+          counted[game] = book
+          ever_counted.push(book)
         }
       }
 
