@@ -4,6 +4,7 @@ import tasks
 import server/access_test { Customer }
 import server/request_search
 import server/scenarios { Reply, TestClient, anonymous, as_user, kill, move_clock, start }
+import /examples/example { respelled }
 import ./baseball/drawn
 import ./baseball/model { Figures, Half }
 import ./baseball/roster { Man }
@@ -264,13 +265,7 @@ test "a withdrawn game leaves the totals, and its upload can then be discarded" 
   })
 }
 
-const example: [u8] = embed "../examples/upload.json"
-
-// The README's example, in which Abreu has 2 hits.
-fn example_on(date: Str) -> Scorebook {
-  book = json.parse(example).at("games").item(0).decode<Scorebook>()
-  Scorebook { ..book, date: samples.date(date) }
-}
+fn example_on(date: Str) -> Scorebook { Scorebook { ..example.game(), date: samples.date(date) } }
 
 // One of an AGU player's batting totals for 1985.
 fn total_of(client: TestClient, player: Str, column: Str) -> Int {
@@ -292,7 +287,7 @@ test "a withdrawn game comes back by its own route, and not with its upload" wit
   with_server(() => {
     (head, misdated) = (statistician(), "1985-11-20-AGU-LIC-1")
     wrong = upload(head, [example_on("1985-11-20")]).text_at("id")
-    right = upload(head, [example_on("1985-11-02")]).text_at("id")
+    right = upload(head, [example.game()]).text_at("id")
     expect accept(head, wrong) == ["accepted"] and accept(head, right) == ["accepted"]
     withdraw(head, misdated)
     kill()
@@ -310,7 +305,7 @@ test "a withdrawn game comes back by its own route, and not with its upload" wit
 test "a withdrawal covers the earlier versions, and outlasts its upload" with scenarios {
   with_server(() => {
     head = statistician()
-    book = example_on("1985-11-02")
+    book = example.game()
     ids = [book, book, correction()].map(it => upload(head, [it]).text_at("id"))
     expect accept(head, ids[0]) == ["accepted"] and accept(head, ids[1]) == ["replaced"]
     withdraw(head, first_game)
@@ -459,13 +454,13 @@ test "an upload is refused whole if a game is dated before 1900, or after today"
   with_server(() => {
     head = statistician()
     for date in ["2985-11-02", "1899-12-31", "2027-03-02"] {  // A scene begins on 2027-03-01.
-      reply = upload(head, [example_on("1985-11-02"), example_on(date)])
+      reply = upload(head, [example.game(), example_on(date)])
       expect reply.status() == 400 and reply.text_at("field") == "games[1].date"
     }
 
     expect head.get("/uploads").int_at("uploads.size") == 0
     for date in ["1900-01-01", "2027-03-01"] {
-      reply = upload(head, [example_on("1985-11-02"), example_on(date)])
+      reply = upload(head, [example.game(), example_on(date)])
       expect reply.text_at("games.1.verdict") == "sound"
     }
   })
@@ -645,11 +640,6 @@ test "a roster needs a team's code, and a year from 1899 to 2999" with scenarios
   })
 }
 
-// A copy of the example, whose scorer wrote one player's code another way.
-fn respelled(date: Str, code: Str, written: Str) -> Scorebook {
-  json.decode<Scorebook>(json.encode(example_on(date)).replace(code, written))
-}
-
 // The problems at this path of a reply, each with its fields in order, as in "LIC yan same_player".
 fn problems_at(reply: Reply, path: Str) -> List<Text> {
   json.decode<List<Map<Text, Text>>>(reply.json_at(path)).map(fields => fields.values().join(" "))
@@ -698,9 +688,9 @@ test "a man's spellings make one line, and stay while accepted games use them" w
   with_server(() => {
     (head, copies) = (statistician(), ["1985-11-04-AGU-LIC-1", "1985-11-03-AGU-LIC-1"])
     games = [
-      example_on("1985-11-02"),
-      respelled("1985-11-04", "pena", "t_pena"),
-      respelled("1985-11-03", "pena", "t_pena"),
+      example.game(),
+      respelled(example_on("1985-11-04"), "pena", "t_pena"),
+      respelled(example_on("1985-11-03"), "pena", "t_pena"),
     ]
     ids = games.map(game => upload(head, [game]).text_at("id"))
     for id in ids { expect accept(head, id) == ["accepted"] }
@@ -731,10 +721,10 @@ test "a correction that doesn't fit is accepted once the roster is mended" with 
   with_server(() => {
     head = statistician()
     _ = put_roster(head, plain_roster())
-    first = upload(head, [example_on("1985-11-02")]).text_at("id")
+    first = upload(head, [example.game()]).text_at("id")
     expect accept(head, first) == ["accepted"]
 
-    created = upload(head, [respelled("1985-11-02", "yan", "yann")])
+    created = upload(head, [respelled(example.game(), "yan", "yann")])
     id = created.text_at("id")
     expect created.text_at("games.0.verdict") == "sound"
     expect problems_at(created, "games.0.roster_problems") == ["LIC yann not_on_roster"]
@@ -753,7 +743,7 @@ test "one man can't take part in a game under two codes" with scenarios {
     head = statistician()
     men = replacing("pena", [Man { ..pena, also: ["yan"] }]).filter(man => man != yan)
     expect put_roster(head, men).status() == 200
-    created = upload(head, [example_on("1985-11-02")])
+    created = upload(head, [example.game()])
     expect created.text_at("games.0.verdict") == "sound"
     expect problems_at(created, "games.0.roster_problems")
       == ["LIC pena same_player", "LIC yan same_player"]
@@ -859,7 +849,7 @@ test "a roster regroups just its own season, and only until it's deleted" with s
     head = statistician()
     vargas = Man { code: "a_vargas", name: "a_vargas", also: ["vargas"] }
     expect put_roster(head, replacing("vargas", [vargas]) + samples.men("bench")).status() == 200
-    id = upload(head, [example_on("1985-11-02"), respelled("1986-07-01", "yan", "yann")])
+    id = upload(head, [example.game(), respelled(example_on("1986-07-01"), "yan", "yann")])
       .text_at("id")
     expect accept(head, id) == ["accepted", "accepted"]
 
@@ -935,8 +925,8 @@ test "a move takes a game to its new season, in an upload of the statistician's"
 test "a move parts a doubleheader, and keeps whichever field is left out" with scenarios {
   with_server(() => {
     (head, ana) = (statistician(), scorer("ana"))
-    first = enter(ana, example_on("1985-11-02"))
-    second = upload(ana, [respelled("1985-11-02", "yan", "yann")]).text_at("id")
+    first = enter(ana, example.game())
+    second = upload(ana, [respelled(example.game(), "yan", "yann")]).text_at("id")
     expect accept(head, second) == ["replaced"]
 
     expect move(head, first_game, `{"number":2}`).text_at("game") == "1985-11-02-AGU-LIC-2"
@@ -956,7 +946,7 @@ fn expect_counted_once(client: TestClient) {
 
 test "a move withdraws every version under the old id, but not a later upload's" with scenarios {
   with_server(() => {
-    (head, ana, book) = (statistician(), scorer("ana"), example_on("1985-11-02"))
+    (head, ana, book) = (statistician(), scorer("ana"), example.game())
     ids = [enter(ana, book), upload(ana, [book]).text_at("id")]
     expect_counted_once(ana)
 
@@ -992,7 +982,7 @@ test "a move needs the statistician, an accepted game, and an upload's date and 
     with scenarios {
   with_server(() => {
     (head, ana) = (statistician(), scorer("ana"))
-    _ = enter(ana, example_on("1985-11-02"))
+    _ = enter(ana, example.game())
     for date in ["1899-12-31", "1985-02-30", "2027-03-02"] {  // A scene begins on 2027-03-01.
       expect refused_move(head, first_game, to_date(date)) == "400 date"
     }
@@ -1041,7 +1031,7 @@ test "a moved game has to fit the rosters of its new day, and counts for that da
     with scenarios {
   with_server(() => {
     head = statistician()
-    _ = enter(head, example_on("1985-11-02"))
+    _ = enter(head, example.game())
     expect put_roster(head, two_penas("1985-11-04")).status() == 200
     expect put_roster(head, replacing("yan", []), "/seasons/1986/rosters/LIC").status() == 200
 
@@ -1174,7 +1164,7 @@ fn accept_new(head: TestClient, games: [Scorebook]) -> List<Text> {
 
 // The example, with a second hit for Ortiz in place of the error that he reached on.
 fn correction() -> Scorebook {
-  var book = example_on("1985-11-02")
+  var book = example.game()
   book.plays[27] = "B4 ortiz S5"
   book.plays[28] = "B4 pena D8 1-H"
   book.home.box.batting["ortiz"]["H"] = 2
@@ -1186,14 +1176,14 @@ fn correction() -> Scorebook {
 test "an old file doesn't undo a correction, except by the game's own route" with scenarios {
   with_server(() => {
     head = statistician()
-    first = head.post("/uploads", example.utf8_lossy()).text_at("id")
+    first = head.post("/uploads", example.upload_json.utf8_lossy()).text_at("id")
     expect accept(head, first) == ["accepted"] and accept_new(head, [correction()]) == ["replaced"]
     expect head.delete("/uploads/{first}").status() == 204
     kill()
     start([])
 
     // Unlike the example's file, this is sent with its defaults written out.
-    var unmended = example_on("1985-11-02")
+    var unmended = example.game()
     unmended.home.box.batting =
       Map.of(unmended.home.box.batting.entry_list().reversed(), it => (it.key, it.value))
     id = upload(head, [unmended, example_on("1986-11-03")]).text_at("id")
@@ -1202,7 +1192,7 @@ test "an old file doesn't undo a correction, except by the game's own route" wit
 
     expect accept_game(head, id, first_game) == "200 replaced"
     expect lic_total(head, "ortiz", "H") == 1
-    expect accept_new(head, [example_on("1985-11-02")]) == ["replaced"]
+    expect accept_new(head, [example.game()]) == ["replaced"]
     expect accept_new(head, [correction()]) == ["stale"]
   })
 }
@@ -1219,7 +1209,7 @@ test "an old file doesn't undo a move or a withdrawal" with scenarios {
     expect move(head, "1986-01-04-AGU-LIC-1", to_date("1985-01-04")).status() == 200
     expect head.delete("/seasons/1984/games/{game}").status() == 204
     expect accept_new(head, [book]) == ["stale"]
-    expect accept_new(head, [respelled("1985-01-04", "yan", "yann")]) == ["accepted"]
+    expect accept_new(head, [respelled(example_on("1985-01-04"), "yan", "yann")]) == ["accepted"]
   })
 }
 
@@ -1227,17 +1217,17 @@ test "a scorebook that counted at the upgrade becomes stale, which comes before 
     with scenarios {
   with_data(clashing_data, () => {
     head = statistician()
-    expect accept_new(head, [respelled("1985-11-02", "yan", "yann")]) == ["replaced"]
+    expect accept_new(head, [respelled(example.game(), "yan", "yann")]) == ["replaced"]
     men = replacing("yan", samples.men("yann l1 l2 l3 l4 l5 l6 l7 l8 l9 lp"))
     expect put_roster(head, men).status() == 200
-    expect accept_new(head, [example_on("1985-11-02")]) == ["stale"]
+    expect accept_new(head, [example.game()]) == ["stale"]
   })
 }
 
 test "a copy with a misspelled team is double-booked, by either route or a move" with scenarios {
   with_server(() => {
-    (head, misspelled) = (statistician(), respelled("1985-11-02", "LIC", "LICEY"))
-    id = upload(head, [misspelled, example_on("1985-11-02")]).text_at("id")
+    (head, misspelled) = (statistician(), respelled(example.game(), "LIC", "LICEY"))
+    id = upload(head, [misspelled, example.game()]).text_at("id")
     expect accept(head, id) == ["accepted", "double_booked"]
     expect counted_games(head) == [first_game] and total_of(head, "abreu", "H") == 2
     expect accept_game(head, id, misspelled_game) == "409 double_booked"
@@ -1252,9 +1242,9 @@ test "a copy with a misspelled team is double-booked, by either route or a move"
 
 test "every other refusal comes before double_booked" with scenarios {
   with_server(() => {
-    (head, misspelled) = (statistician(), respelled("1985-11-02", "LIC", "LICEY"))
-    _ = enter(head, example_on("1985-11-02"))
-    _ = enter(head, respelled("1986-11-02", "LIC", "LICEY"))
+    (head, misspelled) = (statistician(), respelled(example.game(), "LIC", "LICEY"))
+    _ = enter(head, example.game())
+    _ = enter(head, respelled(example_on("1986-11-02"), "LIC", "LICEY"))
     expect put_roster(head, [pena], "/seasons/1985/rosters/LICEY").status() == 200
     expect accept_new(head, [misspelled]) == ["off_roster"]
     expect refused_move(head, "1986-11-02-AGU-LICEY-1", to_date("1985-11-02"), 1986)
@@ -1265,8 +1255,8 @@ test "every other refusal comes before double_booked" with scenarios {
 test "games that already clash can be replaced, but can't begin to count again" with scenarios {
   with_data(clashing_data, () => {
     head = statistician()
-    id = upload(head, [correction(), respelled("1985-11-02", "LIC", "LICEY")]).text_at("id")
-    expect accept_new(head, [respelled("1985-11-02", "AGU", "TOR")]) == ["double_booked"]
+    id = upload(head, [correction(), respelled(example.game(), "LIC", "LICEY")]).text_at("id")
+    expect accept_new(head, [respelled(example.game(), "AGU", "TOR")]) == ["double_booked"]
     expect accept(head, id) == ["replaced", "replaced"]
 
     withdraw(head, misspelled_game)
@@ -1278,7 +1268,7 @@ test "of an acceptance and a move that would clash, sent at once, just one is ma
   with_server(() => {
     head = statistician()
     _ = enter(head, example_on("1985-11-03"))
-    id = upload(head, [respelled("1985-11-02", "LIC", "LICEY")]).text_at("id")
+    id = upload(head, [respelled(example.game(), "LIC", "LICEY")]).text_at("id")
     (outcomes, status) = simulate(
       only: [],
       () => tasks.all(
@@ -1369,7 +1359,7 @@ fn login_status(name: Str) -> Int { anonymous().post("/login", credentials(name)
 test "a new head statistician shuts out the former one, whose games stay" with scenarios {
   with_server(() => {
     (head, ana) = (statistician(), scorer("ana"))
-    id = enter(head, example_on("1985-11-02"))
+    id = enter(head, example.game())
     for name in ["second", "second", "head", "ana", ""] {
       restart_as(name)
       expect head.delete("/seasons/1985/games/{first_game}").status() == 401

@@ -6,10 +6,10 @@ import json
 import settings
 import time
 import web
+import /examples/example { respelled }
 import /src/baseball/roster { Man }
 import /src/baseball/scorebook { BoxScore, Figure, PlayerCode, Scorebook }
 
-const example: [u8] = embed "../examples/upload.json"
 const password = "a long password"
 
 // Starts the server, and waits until it says that it's ready.
@@ -40,10 +40,6 @@ fn longest_game(take book: Scorebook) -> Scorebook {
   // Without a turn it would be refused before its totals were compared.
   book.plays.push("T1 p998 K")
   book
-}
-
-fn respelled(book: Scorebook, code: Str, written: Str) -> Scorebook {
-  json.decode<Scorebook>(json.encode(book).replace(code, written))
 }
 
 // Uploads copies of a game, one a day, and accepts those that are sound.
@@ -148,7 +144,7 @@ fn main() {
   api.auth =
     web.bearer_from_secret(api.post_json<json.Tree>("/login", login).at("token").text(), url)
 
-  book = json.parse(example).at("games").item(0).decode<Scorebook>()
+  book = example.game()
   expect_outcomes(import_games(api, book, 200), "accepted")
   expect_outcomes(import_games(api, book, 200), "replaced")
   expect_outcomes(import_games(api, respelled(book, "G63", "G53"), 200), "replaced")

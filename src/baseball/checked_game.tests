@@ -1,19 +1,14 @@
-import json
 import random
-import ./drawn { Refused }
+import /examples/example
+import ./drawn { Refused, pick }
 import ./fault { FaultKind }
 import ./notation { BatterResult, RunningEvent }
 import ./samples
 import ./scorebook { Innings, Lines }
 import ./tally { Stat }
 
-// A nine-inning game, whose box score was worked out by hand.
-const example: [u8] = embed "../../examples/upload.json"
-
-fn example_game() -> Scorebook { json.parse(example).at("games").item(0).decode<Scorebook>() }
-
 test "the README's example is sound" {
-  checked = check(example_game())
+  checked = check(example.game())
   expect checked.findings is :replayed(played, disagreements)
     and disagreements == []
     and played.halves.map(half => half.left_on_base())
@@ -21,7 +16,7 @@ test "the README's example is sound" {
 }
 
 test "the example isn't sound with any one line left out, or entered twice" {
-  var book = example_game()
+  var book = example.game()
   at = each(0..book.plays.size)
   if each(true, false) { _ = book.plays.remove(at) } else { book.plays.insert(at, book.plays[at]) }
   expect not check(book).is_sound()
@@ -39,7 +34,7 @@ fn verdict(book: Scorebook) -> Text {
 }
 
 test "Cruz can't pass Abreu, or steal his base, on the way to being put out" {
-  var book = example_game()
+  var book = example.game()
   book.plays[40] = "T6 cruz T7 BXH"
   expect verdict(book) == "line 41: runner_passed"
 
@@ -50,14 +45,14 @@ test "Cruz can't pass Abreu, or steal his base, on the way to being put out" {
 
 // Its box score has R 2 and ER 1 for Jiménez.
 test "the example is sound without its (UR), since Ortiz reached on an error" {
-  var book = example_game()
+  var book = example.game()
   book.plays[28] = "B4 pena D8 1-H"
   expect verdict(book) == "sound"
 }
 
 // A game that's called in T1. `box` has AB, R and H for a1, a2 and so on.
 fn short_verdict(plays: Str, box: [(Int, Int, Int)]) -> Text {
-  var book = Scorebook { ..samples.game(plays.split(',').map(line => "T1 {line}")), called: true }
+  var book = samples.called_game(plays)
   for index, (at_bats, runs, hits) in box {
     book.visitor.box.batting["a{index + 1}"] = samples.batting_line(at_bats, runs, hits)
   }
@@ -76,8 +71,6 @@ test short_verdict {
   "a1 S,a2 G63", [(1, 0, 1), (1, 0, 0)]          => "sound"
   "a1 D,a2 BB,a3 CS 1X2", [(1, 0, 1), (0, 0, 0)] => "sound"
 }
-
-fn pick<T: Copy>(edit rng: random.Rng, choices: [T]) -> T { choices[rng.below(choices.size)] }
 
 // Any line at all for this half inning, which is impossible more often than not.
 fn random_line(edit rng: random.Rng, half: Int, batter: Str, number: Int) -> Text {
@@ -153,7 +146,62 @@ test "a drawn game is sound, with the model's half innings" (seed: u32, innings:
   expect_balance(played, 1, "LIC", "AGU")
 }
 
-// The next tests stand for other releases' rules, by making up the findings that they stored.
+fn with_refused_line(book: Scorebook, refused: Refused) -> ImpossiblePlay? {
+  (before, after) = (book.plays[..refused.after], book.plays[refused.after..])
+  first_impossible(book, before + [refused.line] + after)
+}
+
+test "a line that the model refuses is reported as the first impossible one" (seed: u32) {
+  game = drawn.game(seed, 2)
+  for refused in game.refused {
+    expect (refused.line, with_refused_line(game.book, refused)?.line)
+      == (refused.line, refused.after + 1)
+  }
+}
+
+// Without this, the tests that compare drawn games with the model could go on passing on games that
+// had become too plain.
+test "the drawn games have every figure, and every fault of a play or a substitution" {
+  var stats = Set<Stat>(), kinds = Set<FaultKind>()
+  for seed in 0..20 {
+    game = drawn.game(u32(seed), 2)
+    figures = replay.replay(game.book).tally
+    stats.extend(Stat.all.filter(stat => figures.players().any(it => figures.count(it, stat) > 0)))
+    kinds.extend(game.refused.filter_map(it => with_refused_line(game.book, it)?.fault.kind))
+  }
+
+  expect Stat.all.filter(stat => not stats.has(stat)) == []
+  expect FaultKind.all.filter(kind => not kinds.has(kind))
+    == [:unreadable, :wrong_half_inning, :game_over, :unfinished]
+}
+
+// Drawn games seldom reach a rare play, such as a third out at a runner's own base as a run scores.
+test "every unmarked play in every situation is judged and scored as the model does" {
+  set_time_limit(5m)
+  start = drawn.situation(each(0..3), each("", "1", "2", "3", "12", "13", "23", "123"))
+  var codes = BatterResult.all.map(it => (it.code, ""))
+  for result in ["", "K", "BB", "IBB"] {
+    codes.extend(RunningEvent.all.map(it => (result, it.code)))
+  }
+
+  var differing = List<Text>()
+  for runs in drawn.every_set_of_runs([0] + start.model.bases.keys()) {
+    for (result, running) in codes {
+      game = start.after(result, running, runs)
+      if game.refused is [refused] {
+        is_refused = with_refused_line(game.book, refused)?.line == refused.after + 1
+        if not is_refused { differing.push(refused.line) }
+      } else if not check(game.book).is_sound() {
+        differing.extend(game.book.plays.last_items(1))
+      }
+    }
+  }
+
+  expect differing.first_items(3) == []
+}
+
+// The tests of `is_outdated` stand for other releases' rules, by making up the findings that
+// they stored.
 test "a game is outdated if any figure was higher, or missing" (seed: u32, stat: Stat) {
   book = drawn.game(seed, 1).book
   played = replay.replay(book)
@@ -198,57 +246,4 @@ test "a game is outdated if it had another verdict, and not just another reason"
       expect game.is_outdated() == (old_verdict != verdict)
     }
   }
-}
-
-fn with_refused_line(book: Scorebook, refused: Refused) -> ImpossiblePlay? {
-  (before, after) = (book.plays[..refused.after], book.plays[refused.after..])
-  first_impossible(book, before + [refused.line] + after)
-}
-
-test "a line that the model refuses is reported as the first impossible one" (seed: u32) {
-  game = drawn.game(seed, 2)
-  for refused in game.refused {
-    expect (refused.line, with_refused_line(game.book, refused)?.line)
-      == (refused.line, refused.after + 1)
-  }
-}
-
-// Without this, the last two tests could go on passing on games that had become too plain.
-test "the drawn games have every figure, and every fault of a play or a substitution" {
-  var stats = Set<Stat>(), kinds = Set<FaultKind>()
-  for seed in 0..20 {
-    game = drawn.game(u32(seed), 2)
-    figures = replay.replay(game.book).tally
-    stats.extend(Stat.all.filter(stat => figures.players().any(it => figures.count(it, stat) > 0)))
-    kinds.extend(game.refused.filter_map(it => with_refused_line(game.book, it)?.fault.kind))
-  }
-
-  expect Stat.all.filter(stat => not stats.has(stat)) == []
-  expect FaultKind.all.filter(kind => not kinds.has(kind))
-    == [:unreadable, :wrong_half_inning, :game_over, :unfinished]
-}
-
-// Drawn games seldom reach a rare play, such as a third out at a runner's own base as a run scores.
-test "every unmarked play in every situation is judged and scored as the model does" {
-  set_time_limit(5m)
-  start = drawn.situation(each(0..3), each("", "1", "2", "3", "12", "13", "23", "123"))
-  var codes = BatterResult.all.map(it => (it.code, ""))
-  for result in ["", "K", "BB", "IBB"] {
-    codes.extend(RunningEvent.all.map(it => (result, it.code)))
-  }
-
-  var differing = List<Text>()
-  for runs in drawn.every_set_of_runs([0] + start.model.bases.keys()) {
-    for (result, running) in codes {
-      game = start.after(result, running, runs)
-      if game.refused is [refused] {
-        is_refused = with_refused_line(game.book, refused)?.line == refused.after + 1
-        if not is_refused { differing.push(refused.line) }
-      } else if not check(game.book).is_sound() {
-        differing.extend(game.book.plays.last_items(1))
-      }
-    }
-  }
-
-  expect differing.first_items(3) == []
 }

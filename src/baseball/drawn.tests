@@ -100,7 +100,7 @@ fn club_of(sheet: TeamSheet) -> Club {
   }
 }
 
-fn pick<T: Copy>(edit rng: Rng, choices: [T]) -> T { choices[rng.below(choices.size)] }
+pub fn pick<T: Copy>(edit rng: Rng, choices: [T]) -> T { choices[rng.below(choices.size)] }
 
 fn one_of(edit rng: Rng, words: Str) -> Text { pick(edit rng, words.words().list()) }
 

@@ -26,6 +26,11 @@ pub fn game(take plays: Lines) -> Scorebook {
   }
 }
 
+// A called game of plays such as "a1 S,a2 K", all in T1, with no box score.
+pub fn called_game(plays: Str) -> Scorebook {
+  Scorebook { ..game(plays.split(',').map(line => "T1 {line}")), called: true }
+}
+
 pub fn batting_line(at_bats: Int, runs: Int, hits: Int) -> PrintedLine {
   Map.of_pairs([("AB", at_bats), ("R", runs), ("H", hits)])
 }

@@ -1,12 +1,10 @@
 import ./replay
 import ./samples
-import ./scorebook { Scorebook }
 import ./tally { Section }
 
 // Replays the start of a game, and returns one player's figures that aren't 0, apart from games.
 fn figures(plays: Str, player: Player, section: Section) -> Text {
-  book = samples.game(plays.split(',').map(line => "T1 {line}"))
-  counts = replay.replay(Scorebook { ..book, called: true }).tally
+  counts = replay.replay(samples.called_game(plays)).tally
   shown = section.stats().filter(stat => stat.column != "G" and counts.count(player, stat) > 0)
   shown.map(stat => "{counts.count(player, stat)} {stat.column}").join(", ")
 }
