@@ -164,6 +164,19 @@ fn accept(head: TestClient, id: Str) -> List<Text> {
   List.filled_by(reply.int_at("games.size"), index => reply.text_at("games.{index}.outcome"))
 }
 
+// Uploads games, as the statistician unless `by` is given, and accepts the whole upload. Unless
+// other outcomes are expected, each has to be "accepted". It returns the upload's id.
+fn enter(
+  head: TestClient,
+  games: [Scorebook],
+  by: TestClient? = none,
+  expecting: List<Text>? = none,
+) -> ignorable Text {
+  id = upload(by else head, games).text_at("id")
+  expect accept(head, id) == (expecting else List.filled<Text>(games.size, "accepted"))
+  id
+}
+
 test "the head statistician accepts an upload's sound games, and no others" with scenarios {
   with_server(() => {
     (head, ana) = (statistician(), scorer("ana"))
@@ -195,13 +208,13 @@ test "a corrected game replaces its earlier version, and not the other way aroun
 
 test "a correction still replaces its earlier version after the clock is set back" with scenarios {
   with_server(() => {
-    _ = accept(statistician(), upload(statistician(), [samples.short_game()]).text_at("id"))
+    enter(statistician(), [samples.short_game()])
     kill()
     move_clock(-24h)
     start([])
 
     head = statistician()
-    expect accept(head, upload(head, [samples.short_game("pena")]).text_at("id")) == ["replaced"]
+    enter(head, [samples.short_game("pena")], expecting: ["replaced"])
   })
 }
 
@@ -248,8 +261,8 @@ test "a season's totals are those of its accepted games, as last corrected" with
 test "a withdrawn game leaves the totals, and its upload can then be discarded" with scenarios {
   with_server(() => {
     (head, ana, beto) = (statistician(), scorer("ana"), scorer("beto"))
-    id = upload(ana, [samples.short_game(), impossible_game()]).text_at("id")
-    _ = accept(head, id)
+    games = [samples.short_game(), impossible_game()]
+    id = enter(head, games, by: ana, expecting: ["accepted", "not_sound"])
     expect ana.get("/uploads").int_at("uploads.0.accepted") == 1
     expect ana.delete("/uploads/{id}").text_at("error") == "has_accepted_games"
     expect ana.delete("/seasons/1985/games/{first_game}").status() == 403
@@ -267,12 +280,6 @@ test "a withdrawn game leaves the totals, and its upload can then be discarded" 
 
 fn example_on(date: Str) -> Scorebook { Scorebook { ..example.game(), date: samples.date(date) } }
 
-// One of an AGU player's batting totals for 1985.
-fn total_of(client: TestClient, player: Str, column: Str) -> Int {
-  season = json.parse(client.get("/seasons/1985").body)
-  shown_figures(season.at("totals")).get(("AGU", player, "batting", column)) else 0
-}
-
 // Accepts one game by its own route, and returns the status with the outcome or the error's code.
 fn accept_game(head: TestClient, id: Str, game: Str) -> Text {
   reply = head.post("/uploads/{id}/games/{game}/accept", "")
@@ -286,18 +293,17 @@ fn withdraw(head: TestClient, game: Str) {
 test "a withdrawn game comes back by its own route, and not with its upload" with scenarios {
   with_server(() => {
     (head, misdated) = (statistician(), "1985-11-20-AGU-LIC-1")
-    wrong = upload(head, [example_on("1985-11-20")]).text_at("id")
-    right = upload(head, [example.game()]).text_at("id")
-    expect accept(head, wrong) == ["accepted"] and accept(head, right) == ["accepted"]
+    wrong = enter(head, [example_on("1985-11-20")])
+    enter(head, [example.game()])
     withdraw(head, misdated)
     kill()
     start([])
 
     expect accept(head, wrong) == ["withdrawn"]
-    expect total_of(head, "abreu", "H") == 2
+    expect total_of(head, "AGU", "abreu", "H") == 2
 
     expect accept_game(head, wrong, misdated) == "200 accepted"
-    expect total_of(head, "abreu", "H") == 4
+    expect total_of(head, "AGU", "abreu", "H") == 4
     expect accept(head, wrong) == ["already_accepted"]
   })
 }
@@ -335,8 +341,7 @@ test "withdrawing an earlier version leaves a later one withdrawn" with scenario
 
 test "a withdrawal doesn't cover a later upload after the clock is set back" with scenarios {
   with_server(() => {
-    first = upload(statistician(), [samples.short_game()]).text_at("id")
-    _ = accept(statistician(), first)
+    first = enter(statistician(), [samples.short_game()])
     withdraw(statistician(), first_game)
     expect statistician().delete("/uploads/{first}").status() == 204
     kill()
@@ -344,7 +349,7 @@ test "a withdrawal doesn't cover a later upload after the clock is set back" wit
     start([])
 
     head = statistician()
-    expect accept(head, upload(head, [samples.short_game("pena")]).text_at("id")) == ["accepted"]
+    enter(head, [samples.short_game("pena")])
   })
 }
 
@@ -378,8 +383,6 @@ fn with_data(saved: [(Str, [u8])], scene: fn()) {
   scenarios.run(main, settings: head_settings, files: files, scene)
 }
 
-fn after_upgrade(scene: fn()) { with_data(old_data, scene) }
-
 fn OldUpload.id(self, client: TestClient) -> Text {
   uploads = client.get("/uploads")
   uploads.text_at("uploads.{uploads.int_at("uploads.size") - 1 - Int(self)}.id")
@@ -389,12 +392,12 @@ fn OldUpload.details(self, client: TestClient) -> Reply {
   client.get("/uploads/{@id(client)}/games/{@game}")
 }
 
-fn OldUpload.upload_again(self, client: TestClient) -> Reply {
-  upload(client, [json.decode<Scorebook>(@details(client).json_at("scorebook"))])
+fn OldUpload.book(self, client: TestClient) -> Scorebook {
+  json.decode<Scorebook>(@details(client).json_at("scorebook"))
 }
 
 test "a game that was sound only by the old rules can't be accepted" with scenarios {
-  after_upgrade(() => {
+  with_data(old_data, () => {
     (head, stored) = (statistician(), OldUpload.late_run)
     id = stored.id(head)
     expect accept_game(head, id, stored.game) == "409 outdated"
@@ -408,7 +411,7 @@ test "a game that was sound only by the old rules can't be accepted" with scenar
     expect shown.json_at("games.1.outdated") == "false"
     expect stored.details(head).json_at("report") == shown.json_at("games.0")
 
-    again = stored.upload_again(head)
+    again = upload(head, [stored.book(head)])
     expect again.text_at("games.0.verdict") == "impossible_play"
     expect again.int_at("games.0.impossible_play.line") == 5
     expect again.json_at("games.0.outdated") == "false"
@@ -416,22 +419,22 @@ test "a game that was sound only by the old rules can't be accepted" with scenar
 }
 
 test "an accepted game counts with its old figures until it's replaced" with scenarios {
-  after_upgrade(() => {
+  with_data(old_data, () => {
     (head, stored) = (statistician(), OldUpload.lost_steal)
     expect head.get("/seasons/1985").json_at("games.0.outdated") == "true"
-    expect total_of(head, "a2", "R") == 1 and total_of(head, "a2", "SB") == 0
+    expect total_of(head, "AGU", "a2", "R") == 1 and total_of(head, "AGU", "a2", "SB") == 0
     expect accept(head, stored.id(head)) == ["already_accepted"]
     expect accept_game(head, stored.id(head), stored.game) == "200 already_accepted"
 
-    expect accept(head, stored.upload_again(head).text_at("id")) == ["replaced"]
+    enter(head, [stored.book(head)], expecting: ["replaced"])
     expect head.get("/seasons/1985").json_at("games.0.outdated") == "false"
-    expect total_of(head, "a2", "SB") == 1
+    expect total_of(head, "AGU", "a2", "SB") == 1
     expect accept(head, stored.id(head)) == ["superseded"]
   })
 }
 
 test "an outdated game can be withdrawn, and then neither route brings it back" with scenarios {
-  after_upgrade(() => {
+  with_data(old_data, () => {
     (head, stored) = (statistician(), OldUpload.lost_steal)
     withdraw(head, stored.game)
     expect accept(head, stored.id(head)) == ["withdrawn"]
@@ -441,12 +444,12 @@ test "an outdated game can be withdrawn, and then neither route brings it back" 
 }
 
 test "a game that only the old rules refused has to be uploaded again" with scenarios {
-  after_upgrade(() => {
+  with_data(old_data, () => {
     (head, stored) = (statistician(), OldUpload.refused_steal)
     expect stored.details(head).text_at("report.verdict") == "impossible_play"
     expect stored.details(head).json_at("report.outdated") == "true"
     expect accept(head, stored.id(head)) == ["not_sound"]
-    expect stored.upload_again(head).text_at("games.0.verdict") == "sound"
+    expect upload(head, [stored.book(head)]).text_at("games.0.verdict") == "sound"
   })
 }
 
@@ -478,7 +481,7 @@ test "tomorrow's date is taken from midnight in UTC" with scenarios {
 }
 
 test "a stored game keeps a date that would now be refused" with scenarios {
-  after_upgrade(() => {
+  with_data(old_data, () => {
     (head, stored) = (statistician(), OldUpload.misdated)
     expect head.get("/seasons/2985").json_at("games.0.outdated") == "false"
     expect home_runs(head, 2985) == ["diaz 1", "zapata 1"]
@@ -671,8 +674,13 @@ test "every report has a game's problems with the rosters as they now stand" wit
 
 // One team's lines of totals, in order, by their `player`.
 fn lines_of(client: TestClient, team: Str, season: Int = 1985) -> Map<Text, ShownLine> {
-  lines = json.decode<List<ShownLine>>(client.get("/seasons/{season}").json_at("totals"))
+  lines = shown_lines(json.parse(client.get("/seasons/{season}").body).at("totals"))
   Map.of(lines.filter(line => line.team == team), line => (line.player, line))
+}
+
+// One of a player's batting totals for 1985.
+fn total_of(client: TestClient, team: Str, player: Str, column: Str) -> Int {
+  lines_of(client, team)[player].batting[column]
 }
 
 // Puts a roster that an accepted game doesn't fit, and returns the problems.
@@ -692,8 +700,7 @@ test "a man's spellings make one line, and stay while accepted games use them" w
       respelled(example_on("1985-11-04"), "pena", "t_pena"),
       respelled(example_on("1985-11-03"), "pena", "t_pena"),
     ]
-    ids = games.map(game => upload(head, [game]).text_at("id"))
-    for id in ids { expect accept(head, id) == ["accepted"] }
+    ids = games.map(game => enter(head, [game]))
     expect put_roster(head, replacing("pena", [Man { ..pena, also: ["t_pena"] }])).status() == 200
     kill()
     start([])
@@ -721,8 +728,7 @@ test "a correction that doesn't fit is accepted once the roster is mended" with 
   with_server(() => {
     head = statistician()
     _ = put_roster(head, plain_roster())
-    first = upload(head, [example.game()]).text_at("id")
-    expect accept(head, first) == ["accepted"]
+    first = enter(head, [example.game()])
 
     created = upload(head, [respelled(example.game(), "yan", "yann")])
     id = created.text_at("id")
@@ -763,7 +769,7 @@ test "a refused roster's problems are sorted by player and kind, whatever their 
   with_server(() => {
     head = statistician()
     games = ["1985-06-30", "1985-11-02", "1985-11-03", "1985-11-04"].map(date => example_on(date))
-    _ = accept(head, upload(head, games).text_at("id"))
+    enter(head, games)
     leaver = Man { ..pena, also: ["yan"], to: samples.date("1985-11-02") }
     expect refused_problems(head, replacing("pena", [leaver]).filter(man => man != yan)) == [
       "1985-11-03-AGU-LIC-1 LIC pena not_on_roster",
@@ -775,7 +781,7 @@ test "a refused roster's problems are sorted by player and kind, whatever their 
 }
 
 test "an outdated game has to fit a new roster by its stored figures" with scenarios {
-  after_upgrade(() => {
+  with_data(old_data, () => {
     (head, men) = (statistician(), samples.men("a1 a2 a3 a4 a5 a6 a7 a8 ap"))
     before = shown_figures(json.parse(head.get("/seasons/1985").body).at("totals"))
     expect refused_problems(head, men, agu_1985)
@@ -789,17 +795,17 @@ test "an outdated game has to fit a new roster by its stored figures" with scena
 }
 
 test "every other refusal comes before off_roster" with scenarios {
-  after_upgrade(() => {
+  with_data(old_data, () => {
     head = statistician()
     expect put_roster(head, samples.men("l1 l2 l3 l4 l5 l6 l7 l8 l9 lp")).status() == 200
     misspelled = upload(head, [samples.short_game("pena")]).text_at("id")
-    expect accept(head, upload(head, [samples.short_game()]).text_at("id")) == ["accepted"]
+    enter(head, [samples.short_game()])
     expect accept(head, misspelled) == ["superseded"]
 
     for game in [first_game, OldUpload.lost_steal.game] { withdraw(head, game) }
     expect put_roster(head, [pena]).status() == 200
     expect accept(head, OldUpload.late_run.id(head)) == ["outdated", "withdrawn"]
-    expect accept(head, upload(head, [misprinted_game()]).text_at("id")) == ["not_sound"]
+    enter(head, [misprinted_game()], expecting: ["not_sound"])
   })
 }
 
@@ -819,8 +825,8 @@ test "two men who share a spelling each get the games of their own days" with sc
   with_server(() => {
     head = statistician()
     expect put_roster(head, two_penas("1985-11-04")).status() == 200
-    id = upload(head, [2, 3, 4, 5].map(day => example_on("1985-11-0{day}"))).text_at("id")
-    expect accept(head, id) == ["accepted", "off_roster", "accepted", "accepted"]
+    games = [2, 3, 4, 5].map(day => example_on("1985-11-0{day}"))
+    enter(head, games, expecting: ["accepted", "off_roster", "accepted", "accepted"])
 
     lines = lines_of(head, "LIC")
     expect lines["pena_1"].batting["H"] == 1 and lines["pena_2"].batting["H"] == 2
@@ -831,7 +837,7 @@ test "two men who share a spelling each get the games of their own days" with sc
 test "a man's code may be another's spelling on other days" with scenarios {
   with_server(() => {
     head = statistician()
-    _ = accept(head, upload(head, [2, 3, 4].map(day => example_on("1985-11-0{day}"))).text_at("id"))
+    enter(head, [2, 3, 4].map(day => example_on("1985-11-0{day}")))
     men = replacing("pena", [
       Man { code: "r_pena", name: "Ramón", also: ["pena"], from: samples.date("1985-11-03") },
       Man { ..pena, also: ["r_pena"], to: samples.date("1985-11-02") },
@@ -849,9 +855,7 @@ test "a roster regroups just its own season, and only until it's deleted" with s
     head = statistician()
     vargas = Man { code: "a_vargas", name: "a_vargas", also: ["vargas"] }
     expect put_roster(head, replacing("vargas", [vargas]) + samples.men("bench")).status() == 200
-    id = upload(head, [example.game(), respelled(example_on("1986-07-01"), "yan", "yann")])
-      .text_at("id")
-    expect accept(head, id) == ["accepted", "accepted"]
+    enter(head, [example.game(), respelled(example_on("1986-07-01"), "yan", "yann")])
 
     rostered = lines_of(head, "LIC")
     expect rostered.keys()[0] == "a_vargas" and rostered["a_vargas"].pitching["OUTS"] == 27
@@ -880,22 +884,11 @@ fn refused_move(client: TestClient, game: Str, body: Str, season: Int = 1985) ->
   "{reply.status()} {reply.text_at(if reply.status() == 400 { "field" } else { "error" })}"
 }
 
-// Uploads a game and has it accepted, and returns the upload's id.
-fn enter(client: TestClient, book: Scorebook) -> Text {
-  id = upload(client, [book]).text_at("id")
-  expect accept(statistician(), id) == ["accepted"]
-  id
-}
-
-fn lic_total(client: TestClient, player: Str, column: Str) -> Int {
-  lines_of(client, "LIC")[player].batting[column]
-}
-
 test "a move takes a game to its new season, in an upload of the statistician's" with scenarios {
   with_server(() => {
     (head, ana) = (statistician(), scorer("ana"))
     (wrong, right) = ("1985-01-04-AGU-LIC-1", "1986-01-04-AGU-LIC-1")
-    first = enter(ana, example_on("1985-01-04"))
+    first = enter(head, [example_on("1985-01-04")], by: ana)
     totals = ana.get("/seasons/1984").json_at("totals")
 
     reply = move(head, wrong, to_date("1986-01-04"), 1984)
@@ -907,7 +900,7 @@ test "a move takes a game to its new season, in an upload of the statistician's"
     start([])
 
     expect ana.get("/seasons").json_at("seasons") == `[{"season":1985,"games":1}]`
-    expect ["G", "AB", "H"].map(it => lic_total(ana, "mejia", it)) == [1, 4, 2]
+    expect ["G", "AB", "H"].map(it => total_of(ana, "LIC", "mejia", it)) == [1, 4, 2]
     expect ana.get("/seasons/1985").json_at("totals") == totals
 
     listed = ana.get("/uploads")
@@ -925,14 +918,13 @@ test "a move takes a game to its new season, in an upload of the statistician's"
 test "a move parts a doubleheader, and keeps whichever field is left out" with scenarios {
   with_server(() => {
     (head, ana) = (statistician(), scorer("ana"))
-    first = enter(ana, example.game())
-    second = upload(ana, [respelled(example.game(), "yan", "yann")]).text_at("id")
-    expect accept(head, second) == ["replaced"]
+    first = enter(head, [example.game()], by: ana)
+    enter(head, [respelled(example.game(), "yan", "yann")], by: ana, expecting: ["replaced"])
 
     expect move(head, first_game, `{"number":2}`).text_at("game") == "1985-11-02-AGU-LIC-2"
     expect accept_game(head, first, first_game) == "200 accepted"
-    expect lic_total(ana, "mejia", "H") == 4
-    expect lic_total(ana, "yan", "R") == 1 and lic_total(ana, "yann", "R") == 1
+    expect total_of(ana, "LIC", "mejia", "H") == 4
+    expect total_of(ana, "LIC", "yan", "R") == 1 and total_of(ana, "LIC", "yann", "R") == 1
 
     expect move(head, "1985-11-02-AGU-LIC-2", to_date("1985-11-03")).text_at("game")
       == "1985-11-03-AGU-LIC-2"
@@ -941,13 +933,13 @@ test "a move parts a doubleheader, and keeps whichever field is left out" with s
 
 fn expect_counted_once(client: TestClient) {
   expect client.get("/seasons").json_at("seasons") == `[{"season":1985,"games":1}]`
-  expect lic_total(client, "mejia", "H") == 2
+  expect total_of(client, "LIC", "mejia", "H") == 2
 }
 
 test "a move withdraws every version under the old id, but not a later upload's" with scenarios {
   with_server(() => {
     (head, ana, book) = (statistician(), scorer("ana"), example.game())
-    ids = [enter(ana, book), upload(ana, [book]).text_at("id")]
+    ids = [enter(head, [book], by: ana), upload(ana, [book]).text_at("id")]
     expect_counted_once(ana)
 
     for (game, date, outcome) in [
@@ -960,7 +952,7 @@ test "a move withdraws every version under the old id, but not a later upload's"
       expect_counted_once(ana)
     }
 
-    expect accept(head, upload(ana, [book]).text_at("id")) == ["replaced"]
+    enter(head, [book], by: ana, expecting: ["replaced"])
     expect_counted_once(ana)
   })
 }
@@ -968,7 +960,7 @@ test "a move withdraws every version under the old id, but not a later upload's"
 test "a game can't be moved onto an accepted one, even itself" with scenarios {
   with_server(() => {
     (head, ana) = (statistician(), scorer("ana"))
-    for date in ["1985-11-02", "1985-11-03"] { _ = enter(ana, example_on(date)) }
+    for date in ["1985-11-02", "1985-11-03"] { enter(head, [example_on(date)], by: ana) }
     for body in [`{"date":"1985-11-03"}`, `{"date":"1985-11-02","number":1}`, `{}`] {
       expect refused_move(head, first_game, body) == "409 id_taken"
     }
@@ -982,7 +974,7 @@ test "a move needs the statistician, an accepted game, and an upload's date and 
     with scenarios {
   with_server(() => {
     (head, ana) = (statistician(), scorer("ana"))
-    _ = enter(ana, example.game())
+    enter(head, [example.game()], by: ana)
     for date in ["1899-12-31", "1985-02-30", "2027-03-02"] {  // A scene begins on 2027-03-01.
       expect refused_move(head, first_game, to_date(date)) == "400 date"
     }
@@ -1007,22 +999,22 @@ test "a move needs the statistician, an accepted game, and an upload's date and 
 }
 
 test "a stored game whose date would now be refused has to be given a new one" with scenarios {
-  after_upgrade(() => {
+  with_data(old_data, () => {
     (head, game) = (statistician(), OldUpload.misdated.game)
     for body in [`{"number":2}`, `{}`] { expect refused_move(head, game, body, 2985) == "400 date" }
     expect move(head, game, to_date("1985-11-02"), 2985).status() == 200
     expect head.get("/seasons").json_at("seasons") == `[{"season":1985,"games":2}]`
-    expect lic_total(head, "mejia", "H") == 2
+    expect total_of(head, "LIC", "mejia", "H") == 2
   })
 }
 
 test "an outdated game can't be moved until it's replaced" with scenarios {
-  after_upgrade(() => {
+  with_data(old_data, () => {
     (head, stored) = (statistician(), OldUpload.lost_steal)
     expect refused_move(head, stored.game, to_date("1985-11-07")) == "409 outdated"
     expect refused_move(head, stored.game, `{}`) == "409 id_taken"
 
-    expect accept(head, stored.upload_again(head).text_at("id")) == ["replaced"]
+    enter(head, [stored.book(head)], expecting: ["replaced"])
     expect move(head, stored.game, to_date("1985-11-07")).status() == 200
   })
 }
@@ -1031,7 +1023,7 @@ test "a moved game has to fit the rosters of its new day, and counts for that da
     with scenarios {
   with_server(() => {
     head = statistician()
-    _ = enter(head, example.game())
+    enter(head, [example.game()])
     expect put_roster(head, two_penas("1985-11-04")).status() == 200
     expect put_roster(head, replacing("yan", []), "/seasons/1986/rosters/LIC").status() == 200
 
@@ -1042,7 +1034,7 @@ test "a moved game has to fit the rosters of its new day, and counts for that da
     }
 
     expect move(head, first_game, to_date("1985-11-04")).status() == 200
-    expect lic_total(head, "pena_2", "H") == 1 and not lines_of(head, "LIC").has("pena_1")
+    expect total_of(head, "LIC", "pena_2", "H") == 1 and not lines_of(head, "LIC").has("pena_1")
   })
 }
 
@@ -1055,7 +1047,7 @@ fn counted_games(client: TestClient) -> List<Text> {
 test "whatever fails, a move is made wholly or not at all" with scenarios {
   with_server(() => {
     head = statistician()
-    id = enter(head, game_on("1985-11-02", "pena"))
+    id = enter(head, [game_on("1985-11-02", "pena")])
     reply = simulate(() => move(head, first_game, `{"number":2}`))
 
     found = (counted_games(head), head.get("/uploads").int_at("uploads.size"))
@@ -1072,8 +1064,8 @@ test "whatever fails, a move is made wholly or not at all" with scenarios {
 test "of two moves at once, from one id or to one id, just one is made" with scenarios {
   with_server(() => {
     (head, second_game) = (statistician(), "1985-11-03-AGU-LIC-1")
-    _ = enter(head, game_on("1985-11-02", "pena"))
-    _ = enter(head, game_on("1985-11-03", "alou"))
+    enter(head, [game_on("1985-11-02", "pena")])
+    enter(head, [game_on("1985-11-03", "alou")])
     (other, date, refusal) = each((first_game, "1985-11-05", 404), (second_game, "1985-11-04", 409))
     statuses = simulate(
       only: [],
@@ -1092,7 +1084,7 @@ test "of two moves at once, from one id or to one id, just one is made" with sce
 test "a game counts once if it's moved while its correction is accepted" with scenarios {
   with_server(() => {
     head = statistician()
-    _ = enter(head, samples.short_game("pena"))
+    enter(head, [samples.short_game("pena")])
     corrected = upload(head, [samples.short_game("alou")]).text_at("id")
     (outcomes, status) = simulate(
       only: [],
@@ -1110,7 +1102,7 @@ test "a game counts once if it's moved while its correction is accepted" with sc
 
 test "a move withdraws the older versions even after the clock is set back" with scenarios {
   with_server(() => {
-    _ = enter(statistician(), samples.short_game("pena"))
+    enter(statistician(), [samples.short_game("pena")])
     waiting = upload(statistician(), [samples.short_game("alou")]).text_at("id")
     kill()
     move_clock(-24h)
@@ -1138,7 +1130,7 @@ test "every game that the last release accepted still counts" with scenarios {
   with_data(clashing_data, () => {
     head = statistician()
     expect counted_games(head) == stored_games
-    expect total_of(head, "abreu", "H") == 4
+    expect total_of(head, "AGU", "abreu", "H") == 4
   })
 }
 
@@ -1152,14 +1144,9 @@ test "a stored game with a passed runner, or an earned run after an error, is ou
     expect lines_of(head, "LIC")["lp"].pitching["ER"] == 2
 
     details = head.get("/uploads/{season.text_at("games.3.upload")}/games/{stored_games[3]}")
-    expect accept_new(head, [json.decode<Scorebook>(details.json_at("scorebook"))]) == ["replaced"]
+    enter(head, [json.decode<Scorebook>(details.json_at("scorebook"))], expecting: ["replaced"])
     expect lines_of(head, "LIC")["lp"].pitching["ER"] == 1
   })
-}
-
-// Uploads these games, and accepts the whole upload.
-fn accept_new(head: TestClient, games: [Scorebook]) -> List<Text> {
-  accept(head, upload(head, games).text_at("id"))
 }
 
 // The example, with a second hit for Ortiz in place of the error that he reached on.
@@ -1177,7 +1164,8 @@ test "an old file doesn't undo a correction, except by the game's own route" wit
   with_server(() => {
     head = statistician()
     first = head.post("/uploads", example.upload_json.utf8_lossy()).text_at("id")
-    expect accept(head, first) == ["accepted"] and accept_new(head, [correction()]) == ["replaced"]
+    expect accept(head, first) == ["accepted"]
+    enter(head, [correction()], expecting: ["replaced"])
     expect head.delete("/uploads/{first}").status() == 204
     kill()
     start([])
@@ -1186,30 +1174,29 @@ test "an old file doesn't undo a correction, except by the game's own route" wit
     var unmended = example.game()
     unmended.home.box.batting =
       Map.of(unmended.home.box.batting.entry_list().reversed(), it => (it.key, it.value))
-    id = upload(head, [unmended, example_on("1986-11-03")]).text_at("id")
-    expect accept(head, id) == ["stale", "accepted"]
-    expect lic_total(head, "ortiz", "H") == 2
+    id = enter(head, [unmended, example_on("1986-11-03")], expecting: ["stale", "accepted"])
+    expect total_of(head, "LIC", "ortiz", "H") == 2
 
     expect accept_game(head, id, first_game) == "200 replaced"
-    expect lic_total(head, "ortiz", "H") == 1
-    expect accept_new(head, [example.game()]) == ["replaced"]
-    expect accept_new(head, [correction()]) == ["stale"]
+    expect total_of(head, "LIC", "ortiz", "H") == 1
+    enter(head, [example.game()], expecting: ["replaced"])
+    enter(head, [correction()], expecting: ["stale"])
   })
 }
 
 test "an old file doesn't undo a move or a withdrawal" with scenarios {
   with_server(() => {
     (head, book, game) = (statistician(), example_on("1985-01-04"), "1985-01-04-AGU-LIC-1")
-    first = enter(head, book)
+    first = enter(head, [book])
     expect move(head, game, to_date("1986-01-04"), 1984).status() == 200
     expect accept(head, first) == ["withdrawn"]
-    expect accept_new(head, [book]) == ["stale"]
+    enter(head, [book], expecting: ["stale"])
     expect_counted_once(head)
 
     expect move(head, "1986-01-04-AGU-LIC-1", to_date("1985-01-04")).status() == 200
     expect head.delete("/seasons/1984/games/{game}").status() == 204
-    expect accept_new(head, [book]) == ["stale"]
-    expect accept_new(head, [respelled(example_on("1985-01-04"), "yan", "yann")]) == ["accepted"]
+    enter(head, [book], expecting: ["stale"])
+    enter(head, [respelled(example_on("1985-01-04"), "yan", "yann")])
   })
 }
 
@@ -1217,23 +1204,22 @@ test "a scorebook that counted at the upgrade becomes stale, which comes before 
     with scenarios {
   with_data(clashing_data, () => {
     head = statistician()
-    expect accept_new(head, [respelled(example.game(), "yan", "yann")]) == ["replaced"]
+    enter(head, [respelled(example.game(), "yan", "yann")], expecting: ["replaced"])
     men = replacing("yan", samples.men("yann l1 l2 l3 l4 l5 l6 l7 l8 l9 lp"))
     expect put_roster(head, men).status() == 200
-    expect accept_new(head, [example.game()]) == ["stale"]
+    enter(head, [example.game()], expecting: ["stale"])
   })
 }
 
 test "a copy with a misspelled team is double-booked, by either route or a move" with scenarios {
   with_server(() => {
     (head, misspelled) = (statistician(), respelled(example.game(), "LIC", "LICEY"))
-    id = upload(head, [misspelled, example.game()]).text_at("id")
-    expect accept(head, id) == ["accepted", "double_booked"]
-    expect counted_games(head) == [first_game] and total_of(head, "abreu", "H") == 2
+    id = enter(head, [misspelled, example.game()], expecting: ["accepted", "double_booked"])
+    expect counted_games(head) == [first_game] and total_of(head, "AGU", "abreu", "H") == 2
     expect accept_game(head, id, misspelled_game) == "409 double_booked"
 
     second_game = "1985-11-02-AGU-LICEY-2"
-    expect accept_new(head, [Scorebook { ..misspelled, number: 2 }]) == ["accepted"]
+    enter(head, [Scorebook { ..misspelled, number: 2 }])
     expect refused_move(head, second_game, `{"number":1}`) == "409 double_booked"
     withdraw(head, first_game)
     expect move(head, second_game, `{"number":1}`).status() == 200
@@ -1243,10 +1229,10 @@ test "a copy with a misspelled team is double-booked, by either route or a move"
 test "every other refusal comes before double_booked" with scenarios {
   with_server(() => {
     (head, misspelled) = (statistician(), respelled(example.game(), "LIC", "LICEY"))
-    _ = enter(head, example.game())
-    _ = enter(head, respelled(example_on("1986-11-02"), "LIC", "LICEY"))
+    enter(head, [example.game()])
+    enter(head, [respelled(example_on("1986-11-02"), "LIC", "LICEY")])
     expect put_roster(head, [pena], "/seasons/1985/rosters/LICEY").status() == 200
-    expect accept_new(head, [misspelled]) == ["off_roster"]
+    enter(head, [misspelled], expecting: ["off_roster"])
     expect refused_move(head, "1986-11-02-AGU-LICEY-1", to_date("1985-11-02"), 1986)
       == "409 off_roster"
   })
@@ -1256,7 +1242,7 @@ test "games that already clash can be replaced, but can't begin to count again" 
   with_data(clashing_data, () => {
     head = statistician()
     id = upload(head, [correction(), respelled(example.game(), "LIC", "LICEY")]).text_at("id")
-    expect accept_new(head, [respelled(example.game(), "AGU", "TOR")]) == ["double_booked"]
+    enter(head, [respelled(example.game(), "AGU", "TOR")], expecting: ["double_booked"])
     expect accept(head, id) == ["replaced", "replaced"]
 
     withdraw(head, misspelled_game)
@@ -1267,7 +1253,7 @@ test "games that already clash can be replaced, but can't begin to count again" 
 test "of an acceptance and a move that would clash, sent at once, just one is made" with scenarios {
   with_server(() => {
     head = statistician()
-    _ = enter(head, example_on("1985-11-03"))
+    enter(head, [example_on("1985-11-03")])
     id = upload(head, [respelled(example.game(), "LIC", "LICEY")]).text_at("id")
     (outcomes, status) = simulate(
       only: [],
@@ -1327,7 +1313,7 @@ test "a game is accepted or moved just when its teams are free" (matchups: Match
         }
       }
 
-      expect accept_new(head, waiting.values()) == outcomes
+      enter(head, waiting.values(), expecting: outcomes)
       waiting.clear()
     }
 
@@ -1359,7 +1345,7 @@ fn login_status(name: Str) -> Int { anonymous().post("/login", credentials(name)
 test "a new head statistician shuts out the former one, whose games stay" with scenarios {
   with_server(() => {
     (head, ana) = (statistician(), scorer("ana"))
-    id = enter(head, example.game())
+    id = enter(head, [example.game()])
     for name in ["second", "second", "head", "ana", ""] {
       restart_as(name)
       expect head.delete("/seasons/1985/games/{first_game}").status() == 401
@@ -1583,13 +1569,17 @@ data ShownLine is Json {
   pitching: Map<Text, Int> = Map(),
 }
 
-// Every figure of a reply's players that isn't 0. Nobody may have two lines.
-fn shown_figures(players: json.Node) -> Figures {
+// A reply's players, none of whom may have two lines.
+fn shown_lines(players: json.Node) -> List<ShownLine> {
   lines = players.decode<List<ShownLine>>()
   expect Set.of(lines.map(line => (line.team, line.player))).size == lines.size
+  lines
+}
 
+// Every figure of a reply's players that isn't 0.
+fn shown_figures(players: json.Node) -> Figures {
   var figures: Figures = Map()
-  for line in lines {
+  for line in shown_lines(players) {
     for (section, columns) in [("batting", line.batting), ("pitching", line.pitching)] {
       for column, count in columns {
         if count != 0 { figures[(line.team, line.player, section, column)] = count }
@@ -1752,7 +1742,7 @@ fn set_up_scorer(name: Str) -> Customer {
   _ = upload(person, [samples.short_game("pena")])
 
   // This shows the tests a move that works, and leaves its date free for the next scorer's.
-  _ = enter(person, game_on("1985-11-09", name))
+  enter(head, [game_on("1985-11-09", name)], by: person)
   expect move(head, "1985-11-09-AGU-LIC-1", `{"date":"1985-11-10","number":2}`).status() == 200
   withdraw(head, "1985-11-10-AGU-LIC-2")
 
