@@ -1,37 +1,39 @@
 // These tests run the real server on a simulated network, disk and clock.
-import json { Json }
+import json
 import tasks
 import server/access_test { Customer }
 import server/request_search
-import server/scenarios { Reply, TestClient, anonymous, as_user, kill, move_clock, start }
+import server/scenarios { TestClient, anonymous, kill, move_clock, start }
 import /examples/example { respelled }
 import ./baseball/drawn
 import ./baseball/model { Figures, Half }
 import ./baseball/roster { Man }
 import ./baseball/samples
 import ./baseball/scorebook { Scorebook, TeamSheet }
+import ./scenes/helpers/fixtures { OldUpload, clashing_data, old_data }
+import ./scenes/helpers/inputs {
+  correction, example_on, first_game, game_on, impossible_game, misprinted_game, misspelled_game,
+  pena, plain_roster, replacing, two_penas, yan,
+}
+import ./scenes/helpers/replies {
+  ShownLine, counted_games, expect_counted_once, home_runs, lines_of, problems_at, shown_figures,
+  total_of,
+}
+import ./scenes/helpers/requests {
+  accept, accept_game, agu_1985, credentials, enter, lic_1985, log_in, move, put_roster,
+  refused_move, roster_json, scorer, statistician, to_date, upload, withdraw,
+}
 
 const head_settings: [Str] = ["STATISTICIAN_NAME=head", "STATISTICIAN_PASSWORD=head password"]
 
-fn with_server(scene: fn()) { scenarios.run(main, settings: head_settings, scene) }
+pub fn with_server(scene: fn()) { scenarios.run(main, settings: head_settings, scene) }
 
-fn credentials(name: Str) -> Text {
-  json.object().put("name", name).put("password", "{name} password").finish()
-}
-
-fn log_in(name: Str) -> TestClient {
-  as_user(name).with_login(anonymous().post("/login", credentials(name)))
-}
-
-fn statistician() -> TestClient { log_in("head") }
-
-fn scorer(name: Str) -> TestClient {
-  expect statistician().post("/scorers", credentials(name)).status() == 201
-  log_in(name)
-}
-
-fn upload(client: TestClient, games: [Scorebook]) -> Reply {
-  client.post("/uploads", json.object().put("games", games).finish())
+// Starts the server on one of the folders in fixtures/.
+pub fn with_data(saved: [(Str, [u8])], scene: fn()) {
+  paths = saved.map(file => "data/{file.0}")
+  var files = List<(Str, [u8])>()
+  for index, path in paths { files.push((path, saved[index].1)) }
+  scenarios.run(main, settings: head_settings, files: files, scene)
 }
 
 test "an upload is saved once for each idempotency key, even across a crash" with scenarios {
@@ -53,18 +55,6 @@ test "an upload needs a scorer, a game, and no game twice" with scenarios {
     expect upload(ana, []).status() == 400
     expect upload(ana, [samples.short_game(), samples.game([])]).status() == 400
   })
-}
-
-// The second game of a doubleheader, with an impossible second play.
-fn impossible_game() -> Scorebook {
-  Scorebook { ..samples.game(["T1 a1 S", "T1 a2 BB", "T1 a9 K"]), number: 2 }
-}
-
-// A third game, in whose box score a1 has a hit that the plays don't give him.
-fn misprinted_game() -> Scorebook {
-  var book = Scorebook { ..samples.short_game(), number: 3 }
-  book.visitor.box.batting["a1"] = samples.batting_line(1, 0, 1)
-  book
 }
 
 test "each game of an upload gets its own report" with scenarios {
@@ -121,8 +111,6 @@ test "a scorer can replace the password that she was given" with scenarios {
   })
 }
 
-const first_game = "1985-11-02-AGU-LIC-1"
-
 test "anyone on the team can read an upload again, and see how a game was replayed" with scenarios {
   with_server(() => {
     created = upload(scorer("ana"), [samples.short_game(), impossible_game()])
@@ -155,26 +143,6 @@ test "uploads are listed in pages, with the newest first" with scenarios {
     expect second.text_at("uploads.0.id") == older and second.text_at("uploads.0.scorer") == "ana"
     expect second.int_at("uploads.0.games") == 3 and second.int_at("uploads.0.sound") == 1
   })
-}
-
-// Accepts an upload, and returns the outcome for each of its games.
-fn accept(head: TestClient, id: Str) -> List<Text> {
-  reply = head.post("/uploads/{id}/accept", "")
-  expect reply.status() == 200
-  List.filled_by(reply.int_at("games.size"), index => reply.text_at("games.{index}.outcome"))
-}
-
-// Uploads games, as the statistician unless `by` is given, and accepts the whole upload. Unless
-// other outcomes are expected, each has to be "accepted". It returns the upload's id.
-fn enter(
-  head: TestClient,
-  games: [Scorebook],
-  by: TestClient? = none,
-  expecting: List<Text>? = none,
-) -> ignorable Text {
-  id = upload(by else head, games).text_at("id")
-  expect accept(head, id) == (expecting else List.filled<Text>(games.size, "accepted"))
-  id
 }
 
 test "the head statistician accepts an upload's sound games, and no others" with scenarios {
@@ -216,19 +184,6 @@ test "a correction still replaces its earlier version after the clock is set bac
     head = statistician()
     enter(head, [samples.short_game("pena")], expecting: ["replaced"])
   })
-}
-
-// Those who have home runs in a season's totals, as in "pena 2".
-fn home_runs(client: TestClient, season: Int) -> List<Text> {
-  totals = json.parse(client.get("/seasons/{season}").body)
-  totals.at("totals").items().filter_map(line => {
-    count = line.at("batting").at("HR").int()
-    if count > 0 { "{line.at("player").text()} {count}" } else { none }
-  })
-}
-
-fn game_on(date: Str, hero: Str) -> Scorebook {
-  Scorebook { ..samples.short_game(hero), date: samples.date(date) }
 }
 
 test "a season's totals are those of its accepted games, as last corrected" with scenarios {
@@ -276,18 +231,6 @@ test "a withdrawn game leaves the totals, and its upload can then be discarded" 
     expect ana.delete("/uploads/{id}").status() == 204
     expect ana.get("/uploads/{id}/games/{first_game}").status() == 404
   })
-}
-
-fn example_on(date: Str) -> Scorebook { Scorebook { ..example.game(), date: samples.date(date) } }
-
-// Accepts one game by its own route, and returns the status with the outcome or the error's code.
-fn accept_game(head: TestClient, id: Str, game: Str) -> Text {
-  reply = head.post("/uploads/{id}/games/{game}/accept", "")
-  "{reply.status()} {reply.text_at(if reply.status() == 200 { "outcome" } else { "error" })}"
-}
-
-fn withdraw(head: TestClient, game: Str) {
-  expect head.delete("/seasons/1985/games/{game}").status() == 204
 }
 
 test "a withdrawn game comes back by its own route, and not with its upload" with scenarios {
@@ -363,37 +306,6 @@ test "a game stays out if it's withdrawn while its upload is accepted again" wit
     expect outcomes is ["already_accepted" | "withdrawn", "accepted"]
     expect home_runs(head, 1985) == ["alou 1"]
   })
-}
-
-// What commit 6cbea19 saved, by its own scoring rules. fixtures/make_old_data.py lists the games.
-const old_data = embed "../fixtures/old_data/"
-
-// Its uploads, from the oldest, and the game that each is there for.
-table OldUpload | game: Str {
-  late_run      | "1985-11-01-AGU-LIC-1"
-  lost_steal    | "1985-11-05-AGU-LIC-1"
-  refused_steal | "1985-11-06-AGU-LIC-1"
-  misdated      | "2985-11-02-AGU-LIC-1"
-}
-
-fn with_data(saved: [(Str, [u8])], scene: fn()) {
-  paths = saved.map(file => "data/{file.0}")
-  var files = List<(Str, [u8])>()
-  for index, path in paths { files.push((path, saved[index].1)) }
-  scenarios.run(main, settings: head_settings, files: files, scene)
-}
-
-fn OldUpload.id(self, client: TestClient) -> Text {
-  uploads = client.get("/uploads")
-  uploads.text_at("uploads.{uploads.int_at("uploads.size") - 1 - Int(self)}.id")
-}
-
-fn OldUpload.details(self, client: TestClient) -> Reply {
-  client.get("/uploads/{@id(client)}/games/{@game}")
-}
-
-fn OldUpload.book(self, client: TestClient) -> Scorebook {
-  json.decode<Scorebook>(@details(client).json_at("scorebook"))
 }
 
 test "a game that was sound only by the old rules can't be accepted" with scenarios {
@@ -537,38 +449,6 @@ test "whatever fails, a set of corrections counts wholly or not at all" with sce
   })
 }
 
-const lic_1985 = "/seasons/1985/rosters/LIC"
-const agu_1985 = "/seasons/1985/rosters/AGU"
-
-fn roster_json(men: [Man]) -> Text { json.object().put("players", men).finish() }
-
-fn put_roster(client: TestClient, men: [Man], path: Str = lic_1985) -> Reply {
-  client.put(path, roster_json(men))
-}
-
-const pena = Man { code: "pena", name: "Peña" }
-const yan = Man { code: "yan", name: "yan" }
-
-// Everyone who plays for LIC in the example.
-fn plain_roster() -> List<Man> {
-  samples.men("mejia nunez ortiz")
-    + [pena]
-    + samples.men("quezada reyes sosa tavarez urena vargas yan zapata")
-}
-
-// The plain roster, with these men in place of one.
-fn replacing(code: Str, men: List<Man>) -> List<Man> {
-  plain_roster().flat_map(man => if man.code == code { men } else { [man] })
-}
-
-// One Peña leaves after the example's game, and another comes on this day.
-fn two_penas(second_from: Str) -> List<Man> {
-  replacing("pena", [
-    Man { code: "pena_1", name: "Tony", also: ["pena"], to: samples.date("1985-11-02") },
-    Man { code: "pena_2", name: "Ramón", also: ["pena"], from: samples.date(second_from) },
-  ])
-}
-
 test "the head statistician puts and deletes a roster, and a scorer reads it" with scenarios {
   with_server(() => {
     (head, ana) = (statistician(), scorer("ana"))
@@ -643,11 +523,6 @@ test "a roster needs a team's code, and a year from 1899 to 2999" with scenarios
   })
 }
 
-// The problems at this path of a reply, each with its fields in order, as in "LIC yan same_player".
-fn problems_at(reply: Reply, path: Str) -> List<Text> {
-  json.decode<List<Map<Text, Text>>>(reply.json_at(path)).map(fields => fields.values().join(" "))
-}
-
 test "every report has a game's problems with the rosters as they now stand" with scenarios {
   with_server(() => {
     head = statistician()
@@ -670,17 +545,6 @@ test "every report has a game's problems with the rosters as they now stand" wit
     details = head.get("{path}/games/1985-11-02-LIC-TOR-1")
     expect problems_at(details, "report.roster_problems") == ["TOR a1 not_on_roster"]
   })
-}
-
-// One team's lines of totals, in order, by their `player`.
-fn lines_of(client: TestClient, team: Str, season: Int = 1985) -> Map<Text, ShownLine> {
-  lines = shown_lines(json.parse(client.get("/seasons/{season}").body).at("totals"))
-  Map.of(lines.filter(line => line.team == team), line => (line.player, line))
-}
-
-// One of a player's batting totals for 1985.
-fn total_of(client: TestClient, team: Str, player: Str, column: Str) -> Int {
-  lines_of(client, team)[player].batting[column]
 }
 
 // Puts a roster that an accepted game doesn't fit, and returns the problems.
@@ -869,21 +733,6 @@ test "a roster regroups just its own season, and only until it's deleted" with s
   })
 }
 
-fn move(client: TestClient, game: Str, body: Str, season: Int = 1985) -> Reply {
-  client.post("/seasons/{season}/games/{game}/move", body)
-}
-
-fn to_date(date: Str) -> Text { json.object().put("date", date).finish() }
-
-// Asks for a move that has to save nothing, and returns the status with the field or else the code.
-fn refused_move(client: TestClient, game: Str, body: Str, season: Int = 1985) -> Text {
-  paths = ["/seasons", "/seasons/{season}", "/uploads"]
-  before = paths.map(path => client.get(path).body)
-  reply = move(client, game, body, season)
-  expect paths.map(path => client.get(path).body) == before
-  "{reply.status()} {reply.text_at(if reply.status() == 400 { "field" } else { "error" })}"
-}
-
 test "a move takes a game to its new season, in an upload of the statistician's" with scenarios {
   with_server(() => {
     (head, ana) = (statistician(), scorer("ana"))
@@ -929,11 +778,6 @@ test "a move parts a doubleheader, and keeps whichever field is left out" with s
     expect move(head, "1985-11-02-AGU-LIC-2", to_date("1985-11-03")).text_at("game")
       == "1985-11-03-AGU-LIC-2"
   })
-}
-
-fn expect_counted_once(client: TestClient) {
-  expect client.get("/seasons").json_at("seasons") == `[{"season":1985,"games":1}]`
-  expect total_of(client, "LIC", "mejia", "H") == 2
 }
 
 test "a move withdraws every version under the old id, but not a later upload's" with scenarios {
@@ -1038,11 +882,6 @@ test "a moved game has to fit the rosters of its new day, and counts for that da
   })
 }
 
-// The ids of the games that count in 1985.
-fn counted_games(client: TestClient) -> List<Text> {
-  json.parse(client.get("/seasons/1985").body).at("games").items().map(it => it.at("game").text())
-}
-
 // This runs many times, with a crash, a power loss or a disk fault at each write in turn.
 test "whatever fails, a move is made wholly or not at all" with scenarios {
   with_server(() => {
@@ -1114,11 +953,6 @@ test "a move withdraws the older versions even after the clock is set back" with
   })
 }
 
-// What commit 3a653f6 saved, with these games accepted. The second is the example with LICEY for
-// LIC, and fixtures/make_old_data.py has the last two.
-const clashing_data = embed "../fixtures/clashing_data/"
-const misspelled_game = "1985-11-02-AGU-LICEY-1"
-
 const stored_games: List<Text> = [
   first_game,
   misspelled_game,
@@ -1147,17 +981,6 @@ test "a stored game with a passed runner, or an earned run after an error, is ou
     enter(head, [json.decode<Scorebook>(details.json_at("scorebook"))], expecting: ["replaced"])
     expect lines_of(head, "LIC")["lp"].pitching["ER"] == 1
   })
-}
-
-// The example, with a second hit for Ortiz in place of the error that he reached on.
-fn correction() -> Scorebook {
-  var book = example.game()
-  book.plays[27] = "B4 ortiz S5"
-  book.plays[28] = "B4 pena D8 1-H"
-  book.home.box.batting["ortiz"]["H"] = 2
-  book.visitor.box.pitching["jimenez"]["H"] = 7
-  book.visitor.box.pitching["jimenez"]["ER"] = 2
-  book
 }
 
 test "an old file doesn't undo a correction, except by the game's own route" with scenarios {
@@ -1559,35 +1382,6 @@ fn upload_drawn(client: TestClient, fixture: Fixture, seed: u32, is_sound: Bool)
 fn ModelUpload.upload_again(self, client: TestClient) -> ModelUpload {
   id = upload(client, [@book]).text_at("id")
   ModelUpload { id, fixture: @fixture, book: @book, figures: @figures, is_sound: @is_sound }
-}
-
-data ShownLine is Json {
-  team: Text,
-  player: Text,
-  name: Text?,
-  batting: Map<Text, Int>,
-  pitching: Map<Text, Int> = Map(),
-}
-
-// A reply's players, none of whom may have two lines.
-fn shown_lines(players: json.Node) -> List<ShownLine> {
-  lines = players.decode<List<ShownLine>>()
-  expect Set.of(lines.map(line => (line.team, line.player))).size == lines.size
-  lines
-}
-
-// Every figure of a reply's players that isn't 0.
-fn shown_figures(players: json.Node) -> Figures {
-  var figures: Figures = Map()
-  for line in shown_lines(players) {
-    for (section, columns) in [("batting", line.batting), ("pitching", line.pitching)] {
-      for column, count in columns {
-        if count != 0 { figures[(line.team, line.player, section, column)] = count }
-      }
-    }
-  }
-
-  figures
 }
 
 // `counted` is in the order of the games' dates.
