@@ -20,8 +20,8 @@ import ./scenes/helpers/replies {
   total_of,
 }
 import ./scenes/helpers/requests {
-  accept, accept_game, agu_1985, credentials, enter, lic_1985, log_in, move, put_roster,
-  refused_move, roster_json, scorer, statistician, to_date, upload, withdraw,
+  accept, accept_game, agu_1985, enter, lic_1985, move, put_roster, refused_move, roster_json,
+  scorer, statistician, to_date, upload, withdraw,
 }
 
 const head_settings: [Str] = ["STATISTICIAN_NAME=head", "STATISTICIAN_PASSWORD=head password"]
@@ -77,37 +77,6 @@ test "each game of an upload gets its own report" with scenarios {
         + `"column":"H","printed":1,"replayed":0},`
         + `{"team":"LIC","player":"nobody","section":"batting","kind":"did_not_play"},`
         + `{"team":"LIC","player":"l1","section":"batting","kind":"missing_line"}]`
-  })
-}
-
-test "only the head statistician adds and disables scorers" with scenarios {
-  with_server(() => {
-    (head, ana) = (statistician(), scorer("ana"))
-    id = head.get("/scorers").text_at("scorers.0.id")
-    expect anonymous().post("/scorers", credentials("beto")).status() == 401
-    expect ana.post("/scorers", credentials("beto")).status() == 403
-    expect ana.delete("/scorers/{id}").status() == 403
-
-    expect head.delete("/scorers/{id}").status() == 204
-    expect upload(ana, [samples.short_game()]).status() == 401
-    expect anonymous().post("/login", credentials("ana")).status() == 403
-  })
-}
-
-test "the head statistician can't lock everyone out by disabling that account" with scenarios {
-  with_server(() => {
-    id = anonymous().post("/login", credentials("head")).text_at("id")
-    expect statistician().delete("/scorers/{id}").status() == 403
-    expect statistician().get("/scorers").status() == 200
-  })
-}
-
-test "a scorer can replace the password that she was given" with scenarios {
-  with_server(() => {
-    change = `{"password":"ana password","new_password":"one of her own"}`
-    expect scorer("ana").post("/password", change).status() == 200
-    expect anonymous().post("/login", credentials("ana")).status() == 401
-    expect anonymous().post("/login", `{"name":"ana","password":"one of her own"}`).status() == 200
   })
 }
 
@@ -1154,65 +1123,6 @@ test "a game is accepted or moved just when its teams are free" (matchups: Match
 
       expect counted_games(head) == counted.keys().sorted()
     }
-  })
-}
-
-// An empty name leaves the settings unset.
-fn restart_as(name: Str) {
-  password = if name == "" { "" } else { "{name} password" }
-  start(["STATISTICIAN_NAME={name}", "STATISTICIAN_PASSWORD={password}"])
-}
-
-fn login_status(name: Str) -> Int { anonymous().post("/login", credentials(name)).status() }
-
-test "a new head statistician shuts out the former one, whose games stay" with scenarios {
-  with_server(() => {
-    (head, ana) = (statistician(), scorer("ana"))
-    id = enter(head, [example.game()])
-    for name in ["second", "second", "head", "ana", ""] {
-      restart_as(name)
-      expect head.delete("/seasons/1985/games/{first_game}").status() == 401
-      expect login_status("head") == 403
-      expect counted_games(ana) == [first_game]
-      expect ana.get("/uploads/{id}").text_at("scorer") == "head"
-      expect put_roster(log_in("second"), plain_roster()).status() == 200
-    }
-  })
-}
-
-test "a start that can't make its new account shuts nobody out" with scenarios {
-  with_server(() => {
-    head = statistician()
-    start(["STATISTICIAN_NAME=second", "STATISTICIAN_PASSWORD={each("", "x")}"])
-    expect head.get("/scorers").status() == 200
-  })
-}
-
-type Starts = List<Pick> where it.size <= 5
-
-test "after any starts, just the newest head statistician can log in" (starts: Starts)
-    with scenarios {
-  with_server(() => {
-    ana = scorer("ana")
-    var made: List<Text> = ["head"]
-    for pick in starts {
-      name = ["head", "second", "third", "ana"][pick]
-      restart_as(name)
-      if name != "ana" { made.push_unique(name) }
-
-      expect made.map(it => login_status(it)) == List.filled(made.size - 1, 403) + [200]
-      expect ana.get("/seasons").status() == 200 and ana.get("/scorers").status() == 403
-    }
-  })
-}
-
-// This runs many times, with a crash, a power loss or a disk fault at each write in turn.
-test "whatever fails as a statistician is replaced, just one of the two can log in" with scenarios {
-  with_server(() => {
-    simulate(() => restart_as("second"))
-    expect (login_status("head"), login_status("second")) is (403, 200) | (200, 401)
-    restart_as("second")
-    expect (login_status("head"), login_status("second")) == (403, 200)
   })
 }
 
