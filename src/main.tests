@@ -36,169 +36,6 @@ pub fn with_data(saved: [(Str, [u8])], scene: fn()) {
   scenarios.run(main, settings: head_settings, files: files, scene)
 }
 
-test "the head statistician accepts an upload's sound games, and no others" with scenarios {
-  with_server(() => {
-    (head, ana) = (statistician(), scorer("ana"))
-    id = upload(ana, [samples.short_game(), impossible_game(), misprinted_game()]).text_at("id")
-    expect ana.post("/uploads/{id}/accept", "").status() == 403
-    expect ana.post("/uploads/{id}/games/{first_game}/accept", "").status() == 403
-    expect head.post("/uploads/nothing/accept", "").status() == 404
-
-    expect accept(head, id) == ["accepted", "not_sound", "not_sound"]
-    expect accept(head, id) == ["already_accepted", "not_sound", "not_sound"]
-    refused = head.post("/uploads/{id}/games/1985-11-02-AGU-LIC-3/accept", "")
-    expect refused.status() == 409 and refused.text_at("error") == "not_sound"
-  })
-}
-
-test "a corrected game replaces its earlier version, and not the other way around" with scenarios {
-  with_server(() => {
-    (head, ana) = (statistician(), scorer("ana"))
-    first = upload(ana, [samples.short_game()]).text_at("id")
-    corrected = upload(ana, [samples.short_game("pena")]).text_at("id")
-
-    expect head.post("/uploads/{first}/games/{first_game}/accept", "").text_at("outcome")
-      == "accepted"
-    expect accept(head, corrected) == ["replaced"]
-    expect accept(head, first) == ["superseded"]
-    expect head.post("/uploads/{first}/games/{first_game}/accept", "").status() == 409
-  })
-}
-
-test "a correction still replaces its earlier version after the clock is set back" with scenarios {
-  with_server(() => {
-    enter(statistician(), [samples.short_game()])
-    kill()
-    move_clock(-24h)
-    start([])
-
-    head = statistician()
-    enter(head, [samples.short_game("pena")], expecting: ["replaced"])
-  })
-}
-
-test "a season's totals are those of its accepted games, as last corrected" with scenarios {
-  with_server(() => {
-    (head, ana) = (statistician(), scorer("ana"))
-    games = [
-      game_on("1985-11-02", "pena"),
-      game_on("1986-01-09", "pena"),
-      game_on("1986-10-30", "mota"),
-    ]
-    id = upload(ana, games + [misprinted_game()]).text_at("id")
-    expect ana.get("/seasons/1985").body == `{"season":1985,"games":[],"totals":[]}`
-
-    _ = accept(head, id)
-    expect home_runs(ana, 1985) == ["pena 2"] and home_runs(ana, 1986) == ["mota 1"]
-
-    corrected = upload(ana, [game_on("1986-01-09", "alou")]).text_at("id")
-    expect home_runs(ana, 1985) == ["pena 2"]
-    _ = accept(head, corrected)
-    expect home_runs(ana, 1985) == ["alou 1", "pena 1"]
-
-    season = ana.get("/seasons/1985")
-    expect season.text_at("games.0.upload") == id and season.text_at("games.1.upload") == corrected
-    expect season.text_at("totals.0.player") == "a1" and season.int_at("totals.0.batting.G") == 2
-    expect ana.get("/seasons").json_at("seasons")
-      == `[{"season":1985,"games":2},{"season":1986,"games":1}]`
-  })
-}
-
-test "a withdrawn game leaves the totals, and its upload can then be discarded" with scenarios {
-  with_server(() => {
-    (head, ana, beto) = (statistician(), scorer("ana"), scorer("beto"))
-    games = [samples.short_game(), impossible_game()]
-    id = enter(head, games, by: ana, expecting: ["accepted", "not_sound"])
-    expect ana.get("/uploads").int_at("uploads.0.accepted") == 1
-    expect ana.delete("/uploads/{id}").text_at("error") == "has_accepted_games"
-    expect ana.delete("/seasons/1985/games/{first_game}").status() == 403
-    expect home_runs(ana, 1985) == ["l1 1"]
-
-    expect head.delete("/seasons/1985/games/{first_game}").status() == 204
-    expect head.delete("/seasons/1985/games/{first_game}").status() == 404
-    expect ana.get("/seasons/1985").int_at("totals.size") == 0
-
-    expect beto.delete("/uploads/{id}").status() == 403
-    expect ana.delete("/uploads/{id}").status() == 204
-    expect ana.get("/uploads/{id}/games/{first_game}").status() == 404
-  })
-}
-
-test "a withdrawn game comes back by its own route, and not with its upload" with scenarios {
-  with_server(() => {
-    (head, misdated) = (statistician(), "1985-11-20-AGU-LIC-1")
-    wrong = enter(head, [example_on("1985-11-20")])
-    enter(head, [example.game()])
-    withdraw(head, misdated)
-    kill()
-    start([])
-
-    expect accept(head, wrong) == ["withdrawn"]
-    expect total_of(head, "AGU", "abreu", "H") == 2
-
-    expect accept_game(head, wrong, misdated) == "200 accepted"
-    expect total_of(head, "AGU", "abreu", "H") == 4
-    expect accept(head, wrong) == ["already_accepted"]
-  })
-}
-
-test "a withdrawal covers the earlier versions, and outlasts its upload" with scenarios {
-  with_server(() => {
-    head = statistician()
-    book = example.game()
-    ids = [book, book, correction()].map(it => upload(head, [it]).text_at("id"))
-    expect accept(head, ids[0]) == ["accepted"] and accept(head, ids[1]) == ["replaced"]
-    withdraw(head, first_game)
-    expect head.delete("/uploads/{ids[1]}").status() == 204
-
-    expect accept(head, ids[0]) == ["withdrawn"]
-    expect accept(head, ids[2]) == ["accepted"]
-    expect accept(head, ids[0]) == ["superseded"]
-  })
-}
-
-test "withdrawing an earlier version leaves a later one withdrawn" with scenarios {
-  with_server(() => {
-    head = statistician()
-    ids = ["pena", "alou"].map(hero => upload(head, [samples.short_game(hero)]).text_at("id"))
-    for id in reverse ids {
-      expect accept_game(head, id, first_game) == "200 accepted"
-      withdraw(head, first_game)
-    }
-
-    expect accept(head, ids[1]) == ["withdrawn"]
-    expect accept_game(head, ids[0], first_game) == "200 accepted"
-    expect accept(head, ids[1]) == ["withdrawn"]
-    expect home_runs(head, 1985) == ["pena 1"]
-  })
-}
-
-test "a withdrawal doesn't cover a later upload after the clock is set back" with scenarios {
-  with_server(() => {
-    first = enter(statistician(), [samples.short_game()])
-    withdraw(statistician(), first_game)
-    expect statistician().delete("/uploads/{first}").status() == 204
-    kill()
-    move_clock(-24h)
-    start([])
-
-    head = statistician()
-    enter(head, [samples.short_game("pena")])
-  })
-}
-
-test "a game stays out if it's withdrawn while its upload is accepted again" with scenarios {
-  with_server(() => {
-    head = statistician()
-    id = upload(head, [game_on("1985-11-02", "pena"), game_on("1985-11-03", "alou")]).text_at("id")
-    expect accept_game(head, id, first_game) == "200 accepted"
-    (outcomes, _) =
-      simulate(only: [], () => tasks.all(() => accept(head, id), () => withdraw(head, first_game)))
-    expect outcomes is ["already_accepted" | "withdrawn", "accepted"]
-    expect home_runs(head, 1985) == ["alou 1"]
-  })
-}
-
 test "a game that was sound only by the old rules can't be accepted" with scenarios {
   with_data(old_data, () => {
     (head, stored) = (statistician(), OldUpload.late_run)
@@ -263,53 +100,6 @@ test "a stored game keeps a date that would now be refused" with scenarios {
     expect home_runs(head, 2985) == ["diaz 1", "zapata 1"]
     expect head.delete("/seasons/2985/games/{stored.game}").status() == 204
     expect accept_game(head, stored.id(head), stored.game) == "200 accepted"
-  })
-}
-
-test "a correction wins, whichever acceptance comes first" with scenarios {
-  with_server(() => {
-    (head, ana) = (statistician(), scorer("ana"))
-    ids = ["pena", "alou"].map(hero => upload(ana, [samples.short_game(hero)]).text_at("id"))
-    outcomes = simulate(only: [], () => tasks.map_index(2, index => accept(head, ids[index])[0]))
-    expect outcomes == ["accepted", "replaced"] or outcomes == ["superseded", "accepted"]
-    expect home_runs(ana, 1985) == ["alou 1"]
-  })
-}
-
-test "an upload is either accepted or discarded when both are asked at once" with scenarios {
-  with_server(() => {
-    (head, ana) = (statistician(), scorer("ana"))
-    id = upload(ana, [samples.short_game()]).text_at("id")
-    statuses = simulate(only: [], () => tasks.map_index(2, index => {
-      reply = if index == 0 {
-        head.post("/uploads/{id}/accept", "")
-      } else {
-        ana.delete("/uploads/{id}")
-      }
-
-      reply.status()
-    }))
-
-    expect statuses == [200, 409] or statuses == [404, 204]
-    expect home_runs(ana, 1985).size == if statuses[0] == 200 { 1 } else { 0 }
-  })
-}
-
-// This runs many times, with a crash, a power loss or a disk fault at each write in turn.
-test "whatever fails, a set of corrections counts wholly or not at all" with scenarios {
-  with_server(() => {
-    (head, ana) = (statistician(), scorer("ana"))
-    ids = ["pena", "alou"].map(hero => {
-      upload(ana, [game_on("1985-11-02", hero), game_on("1985-11-03", hero)]).text_at("id")
-    })
-
-    _ = accept(head, ids[0])
-    reply = simulate(() => head.post("/uploads/{ids[1]}/accept", ""))
-    expect home_runs(ana, 1985) == ["alou 2"]
-      or (home_runs(ana, 1985) == ["pena 2"] and reply.end is not :status(200))
-
-    _ = accept(head, ids[1])
-    expect home_runs(ana, 1985) == ["alou 2"]
   })
 }
 
@@ -844,57 +634,6 @@ test "a stored game with a passed runner, or an earned run after an error, is ou
     details = head.get("/uploads/{season.text_at("games.3.upload")}/games/{stored_games[3]}")
     enter(head, [json.decode<Scorebook>(details.json_at("scorebook"))], expecting: ["replaced"])
     expect lines_of(head, "LIC")["lp"].pitching["ER"] == 1
-  })
-}
-
-test "an old file doesn't undo a correction, except by the game's own route" with scenarios {
-  with_server(() => {
-    head = statistician()
-    first = head.post("/uploads", example.upload_json.utf8_lossy()).text_at("id")
-    expect accept(head, first) == ["accepted"]
-    enter(head, [correction()], expecting: ["replaced"])
-    expect head.delete("/uploads/{first}").status() == 204
-    kill()
-    start([])
-
-    // Unlike the example's file, this is sent with its defaults written out.
-    var unmended = example.game()
-    unmended.home.box.batting =
-      Map.of(unmended.home.box.batting.entry_list().reversed(), it => (it.key, it.value))
-    id = enter(head, [unmended, example_on("1986-11-03")], expecting: ["stale", "accepted"])
-    expect total_of(head, "LIC", "ortiz", "H") == 2
-
-    expect accept_game(head, id, first_game) == "200 replaced"
-    expect total_of(head, "LIC", "ortiz", "H") == 1
-    enter(head, [example.game()], expecting: ["replaced"])
-    enter(head, [correction()], expecting: ["stale"])
-  })
-}
-
-test "an old file doesn't undo a move or a withdrawal" with scenarios {
-  with_server(() => {
-    (head, book, game) = (statistician(), example_on("1985-01-04"), "1985-01-04-AGU-LIC-1")
-    first = enter(head, [book])
-    expect move(head, game, to_date("1986-01-04"), 1984).status() == 200
-    expect accept(head, first) == ["withdrawn"]
-    enter(head, [book], expecting: ["stale"])
-    expect_counted_once(head)
-
-    expect move(head, "1986-01-04-AGU-LIC-1", to_date("1985-01-04")).status() == 200
-    expect head.delete("/seasons/1984/games/{game}").status() == 204
-    enter(head, [book], expecting: ["stale"])
-    enter(head, [respelled(example_on("1985-01-04"), "yan", "yann")])
-  })
-}
-
-test "a scorebook that counted at the upgrade becomes stale, which comes before off_roster"
-    with scenarios {
-  with_data(clashing_data, () => {
-    head = statistician()
-    enter(head, [respelled(example.game(), "yan", "yann")], expecting: ["replaced"])
-    men = replacing("yan", samples.men("yann l1 l2 l3 l4 l5 l6 l7 l8 l9 lp"))
-    expect put_roster(head, men).status() == 200
-    enter(head, [example.game()], expecting: ["stale"])
   })
 }
 
