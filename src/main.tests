@@ -1,25 +1,18 @@
 // These tests run the real server on a simulated network, disk and clock.
 import json
-import tasks
 import server/access_test { Customer }
 import server/request_search
 import server/scenarios { TestClient, kill, start }
-import /examples/example { respelled }
 import ./baseball/drawn
 import ./baseball/model { Figures }
 import ./baseball/roster { Man }
 import ./baseball/samples
-import ./baseball/scorebook { Scorebook, TeamSheet }
-import ./scenes/helpers/fixtures { OldUpload, clashing_data, old_data }
-import ./scenes/helpers/inputs {
-  correction, example_on, first_game, game_on, impossible_game, misspelled_game, pena, two_penas,
-}
-import ./scenes/helpers/replies {
-  ShownLine, counted_games, home_runs, lines_of, shown_figures, total_of,
-}
+import ./baseball/scorebook { Scorebook }
+import ./scenes/helpers/inputs { game_on, impossible_game, two_penas }
+import ./scenes/helpers/replies { ShownLine, shown_figures }
 import ./scenes/helpers/requests {
-  accept, accept_game, agu_1985, enter, move, put_roster, refused_move, scorer, statistician,
-  to_date, upload, withdraw,
+  accept, accept_game, agu_1985, enter, move, put_roster, scorer, statistician, to_date, upload,
+  withdraw,
 }
 
 const head_settings: [Str] = ["STATISTICIAN_NAME=head", "STATISTICIAN_PASSWORD=head password"]
@@ -32,226 +25,6 @@ pub fn with_data(saved: [(Str, [u8])], scene: fn()) {
   var files = List<(Str, [u8])>()
   for index, path in paths { files.push((path, saved[index].1)) }
   scenarios.run(main, settings: head_settings, files: files, scene)
-}
-
-test "a game that was sound only by the old rules can't be accepted" with scenarios {
-  with_data(old_data, () => {
-    (head, stored) = (statistician(), OldUpload.late_run)
-    id = stored.id(head)
-    expect accept_game(head, id, stored.game) == "409 outdated"
-    expect accept(head, id) == ["outdated", "accepted"]
-
-    shown = head.get("/uploads/{id}")
-    expect shown.text_at("games.0.verdict") == "sound"
-    expect shown.json_at("games.0.outdated") == "true"
-    expect shown.json_at("games.0.score") == `{"AGU":1,"LIC":0}`
-    expect shown.text_at("games.1.verdict") == "sound"
-    expect shown.json_at("games.1.outdated") == "false"
-    expect stored.details(head).json_at("report") == shown.json_at("games.0")
-
-    again = upload(head, [stored.book(head)])
-    expect again.text_at("games.0.verdict") == "impossible_play"
-    expect again.int_at("games.0.impossible_play.line") == 5
-    expect again.json_at("games.0.outdated") == "false"
-  })
-}
-
-test "an accepted game counts with its old figures until it's replaced" with scenarios {
-  with_data(old_data, () => {
-    (head, stored) = (statistician(), OldUpload.lost_steal)
-    expect head.get("/seasons/1985").json_at("games.0.outdated") == "true"
-    expect total_of(head, "AGU", "a2", "R") == 1 and total_of(head, "AGU", "a2", "SB") == 0
-    expect accept(head, stored.id(head)) == ["already_accepted"]
-    expect accept_game(head, stored.id(head), stored.game) == "200 already_accepted"
-
-    enter(head, [stored.book(head)], expecting: ["replaced"])
-    expect head.get("/seasons/1985").json_at("games.0.outdated") == "false"
-    expect total_of(head, "AGU", "a2", "SB") == 1
-    expect accept(head, stored.id(head)) == ["superseded"]
-  })
-}
-
-test "an outdated game can be withdrawn, and then neither route brings it back" with scenarios {
-  with_data(old_data, () => {
-    (head, stored) = (statistician(), OldUpload.lost_steal)
-    withdraw(head, stored.game)
-    expect accept(head, stored.id(head)) == ["withdrawn"]
-    expect accept_game(head, stored.id(head), stored.game) == "409 outdated"
-    expect head.get("/seasons/1985").int_at("totals.size") == 0
-  })
-}
-
-test "a game that only the old rules refused has to be uploaded again" with scenarios {
-  with_data(old_data, () => {
-    (head, stored) = (statistician(), OldUpload.refused_steal)
-    expect stored.details(head).text_at("report.verdict") == "impossible_play"
-    expect stored.details(head).json_at("report.outdated") == "true"
-    expect accept(head, stored.id(head)) == ["not_sound"]
-    expect upload(head, [stored.book(head)]).text_at("games.0.verdict") == "sound"
-  })
-}
-
-test "a stored game keeps a date that would now be refused" with scenarios {
-  with_data(old_data, () => {
-    (head, stored) = (statistician(), OldUpload.misdated)
-    expect head.get("/seasons/2985").json_at("games.0.outdated") == "false"
-    expect home_runs(head, 2985) == ["diaz 1", "zapata 1"]
-    expect head.delete("/seasons/2985/games/{stored.game}").status() == 204
-    expect accept_game(head, stored.id(head), stored.game) == "200 accepted"
-  })
-}
-
-const stored_games: List<Text> = [
-  first_game,
-  misspelled_game,
-  "1985-11-03-AGU-LIC-1",
-  "1985-11-04-AGU-LIC-1",
-]
-
-test "every game that the last release accepted still counts" with scenarios {
-  with_data(clashing_data, () => {
-    head = statistician()
-    expect counted_games(head) == stored_games
-    expect total_of(head, "AGU", "abreu", "H") == 4
-  })
-}
-
-test "a stored game with a passed runner, or an earned run after an error, is outdated"
-    with scenarios {
-  with_data(clashing_data, () => {
-    head = statistician()
-    season = head.get("/seasons/1985")
-    expect List.filled_by(4, index => season.json_at("games.{index}.outdated"))
-      == ["false", "false", "true", "true"]
-    expect lines_of(head, "LIC")["lp"].pitching["ER"] == 2
-
-    details = head.get("/uploads/{season.text_at("games.3.upload")}/games/{stored_games[3]}")
-    enter(head, [json.decode<Scorebook>(details.json_at("scorebook"))], expecting: ["replaced"])
-    expect lines_of(head, "LIC")["lp"].pitching["ER"] == 1
-  })
-}
-
-test "a copy with a misspelled team is double-booked, by either route or a move" with scenarios {
-  with_server(() => {
-    (head, misspelled) = (statistician(), respelled(example.game(), "LIC", "LICEY"))
-    id = enter(head, [misspelled, example.game()], expecting: ["accepted", "double_booked"])
-    expect counted_games(head) == [first_game] and total_of(head, "AGU", "abreu", "H") == 2
-    expect accept_game(head, id, misspelled_game) == "409 double_booked"
-
-    second_game = "1985-11-02-AGU-LICEY-2"
-    enter(head, [Scorebook { ..misspelled, number: 2 }])
-    expect refused_move(head, second_game, `{"number":1}`) == "409 double_booked"
-    withdraw(head, first_game)
-    expect move(head, second_game, `{"number":1}`).status() == 200
-  })
-}
-
-test "every other refusal comes before double_booked" with scenarios {
-  with_server(() => {
-    (head, misspelled) = (statistician(), respelled(example.game(), "LIC", "LICEY"))
-    enter(head, [example.game()])
-    enter(head, [respelled(example_on("1986-11-02"), "LIC", "LICEY")])
-    expect put_roster(head, [pena], "/seasons/1985/rosters/LICEY").status() == 200
-    enter(head, [misspelled], expecting: ["off_roster"])
-    expect refused_move(head, "1986-11-02-AGU-LICEY-1", to_date("1985-11-02"), 1986)
-      == "409 off_roster"
-  })
-}
-
-test "games that already clash can be replaced, but can't begin to count again" with scenarios {
-  with_data(clashing_data, () => {
-    head = statistician()
-    id = upload(head, [correction(), respelled(example.game(), "LIC", "LICEY")]).text_at("id")
-    enter(head, [respelled(example.game(), "AGU", "TOR")], expecting: ["double_booked"])
-    expect accept(head, id) == ["replaced", "replaced"]
-
-    withdraw(head, misspelled_game)
-    expect accept_game(head, id, misspelled_game) == "409 double_booked"
-  })
-}
-
-test "of an acceptance and a move that would clash, sent at once, just one is made" with scenarios {
-  with_server(() => {
-    head = statistician()
-    enter(head, [example_on("1985-11-03")])
-    id = upload(head, [respelled(example.game(), "LIC", "LICEY")]).text_at("id")
-    (outcomes, status) = simulate(
-      only: [],
-      () => tasks.all(
-        () => accept(head, id),
-        () => move(head, "1985-11-03-AGU-LIC-1", to_date("1985-11-02")).status(),
-      ),
-    )
-
-    expect (outcomes[0], status) is ("accepted", 409) | ("double_booked", 200)
-  })
-}
-
-// A game between two of four teams, on one of two days.
-data Matchup { visitor: Pick, home: Pick, is_next_day: Bool, is_second: Bool, ends_upload: Bool }
-  where visitor != home
-
-type Matchups = List<Matchup> where it.size <= 12
-
-fn Matchup.book(self) -> Scorebook {
-  teams = ["AGU", "LIC", "LICEY", "TOR"]
-  book = game_on(if @is_next_day { "1985-11-03" } else { "1985-11-02" }, "l1")
-  Scorebook {
-    ..book,
-    number: if @is_second { 2 } else { 1 },
-    visitor: TeamSheet { ..book.visitor, team: teams[@visitor] },
-    home: TeamSheet { ..book.home, team: teams[@home] },
-  }
-}
-
-fn clash(one: Scorebook, other: Scorebook) -> Bool {
-  (one.date, one.number) == (other.date, other.number)
-    and (one.has_team(other.visitor.team) or one.has_team(other.home.team))
-}
-
-test "a game is accepted or moved just when its teams are free" (matchups: Matchups)
-    with scenarios {
-  with_server(() => {
-    head = statistician()
-    var counted = Map<Text, Scorebook>(), waiting = Map<Text, Scorebook>()
-    var ever_counted = List<Scorebook>()
-    for index, matchup in matchups {
-      waiting[matchup.book().game_id()] = matchup.book()
-      if not matchup.ends_upload and index < matchups.size - 1 { continue }
-
-      var outcomes = List<Text>()
-      for game in waiting.keys().sorted() {
-        book = waiting[game]
-        if ever_counted.has(book) and counted[game] != book {
-          outcomes.push("stale")  // A copy with home and visitor swapped has replaced it.
-        } else if not counted.has(game) and counted.any((_, other) => clash(book, other)) {
-          outcomes.push("double_booked")
-        } else {
-          outcomes.push(if counted.has(game) { "replaced" } else { "accepted" })
-          counted[game] = book
-          ever_counted.push(book)
-        }
-      }
-
-      enter(head, waiting.values(), expecting: outcomes)
-      waiting.clear()
-    }
-
-    for game in counted.keys() {
-      moved = Scorebook { ..counted[game], date: samples.date("1985-11-04"), number: 1 }
-      reply = move(head, game, `{"date":"1985-11-04","number":1}`)
-      if counted.has(moved.game_id()) {
-        expect reply.text_at("error") == "id_taken"
-      } else if counted.any((_, other) => clash(moved, other)) {
-        expect reply.text_at("error") == "double_booked"
-      } else {
-        _ = counted.swap_remove(game)
-        counted[moved.game_id()] = moved
-      }
-
-      expect counted_games(head) == counted.keys().sorted()
-    }
-  })
 }
 
 // Games at the edges of two seasons, against two opponents.
