@@ -66,3 +66,15 @@ test "a called game may stop anywhere once it has begun" {
   expect outcome_of(Scorebook { ..book_of("T1 PITCHER LIC x"), called: true })
     == "line 2: unfinished"
 }
+
+test "a pitcher who moves to the field needs his SUB line first, and his reliever a place to bat" {
+  (takes_field, relieves) = ("SUB LIC lp for l3", "PITCHER LIC x")
+  figures = replay(samples.called_game("a1 S,{takes_field},{relieves},SUB LIC x for l9,a2 K")).tally
+  expect figures.count(Player { team: "LIC", code: "lp" }, :hits_allowed) == 1
+  expect figures.count(Player { team: "LIC", code: "x" }, :outs_pitched) == 1
+
+  expect outcome_of(samples.called_game("a1 S,{takes_field},{relieves},a2 K"))
+    == "line 4: no_pitcher"
+  expect outcome_of(samples.called_game("a1 S,{relieves},{takes_field},SUB LIC x for l9,a2 K"))
+    == "line 3: bad_substitution"
+}

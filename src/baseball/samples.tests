@@ -26,9 +26,12 @@ pub fn game(take plays: Lines) -> Scorebook {
   }
 }
 
-// A called game of plays such as "a1 S,a2 K", all in T1, with no box score.
+// A called game of plays such as "a1 S,a2 K", with no box score. A line is in T1 unless it begins
+// with B1.
 pub fn called_game(plays: Str) -> Scorebook {
-  Scorebook { ..game(plays.split(',').map(line => "T1 {line}")), called: true }
+  lines: Lines =
+    plays.split(',').map(line => if line.starts_with("B1") { "{line}" } else { "T1 {line}" })
+  Scorebook { ..game(lines), called: true }
 }
 
 pub fn batting_line(at_bats: Int, runs: Int, hits: Int) -> PrintedLine {

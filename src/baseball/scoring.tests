@@ -90,6 +90,14 @@ test runs_charged {
   // A fielder's choice changes who is charged with a man's run, but not whether it's earned.
   "lp", "a1 E6,PITCHER LIC r,a2 FC 1X2,a3 T 1-H" => "1 R, 1 ER"
   "lp", "a1 D,PITCHER LIC r,a2 E6,a3 FC 1-2 2X3,a4 S 1-2 2-H" => "1 R"
+  "lp", "a1 S,PITCHER LIC r,a2 E6 1-2,a3 G53 1-2 2X3,a4 HR 2-H" => "1 R"
+  "r", "a1 S,PITCHER LIC r,a2 E6 1-2,a3 G53 1-2 2X3,a4 HR 2-H" => "1 R, 1 ER"
+}
+
+test "a man who reached on an error and was left on base makes no later run unearned" {
+  plays = "a1 E6,a2 K,a3 K,a4 K,B1 l1 S,B1 l2 HR 1-H"
+  expect figures(plays, Player { team: "AGU", code: "ap" }, :pitching)
+    == "2 BF, 2 H, 2 R, 2 ER, 1 HR"
 }
 
 test "everyone who appears has played a game, and a pitcher has pitched just one" {

@@ -3,9 +3,11 @@ import server/scenarios { anonymous, start }
 import /examples/example
 import /src/baseball/samples
 import /src/main { with_server }
-import ./helpers/inputs { first_game, plain_roster }
+import ./helpers/inputs { example_on, first_game, plain_roster }
 import ./helpers/replies { counted_games }
-import ./helpers/requests { credentials, enter, log_in, put_roster, scorer, statistician, upload }
+import ./helpers/requests {
+  accept, credentials, enter, log_in, put_roster, scorer, statistician, upload,
+}
 
 fn login_status(name: Str) -> Int { anonymous().post("/login", credentials(name)).status() }
 
@@ -23,11 +25,38 @@ test "only the head statistician adds and disables scorers" with scenarios {
   })
 }
 
+test "a disabled scorer keeps her name, and her uploads can be accepted or discarded"
+    with scenarios {
+  with_server(() => {
+    (head, ana) = (statistician(), scorer("ana"))
+    ids = [example.game(), example_on("1985-11-03")].map(book => upload(ana, [book]).text_at("id"))
+    expect head.delete("/scorers/{head.get("/scorers").text_at("scorers.0.id")}").status() == 204
+
+    listed = head.get("/scorers")
+    expect listed.text_at("scorers.0.name") == "ana"
+      and listed.json_at("scorers.0.disabled") == "true"
+    expect accept(head, ids[0]) == ["accepted"]
+    expect head.delete("/uploads/{ids[1]}").status() == 204
+
+    again = head.post("/scorers", credentials("ana"))
+    expect again.status() == 409 and again.text_at("error") == "taken"
+  })
+}
+
 test "the head statistician can't lock everyone out by disabling that account" with scenarios {
   with_server(() => {
     id = anonymous().post("/login", credentials("head")).text_at("id")
     expect statistician().delete("/scorers/{id}").status() == 403
     expect statistician().get("/scorers").status() == 200
+  })
+}
+
+test "logging out ends just that token" with scenarios {
+  with_server(() => {
+    (first, second) = (scorer("ana"), log_in("ana"))
+    expect first.post("/logout", "").status() == 204
+    expect first.get("/uploads").status() == 401
+    expect upload(second, [example.game()]).status() == 201
   })
 }
 

@@ -1,5 +1,5 @@
 // Takes drawn actions on both the server and a plain model, and compares two whole seasons after
-// each. The model shares no code with the server, so keep it that way.
+// each. The model shares none of the server's logic, so keep it that way.
 import json
 import server/scenarios { TestClient, kill, start }
 import /src/baseball/drawn
@@ -9,9 +9,7 @@ import /src/baseball/samples
 import /src/baseball/scorebook { Scorebook }
 import /src/main { with_server }
 import ./helpers/replies { shown_figures, shown_lines }
-import ./helpers/requests {
-  accept, accept_game, move, put_roster, statistician, to_date, upload, withdraw,
-}
+import ./helpers/requests { accept, accept_game, move, put_roster, statistician, to_date, upload }
 
 // Games at the edges of two seasons, against two opponents.
 table ScheduledGame | date: Str    | season: Int | visitor: Str | id: Str {

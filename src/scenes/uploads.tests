@@ -1,12 +1,13 @@
 // Uploading games, and reading what was found.
 import json
-import server/scenarios { anonymous, kill, move_clock, start }
+import server/scenarios { Reply, anonymous, kill, move_clock, start }
 import /examples/example
 import /src/baseball/drawn
 import /src/baseball/model { Half }
 import /src/baseball/samples
+import /src/baseball/scorebook { Scorebook }
 import /src/main { with_server }
-import ./helpers/inputs { example_on, first_game, impossible_game, misprinted_game }
+import ./helpers/inputs { example_on, first_game, game_on, impossible_game, misprinted_game }
 import ./helpers/replies { shown_figures }
 import ./helpers/requests { scorer, statistician, upload }
 
@@ -16,6 +17,31 @@ test "an upload needs a scorer, a game, and no game twice" with scenarios {
     expect upload(anonymous(), [samples.short_game()]).status() == 401
     expect upload(ana, []).status() == 400
     expect upload(ana, [samples.short_game(), samples.game([])]).status() == 400
+  })
+}
+
+test "an upload holds at most 200 games, of 1,000 lines of 200 bytes" with scenarios {
+  with_server(() => {
+    (head, line) = (statistician(), "x".repeat(200))
+    games = List.filled_by(201, n => game_on("{1900 + n / 2}-11-0{n % 2 + 1}", "l1"))
+    too_many = upload(head, games)
+    expect too_many.status() == 400 and too_many.text_at("field") == "games"
+
+    // A Scorebook can't hold these lines, so they're put into its JSON.
+    no_plays = json.object().put("games", [samples.game([])]).finish()
+    for (lines, field) in [
+      (List.filled(1_001, line), "games[0].plays"),
+      (List.filled(1, line + "x"), "games[0].plays[0]"),
+    ] {
+      reply = head.post("/uploads", no_plays.replace(`"plays":[]`, `"plays":` + json.encode(lines)))
+      expect reply.status() == 400 and reply.text_at("field") == field
+    }
+
+    expect head.get("/uploads").int_at("uploads.size") == 0
+
+    longest = upload(head, [samples.game(List.filled(1_000, line))])
+    expect longest.status() == 201 and longest.int_at("games.0.impossible_play.line") == 1
+    expect longest.text_at("games.0.impossible_play.kind") == "unreadable"
   })
 }
 
@@ -81,6 +107,19 @@ test "each game of an upload gets its own report" with scenarios {
   })
 }
 
+test "a game that stops too soon has no line to quote, and no figures" with scenarios {
+  with_server(() => {
+    (head, whole) = (statistician(), example.game())
+    created = upload(head, [Scorebook { ..whole, plays: whole.plays[..6] }])
+    expect created.json_at("games.0.impossible_play")
+      == `{"line":7,"kind":"unfinished","reason":"the plays stop in B1, before the game is over"}`
+    expect not created.body.contains(`"score"`)
+
+    game = head.get("/uploads/{created.text_at("id")}/games/{first_game}")
+    expect game.json_at("half_innings") == "[]" and game.json_at("players") == "[]"
+  })
+}
+
 test "anyone on the team can read an upload again, and see how a game was replayed" with scenarios {
   with_server(() => {
     created = upload(scorer("ana"), [samples.short_game(), impossible_game()])
@@ -130,5 +169,27 @@ test "uploads are listed in pages, with the newest first" with scenarios {
     second = ana.get("/uploads?limit=1&from={first.text_at("next")}")
     expect second.text_at("uploads.0.id") == older and second.text_at("uploads.0.scorer") == "ana"
     expect second.int_at("uploads.0.games") == 3 and second.int_at("uploads.0.sound") == 1
+  })
+}
+
+fn listed_ids(page: Reply) -> List<Text> {
+  json.parse(page.body).at("uploads").items().map(it => it.at("id").text())
+}
+
+test "a page has 50 uploads, unless it's given a limit from 1 to 200" with scenarios {
+  with_server(() => {
+    head = statistician()
+    ids = List.filled_by(51, _ => upload(head, [samples.short_game()]).text_at("id")).reversed()
+
+    first = head.get("/uploads")
+    expect listed_ids(first) == ids[..50]
+    last = head.get("/uploads?from={first.text_at("next")}")
+    expect listed_ids(last) == ids[50..] and not last.body.contains(`"next"`)
+
+    expect listed_ids(head.get("/uploads?limit=200")) == ids
+    for limit in [0, 201] {
+      reply = head.get("/uploads?limit={limit}")
+      expect reply.status() == 400 and reply.text_at("field") == "limit"
+    }
   })
 }
