@@ -1,11 +1,12 @@
 // Starting on the data of older releases, some of whose games are outdated.
 import json
 import server/scenarios
+import /examples/example { respelled }
 import /src/baseball/scorebook { Scorebook }
 import /src/main { with_data }
-import ./helpers/fixtures { OldUpload, clashing_data, old_data }
+import ./helpers/fixtures { OldUpload, clashing_data, corrected_data, old_data }
 import ./helpers/inputs { first_game, misspelled_game }
-import ./helpers/replies { counted_games, home_runs, lines_of, total_of }
+import ./helpers/replies { counted_games, expect_counted_once, home_runs, lines_of, total_of }
 import ./helpers/requests { accept, accept_game, enter, statistician, upload, withdraw }
 
 test "a game that was sound only by the old rules can't be accepted" with scenarios {
@@ -103,5 +104,17 @@ test "a stored game with a passed runner, or an earned run after an error, is ou
     details = head.get("/uploads/{season.text_at("games.3.upload")}/games/{stored_games[3]}")
     enter(head, [json.decode<Scorebook>(details.json_at("scorebook"))], expecting: ["replaced"])
     expect lines_of(head, "LIC")["lp"].pitching["ER"] == 1
+  })
+}
+
+test "an older release's correction still counts, and the scorebook that it replaced is still stale"
+    with scenarios {
+  with_data(corrected_data, () => {
+    head = statistician()
+    expect_counted_once(head)
+    expect total_of(head, "LIC", "yann", "R") == 1
+
+    enter(head, [example.game()], expecting: ["stale"])
+    enter(head, [respelled(example.game(), "LIC", "LICEY")], expecting: ["double_booked"])
   })
 }

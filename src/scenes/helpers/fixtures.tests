@@ -30,3 +30,7 @@ pub fn OldUpload.book(self, client: TestClient) -> Scorebook {
 // What commit 3a653f6 saved, with four games accepted. They're the example, a copy with LICEY for
 // LIC, a game in which a runner is passed, and one with an earned run after an error.
 pub const clashing_data = embed "../../../fixtures/clashing_data/"
+
+// What commit c6f1f94 saved after the example was accepted, and then replaced by a copy with yann
+// for yan.
+pub const corrected_data = embed "../../../fixtures/corrected_data/"
