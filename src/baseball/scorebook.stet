@@ -1,6 +1,8 @@
-// One game as a scorer enters it, before anything has been checked but its shape.
+// One game as a scorer enters it, before anything has been checked but its shape. Its parts say
+// which game it is, which season that's in, and whether two scorebooks are the same.
+part scorebook/game_id, scorebook/season, scorebook/fingerprint
+
 import json { Json }
-import sha256
 import time
 import ./tally { Section }
 
@@ -63,51 +65,4 @@ pub data Scorebook {
 
 pub Scorebook is Json
 
-// Every version of a game has this id. The teams are in alphabetical order, so that a correction
-// of who was at home is still the same game.
-pub fn Scorebook.game_id(self) -> Text {
-  teams = [@visitor.team, @home.team].sorted().join("-")
-  "{@date}-{teams}-{@number}"
-}
-
-// A date, a game's number and a team. No team can play two games with the same date and number.
-pub type Booking = (Text, Text, Text)
-
-// The bookings of a game's two teams, as its id gives them.
-pub fn bookings(game_id: Str) -> (Booking, Booking) {
-  (date_and_teams, number) = game_id.cut_last('-')
-  (date_and_team, second) = date_and_teams.cut_last('-')
-  (date, first) = date_and_team.cut_last('-')
-  (some(n), some(one), some(other)) = (number, first, second) else panic("that isn't a game's id")
-  ((date, n, one), (date, n, other))
-}
-
-pub type Fingerprint = [u8; 32]
-
-// Equal scorebooks have the same fingerprint. These are saved, so a later release has to go on
-// giving the same ones.
-pub fn Scorebook.fingerprint(self) -> Fingerprint {
-  book = Scorebook { ..self, visitor: @visitor.sorted(), home: @home.sorted() }
-  sha256.sha256(json.encode(book))
-}
-
-fn TeamSheet.sorted(self) -> TeamSheet {
-  box = BoxScore { batting: sorted_lines(@box.batting), pitching: sorted_lines(@box.pitching) }
-  TeamSheet { ..self, box }
-}
-
-fn sorted_lines(lines: PrintedLines) -> PrintedLines {
-  Map.of(lines.keys().sorted(), player => {
-    line = lines[player]
-    (player, Map.of(line.keys().sorted(), column => (column, line[column])))
-  })
-}
-
 pub fn Scorebook.has_team(self, team: Str) -> Bool { @visitor.team == team or @home.team == team }
-
-pub fn Scorebook.season(self) -> Int { season_on(@date) }
-
-// A season runs from July to June, and is known by the year in which it begins.
-pub fn season_on(day: time.Date) -> Int {
-  if day.month >= 7 { day.year } else { day.year - 1 }
-}

@@ -10,6 +10,13 @@ test "a game keeps its id when home and visitor are swapped, but a doubleheader 
   expect Scorebook { ..book, number: 2 }.game_id() == "1985-11-02-AGU-LIC-2"
 }
 
+test "an id gives back its date and number, with each of its teams" {
+  date = each("1985-11-02", "0985-01-31")
+  book = Scorebook { ..samples.short_game(), date: samples.date(date), number: 2 }
+  expect bookings(book.game_id())
+    == (Booking { date, team: "AGU", number: "2" }, Booking { date, team: "LIC", number: "2" })
+}
+
 test "a scorebook of the wrong shape isn't read" {
   text = json.encode(samples.short_game())
   expect json.try_decode<Scorebook>(text) == samples.short_game()
