@@ -4,24 +4,22 @@ import ./notation { BatterResult, Move, Play, RunningEvent }
 import ./play_rules
 import ./tally { Group, Player, Stat, Tally, one_if }
 
+// What decides how a runner's run is charged. It doesn't name him, so it serves his pinch runner
+// too. A CI counts as an error.
+data Runner { charged_to: Player, reached_on_error: Bool }
+
 pub type Scoresheet {
   pub tally: Tally = Tally.new(),
-  // The pitcher who is charged if each runner on base scores, with the lead runner's first.
-  responsible: List<Player> = [],
-  // The bases whose runners reached on an E or a CI. Going by base covers their pinch runners too.
-  unearned_bases: List<Int> = [],
+  runners: List<Runner> = [],  // those on base, with the lead runner first
 }
 
 pub fn Scoresheet.new() -> Scoresheet { Scoresheet {} }
 
-pub fn Scoresheet.begin_half_inning(edit self) {
-  @responsible.clear()
-  @unearned_bases.clear()
-}
+pub fn Scoresheet.begin_half_inning(edit self) { @runners.clear() }
 
 // Whether every runner is charged to one of this team's pitchers.
 pub spec fn Scoresheet.charges_only(self, team: Text) -> Bool {
-  every pitcher in @responsible { pitcher.team == team }
+  every runner in @runners { runner.charged_to.team == team }
 }
 
 // The figures by which a box score balances.
@@ -69,7 +67,7 @@ pub fn Scoresheet.record(edit self, play: Play, advances: Advances, team: Text, 
     credit_advance(edit @tally, play, advances, advance, team, pitcher)
   }
 
-  @charge_runs(play, advances, pitcher)
+  @follow_runners(play, advances, pitcher)
 }
 
 pub spec fn for_turn(play: Play, team: Text, pitcher: Player, group: Group, stat: Stat) -> Int {
@@ -193,9 +191,8 @@ fn is_caught_stealing(play: Play, move: Move) -> Bool {
   runners.first_where(it => it.marks.has(:on_error)) == move
 }
 
-// A run is charged to the pitcher who put the runner on. But if a batter's ground ball costs a
-// runner, those behind take over his charge, so it's the latest that's dropped (Rule 9.16(g)).
-fn Scoresheet.charge_runs(edit self, play: Play, advances: Advances, pitcher: Player) {
+// Takes the runners through a play, and charges the runs of those who score.
+fn Scoresheet.follow_runners(edit self, play: Play, advances: Advances, pitcher: Player) {
   proved require @charges_only(pitcher.team)
   claim @charges_only(pitcher.team)
   claim every group: Group, stat: Stat {
@@ -207,38 +204,48 @@ fn Scoresheet.charge_runs(edit self, play: Play, advances: Advances, pitcher: Pl
       == if club == pitcher.team { runs_in(advances) } else { 0 }
   }
 
-  if play.result is not none { @responsible.push(pitcher) }
-
-  lead_first = advances.filter_map(advance => advance?.move).reversed()
-  keeps_charges = play.result is some(:fielders_choice | :ground_out | :sacrifice_bunt)
-  var remaining = List<Player>(), unearned_bases = List<Int>()
-  prove lead_first.count(it => it.scores()) == runs_in(advances)
-  for index, move in lead_first {
-    invariant every club: Text {
-      @tally.gain(old @tally, :team(club), :runs_allowed)
-        == if club == pitcher.team { lead_first[..index].count(it => it.scores()) } else { 0 }
-    }
-
-    if move.is_out { continue }
-
-    safe_ahead = lead_first[..index].count(it => not it.is_out)
-    charged = @responsible[if keeps_charges { safe_ahead } else { index }]
-    if move.scores() {
-      @tally.credit(charged, :runs_allowed)
-      if not @is_unearned(play, move) { @tally.credit(charged, :earned_runs) }
-    } else {
-      remaining.push(charged)
-      if @is_unearned(play, move) { unearned_bases.push(move.to) }
-    }
+  if play.result is some(outcome) {
+    reached_on_error = outcome is :error | :interference
+    @runners.push(Runner { charged_to: pitcher, reached_on_error })
   }
 
-  @responsible = remaining
-  @unearned_bases = unearned_bases
+  // There's now a move for each runner, in the same order.
+  moves = advances.filter_map(advance => advance?.move).reversed()
+  prove moves.count(move => move.scores()) == runs_in(advances)
+  if play.result is some(:fielders_choice | :ground_out | :sacrifice_bunt) {
+    pass_on_charges(edit @runners, moves)
+  }
+
+  for index, move in moves {
+    invariant every club: Text {
+      @tally.gain(old @tally, :team(club), :runs_allowed)
+        == if club == pitcher.team { moves[..index].count(it => it.scores()) } else { 0 }
+    }
+
+    if move.scores() { charge_run(edit @tally, @runners[index], move) }
+  }
+
+  for index, move in reverse moves {
+    if move.is_out or move.scores() { _ = @runners.remove(index) }
+  }
 }
 
-// Whether this man's run is unearned, or will be if he goes on to score.
-fn Scoresheet.is_unearned(self, play: Play, move: Move) -> Bool {
-  move.marks.has(:unearned)
-    or @unearned_bases.has(move.from)
-    or (move.from == 0 and play.result is some(:error | :interference))
+// When a batter's ground ball costs a runner, the pitcher who put that runner on has as many on
+// base as before. So those who are safe take the charges in order, and it's the latest that's
+// dropped (Rule 9.16(g)). An error isn't passed on, since it's about how one man reached base.
+fn pass_on_charges(edit runners: List<Runner>, moves: [Move]) {
+  // Going from the batter forward reads each charge before it's replaced.
+  for index, move in reverse moves {
+    safe_ahead = moves[..index].count(it => not it.is_out)
+    if not move.is_out and safe_ahead < index {
+      runners[index].charged_to = runners[safe_ahead].charged_to
+    }
+  }
+}
+
+fn charge_run(edit tally: Tally, runner: Runner, move: Move) {
+  tally.credit(runner.charged_to, :runs_allowed)
+  if not runner.reached_on_error and not move.marks.has(:unearned) {
+    tally.credit(runner.charged_to, :earned_runs)
+  }
 }
