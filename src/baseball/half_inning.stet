@@ -234,11 +234,13 @@ fn check_order(play: Play, behind: Advance?, ahead: Advance?) {
   }
 }
 
-// A man who is put out has reached the base before, and a batter any that his result gives him.
+// A batter who is put out has also reached any base that his result gives him.
 fn last_reached(play: Play, move: Move) -> Int {
-  if not move.is_out { return move.to }
-  if move.from == 0 and play.result?.base is some(given) { return max(given, move.to - 1) }
-  move.to - 1
+  if move.is_out and move.from == 0 and play.result?.base is some(given) {
+    return max(given, move.last_base())
+  }
+
+  move.last_base()
 }
 
 fn holder(advances: Advances, base: Int) -> PlayerCode? {

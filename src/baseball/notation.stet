@@ -66,10 +66,12 @@ pub data Move { from: Origin, to: Base, is_out: Bool = false, marks: List<Mark> 
 
 pub fn Move.scores(self) -> Bool { @to == home_plate and not @is_out }
 
-// A runner who is put out has still reached the bases on his way.
-pub fn Move.bases_gained(self) -> Int {
-  max(@to - @from - if @is_out { 1 } else { 0 }, 0)
+// The last base that he reached safely. If he's put out, that's the one before.
+pub fn Move.last_base(self) -> Int {
+  if @is_out { @to - 1 } else { @to }
 }
+
+pub fn Move.bases_gained(self) -> Int { max(@last_base() - @from, 0) }
 
 // `result` is none if the batter is still up afterward.
 pub data Play {
