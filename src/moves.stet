@@ -99,7 +99,7 @@ fn move_game(edit state: State, edit tx: Tx, season: Int, game: Str, to: Destina
   }
 
   acceptance = state.accepted.get((season, game)) else panic("the route found the game")
-  current = state.versions.get((acceptance.upload, game)) else panic("an accepted game is kept")
+  current = state.read_accepted(game, acceptance, it => it)
   if not current.is_sound() { panic("an accepted game is sound") }
 
   version = current.moved_to(to.date else current.book.date, to.number else current.book.number)

@@ -87,10 +87,7 @@ fn accepted_problems(state: State, season: Int, team: Str, roster: Roster) -> Li
         and roster_fit.fits(roster, team, version)
     }
 
-    found = state.versions.read(
-      (acceptance.upload, game),
-      version => roster_fit.problems(roster, team, version),
-    ) else panic("an accepted game is kept")
+    found = state.read_accepted(game, acceptance, it => roster_fit.problems(roster, team, it))
 
     spec had_none = first_games.is_empty()
     for index, problem in found {

@@ -79,8 +79,7 @@ fn season_reply(state: State, season: Int) -> SeasonReply {
   prove rows.all_distinct(row => row.0)
   prove rows.all_distinct(row => row.0.1)
   games = rows.map((((_, game), acceptance)) => {
-    outdated = state.versions.read((acceptance.upload, game), version => version.is_outdated())
-      else panic("an accepted game is kept")
+    outdated = state.read_accepted(game, acceptance, version => version.is_outdated())
     AcceptedGame { game, upload: acceptance.upload, accepted_at: acceptance.accepted_at, outdated }
   })
 

@@ -67,6 +67,16 @@ pub type State {
 
 pub State is store.Tables
 
+// Reads the version that an acceptance names, without copying it.
+pub fn State.read_accepted<R: Owned>(
+  self,
+  game: Str,
+  acceptance: Acceptance,
+  use: fn(CheckedGame) -> R,
+) -> R {
+  @versions.read((acceptance.upload, game), use) else panic("an accepted game is kept")
+}
+
 // Whether this upload's version of the game is the one that counts.
 pub fn State.is_accepted(self, upload: Str, game: Str, version: CheckedGame) -> Bool {
   @accepted.get((version.book.season(), game))?.upload == upload

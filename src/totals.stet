@@ -29,7 +29,7 @@ pub fn season_totals(state: State, season: Int) -> Tally {
     }
 
     if year != season { continue }
-    version = state.versions.get((acceptance.upload, game)) else panic("an accepted game is kept")
+    version = state.read_accepted(game, acceptance, it => it)
     :replayed(played, _) = version.findings else panic("an accepted game is sound")
     codes = roster_codes(state, season, version.book, played.tally)
     prove every player: Player, stat: Stat {
