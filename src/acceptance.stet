@@ -4,7 +4,8 @@ import json { Json }
 import server/http { Request, Response, Staff }
 import server/verbs { Verbs }
 import ./baseball/scorebook { Fingerprint }
-import ./state { Acceptance, database, State }
+import ./refusals { Refusal }
+import ./state { database, State }
 
 pub fn add_routes(edit router: http.Router<Text>) {
   router.write("POST /uploads/:id/accept", accept_upload)
@@ -22,15 +23,17 @@ type Outcome =
   | superseded
   | withdrawn
   | stale
-  | outdated
-  | off_roster
-  | double_booked
+  | refused(Refusal)
+
+fn Outcome.code(self) -> Text {
+  if self is :refused(refusal) { refusal.error().code } else { "{self}" }
+}
 
 // What the head statistician asked to accept. Only naming a game brings back a withdrawn version or
 // a stale one.
 type Scope = whole_upload | one_game
 
-data GameOutcome is Json { game: Text, outcome: Outcome }
+data GameOutcome is Json { game: Text, outcome: Text }
 data Outcomes is Json { games: List<GameOutcome> }
 
 // Accepts every game of the upload that can be accepted, in one change.
@@ -56,7 +59,8 @@ fn accept_all(edit state: State, upload: Str, now: Moment) -> List<GameOutcome> 
 
   var games = List<GameOutcome>()
   for (_, game) in state.versions.all().under(upload).keys() {
-    games.push(GameOutcome { game, outcome: accept(edit state, upload, game, :whole_upload, now) })
+    outcome = accept(edit state, upload, game, :whole_upload, now)
+    games.push(GameOutcome { game, outcome: outcome.code() })
   }
 
   games
@@ -66,20 +70,14 @@ fn accept_game(caller: Staff<Text>, request: Request, id: Str, game: Str) -> Res
   database.write(request, caller, (state, tx) => {
     outcome = accept(edit state, id, game, :one_game, tx.now)
     match outcome {
-      :accepted | :replaced | :already_accepted => http.json_of(200, GameOutcome { game, outcome })
+      :accepted | :replaced | :already_accepted =>
+        http.json_of(200, GameOutcome { game, outcome: outcome.code() })
       :not_sound => fail error.conflict("the game isn't sound", code: "not_sound")
       :superseded => fail error.conflict("a later version is accepted", code: "superseded")
-      :outdated =>
-        fail error.conflict("the scoring has changed, so upload it again", code: "outdated")
-      :off_roster => fail error.conflict("the game doesn't fit a roster", code: "off_roster")
-      :double_booked => fail double_booked()
+      :refused(refusal) => fail refusal.error()
       :withdrawn | :stale => panic("only a whole upload passes over a withdrawn or stale game")
     }
   })
-}
-
-pub fn double_booked() -> error.Error {
-  error.conflict("a team has another game with that date and number", code: "double_booked")
 }
 
 fn accept(edit state: State, upload: Str, game: Str, scope: Scope, now: Moment) -> Outcome {
@@ -125,11 +123,9 @@ fn accept(edit state: State, upload: Str, game: Str, scope: Scope, now: Moment) 
 
   fingerprint = version.book.fingerprint()
   if scope == :whole_upload and state.is_stale(key.0, game, fingerprint) { return :stale }
-  if version.is_outdated() { return :outdated }
-  if not state.roster_problems(version).is_empty() { return :off_roster }
-  if current is none and state.games_booked(game) > 0 { return :double_booked }
+  if refusals.first_refusal(state, game, version) is some(refusal) { return :refused(refusal) }
 
-  state.accept(key.0, game, Acceptance { upload, accepted_at: now, fingerprint })
+  state.accept(key.0, game, upload, fingerprint, now)
   if current is none { :accepted } else { :replaced }
 }
 

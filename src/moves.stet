@@ -5,12 +5,10 @@ import time
 import server/http { Request, Response, Staff }
 import server/saved_state { Tx }
 import server/verbs { Verbs }
-import ./acceptance { double_booked }
 import ./baseball/checked_game { CheckedGame }
 import ./baseball/scorebook { GameNumber, Scorebook }
-import ./rosters { GameProblem, OffRoster }
-import ./state { Acceptance, database, State }
-import ./uploads
+import ./refusals { Refusal }
+import ./state { database, State }
 
 pub fn add_routes(edit router: http.Router<Text>) {
   router.write("POST /seasons/:season/games/:game/move", move)
@@ -32,8 +30,9 @@ fn move(
 ) -> Response {
   database.write(request, caller, (state, tx) => {
     if not state.accepted.has((season, game)) { fail error.not_found() }
-    moved = move_game(edit state, edit tx, season, game, body.read()) catch OffRoster(refusal) {
-      return http.json(409, json.encode(refusal))
+    moved = move_game(edit state, edit tx, season, game, body.read()) catch Refusal(refusal) {
+      :off_roster(problems) = refusal else fail refusal.error()
+      return refusals.off_roster_reply("the game wouldn't fit a roster on that date", problems)
     }
 
     http.json_of(200, moved)
@@ -105,31 +104,20 @@ fn move_game(edit state: State, edit tx: Tx, season: Int, game: Str, to: Destina
   version = current.moved_to(to.date else current.book.date, to.number else current.book.number)
   (new_season, new_game) = (version.book.season(), version.book.game_id())
 
-  uploads.check_date("date", version.book.date, time.date(tx.now))
+  refusals.check_date("date", version.book.date, time.date(tx.now))
   if state.accepted.has((new_season, new_game)) {
     fail error.conflict("a game is already accepted under that date and number", code: "id_taken")
   }
 
   // A move accepts the game anew, so it has to pass what any acceptance does.
-  if version.is_outdated() {
-    fail error.conflict("the scoring has changed, so upload it again", code: "outdated")
-  }
+  if refusals.first_refusal(state, new_game, version) is some(refusal) { fail refusal }
 
-  problems = state.roster_problems(version)
-    .map(it => GameProblem { game: new_game, team: it.team, player: it.player, kind: it.kind })
-  if not problems.is_empty() {
-    fail OffRoster { message: "the game wouldn't fit a roster on that date", problems }
-  }
-
-  if state.games_booked(new_game) > 0 { fail double_booked() }
-
-  (upload, _) = uploads.save(edit state, edit tx, [version], json.encode([version.book]).size)
+  (upload, _) = state.add_upload(edit tx, [version], json.encode([version.book]).size)
   if upload <= acceptance.upload { panic("later uploads have greater ids") }
 
   // The new upload is the latest, so this covers every version under the old id.
   state.withdraw(season, game, through: upload)
-  fingerprint = version.book.fingerprint()
-  state.accept(new_season, new_game, Acceptance { upload, accepted_at: tx.now, fingerprint })
+  state.accept(new_season, new_game, upload, version.book.fingerprint(), tx.now)
   Moved { game: new_game, season: new_season, upload }
 }
 

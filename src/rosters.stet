@@ -8,6 +8,7 @@ import server/verbs { Verbs }
 import ./baseball/roster { Men, Roster }
 import ./baseball/roster_fit { ProblemKind }
 import ./baseball/scorebook { TeamCode }
+import ./refusals { GameProblem }
 import ./state { database, State }
 
 pub fn add_routes(edit router: http.Router<Text>) {
@@ -27,15 +28,6 @@ fn show(_: SignedIn<Text>, request: Request, season: Int, team: Str) -> RosterBo
   database.read(request, state => RosterBody {
     players: error.found(state.rosters.get((season, team))).men,
   })
-}
-
-pub data GameProblem { game: Text, team: Text, player: Text, kind: ProblemKind }
-
-// This has the fields of every other error, and `problems` too.
-pub data OffRoster is Json {
-  error: Text = "off_roster",
-  message: Text = "an accepted game wouldn't fit this roster",
-  problems: List<GameProblem>,
 }
 
 type Season = Int where 1899 <= it <= 2999
@@ -58,7 +50,9 @@ fn put(
   new = Frozen.of(Roster(body.players))
   database.write(request, caller, (state, _) => {
     problems = accepted_problems(state, year, code, new.value)
-    if not problems.is_empty() { return http.json(409, json.encode(OffRoster { problems })) }
+    if not problems.is_empty() {
+      return refusals.off_roster_reply("an accepted game wouldn't fit this roster", problems)
+    }
 
     state.rosters.put((year, code), new)
     http.json_of(200, body)

@@ -106,10 +106,39 @@ pub fn State.games_booked(self, game: Str) -> Int {
   max(@accepted.count_by(it => it.booking, first), @accepted.count_by(it => it.booking, second))
 }
 
+// Adds an upload in the caller's name, and returns it with its id.
+pub fn State.add_upload(
+  edit self,
+  edit tx: Tx,
+  games: [CheckedGame],
+  bytes: Int,
+) -> (Text, Upload) {
+  scorer = tx.members.get(tx.user_id) else panic("a signed-in caller is a member")
+  id = tx.new_id()
+  upload = Upload {
+    scorer_id: scorer.id,
+    scorer_name: scorer.name,
+    uploaded_at: tx.now,
+    games: games.size,
+    bytes,
+  }
+
+  @uploads.insert(id, upload)
+  for game in games { @versions.insert((id, game.book.game_id()), game) }
+  (id, upload)
+}
+
 // Makes this upload's version of a game the one that counts.
-pub fn State.accept(edit self, season: Int, game: Str, take acceptance: Acceptance) {
+pub fn State.accept(
+  edit self,
+  season: Int,
+  game: Str,
+  upload: Str,
+  book: Fingerprint,
+  now: Moment,
+) {
   @retire(season, game)
-  @accepted.put((season, game), acceptance)
+  @accepted.put((season, game), Acceptance { upload, accepted_at: now, fingerprint: book })
 }
 
 // Stops counting a game, and records its versions up to this upload's as withdrawn.

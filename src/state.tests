@@ -42,12 +42,14 @@ fn with_accepted_game() -> State {
   var state = State {}
   for upload in ["u1", "u2", "u3"] { state.versions.insert((upload, game_id), sound_game()) }
   state.versions.insert(("u4", game_id), unsound_game())
-  accept(edit state, "u2")
+
+  // It has no fingerprint, as if an older release had saved it.
+  state.accepted.put((1985, game_id), Acceptance { upload: "u2", accepted_at: Moment.epoch() })
   state
 }
 
 fn accept(edit state: State, upload: Str, season: Int = 1985) {
-  state.accept(season, game_id, Acceptance { upload, accepted_at: Moment.epoch() })
+  state.accept(season, game_id, upload, samples.short_game().fingerprint(), Moment.epoch())
 }
 
 fn withdraw(edit state: State, recorded_upload: Str) {
@@ -75,8 +77,9 @@ test "no team gains a second game with one date and number" {
   if each(true, false) { book.home.team = "TOR" } else { book.visitor.team = "TOR" }
   before.versions.insert(("u1", book.game_id()), checked_game.check(book))
 
-  acceptance = Acceptance { upload: "u1", accepted_at: Moment.epoch() }
-  expect is_allowed(before, state => state.accept(1985, book.game_id(), acceptance)) == is_free
+  expect is_allowed(before, state => {
+    state.accept(1985, book.game_id(), "u1", book.fingerprint(), Moment.epoch())
+  }) == is_free
 }
 
 test "a withdrawal is recorded" {

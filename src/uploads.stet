@@ -3,10 +3,10 @@ import error
 import json { Json }
 import time
 import server/http { Created, Reply, Request, Response, SignedIn }
-import server/saved_state { Tx }
 import server/verbs { Verbs }
-import ./baseball/checked_game { CheckedGame }
+import ./baseball/checked_game
 import ./baseball/scorebook { Scorebook }
+import ./refusals
 import ./reports { GameDetails, GameReport }
 import ./state { database, State, Upload }
 
@@ -32,36 +32,13 @@ fn create(caller: SignedIn<Text>, request: Request, new: NewUpload) -> Response 
   bytes = request.compute(() => json.encode(new.games).size)
   database.write(request, caller, (state, tx) => {
     for index, game in games.value {
-      check_date("games[{index}].date", game.book.date, time.date(tx.now))
+      refusals.check_date("games[{index}].date", game.book.date, time.date(tx.now))
     }
 
-    (id, upload) = save(edit state, edit tx, games.value, bytes)
+    (id, upload) = state.add_upload(edit tx, games.value, bytes)
     found = games.map(game => reports.new_game_report(state, game))
     Created(upload_reply(id, upload, found)).respond()
   })
-}
-
-pub fn check_date(field: Str, date: time.Date, today: time.Date) {
-  if date.year < 1900 or date > today {
-    fail error.with_field(error.bad_request("must be from 1900-01-01 to today in UTC"), field)
-  }
-}
-
-// Adds an upload in the caller's name, and returns it with its id.
-pub fn save(edit state: State, edit tx: Tx, games: [CheckedGame], bytes: Int) -> (Text, Upload) {
-  scorer = tx.members.get(tx.user_id) else panic("a signed-in caller is a member")
-  id = tx.new_id()
-  upload = Upload {
-    scorer_id: scorer.id,
-    scorer_name: scorer.name,
-    uploaded_at: tx.now,
-    games: games.size,
-    bytes,
-  }
-
-  state.uploads.insert(id, upload)
-  for game in games { state.versions.insert((id, game.book.game_id()), game) }
-  (id, upload)
 }
 
 fn upload_reply(id: Str, upload: Upload, take games: List<GameReport>) -> UploadReply {
