@@ -61,12 +61,13 @@ pub type State {
   pub withdrawn: store.Table<Text, Text> = store.Table(),
   // Each scorebook that has been replaced, withdrawn or moved. Its upload may be gone, and it may
   // count again.
-  pub retired: store.Table<Fingerprint, ()> = store.Table(),
+  pub former_books: store.Table<Fingerprint, ()> = store.Table(),
   // By season and team. They're frozen so that looking one up for each game doesn't copy it.
   pub rosters: store.Table<(Int, Text), Frozen<Roster>> = store.Table(),
 }
 
-pub State is store.Tables
+// The table keeps the name that earlier releases saved it under.
+pub State is store.Tables { former_books as "retired" }
 
 // Reads the version that an acceptance names, without copying it.
 pub fn State.read_accepted<R: Owned>(
@@ -98,7 +99,7 @@ fn State.counted_fingerprint(self, season: Int, game: Str) -> Fingerprint? {
 
 // Whether this scorebook has counted before, and isn't the one that counts now.
 pub fn State.is_stale(self, season: Int, game: Str, book: Fingerprint) -> Bool {
-  @retired.has(book) and @counted_fingerprint(season, game) != book
+  @former_books.has(book) and @counted_fingerprint(season, game) != book
 }
 
 // How many accepted games the busier of this game's teams has with its date and number.
@@ -138,19 +139,20 @@ pub fn State.accept(
   book: Fingerprint,
   now: Moment,
 ) {
-  @retire(season, game)
+  @record_former_book(season, game)
   @accepted.put((season, game), Acceptance { upload, accepted_at: now, fingerprint: book })
 }
 
 // Stops counting a game, and records its versions up to this upload's as withdrawn.
 pub fn State.withdraw(edit self, season: Int, game: Str, through: Str) {
-  @retire(season, game)
+  @record_former_book(season, game)
   @accepted.remove((season, game))
   if not @was_withdrawn(through, game) { @withdrawn.put(game, through) }
 }
 
-fn State.retire(edit self, season: Int, game: Str) {
-  if @counted_fingerprint(season, game) is some(book) { @retired.put(book, ()) }
+// Records the scorebook that counts for this game, if one does, as it's about to stop counting.
+fn State.record_former_book(edit self, season: Int, game: Str) {
+  if @counted_fingerprint(season, game) is some(book) { @former_books.put(book, ()) }
 }
 
 pub spec fn State.fits(self, version: CheckedGame) -> Bool {

@@ -86,7 +86,7 @@ test "a withdrawal is recorded" {
   expect is_allowed(with_accepted_game(), state => withdraw(edit state, "u2"))
   expect not is_allowed(with_accepted_game(), state => withdraw(edit state, "u1"))
   expect not is_allowed(with_accepted_game(), state => {
-    state.retire(1985, game_id)
+    state.record_former_book(1985, game_id)
     state.accepted.remove((1985, game_id))
   })
 }
@@ -99,18 +99,18 @@ test "a withdrawal is never forgotten" {
   expect not is_allowed(before, state => state.withdrawn.remove(game_id))
 }
 
-test "a scorebook that stops counting is retired" {
+test "a scorebook that stops counting is recorded" {
   expect not is_allowed(with_accepted_game(), state => {
     if each(true, false) { accept(edit state, "u3") } else { withdraw(edit state, "u2") }
-    state.retired.remove(samples.short_game().fingerprint())
+    state.former_books.remove(samples.short_game().fingerprint())
   })
 }
 
-test "a retired scorebook is never forgotten" {
+test "a former scorebook is never forgotten" {
   var before = State {}
   book = samples.short_game().fingerprint()
-  before.retired.put(book, ())
-  expect not is_allowed(before, state => state.retired.remove(book))
+  before.former_books.put(book, ())
+  expect not is_allowed(before, state => state.former_books.remove(book))
 }
 
 test "an accepted version is never discarded" {

@@ -9,7 +9,8 @@ pub State is saved_state.Stored {
 
   fn rules(before: State, after: State, edit tx: Tx) {
     // A new table won't compile until it's listed here, so that it's given its rules.
-    State { uploads: _, versions: _, accepted: _, withdrawn: _, retired: _, rosters: _ } = after
+    State { uploads: _, versions: _, accepted: _, withdrawn: _, former_books: _, rosters: _ } =
+      after
 
     rules_on_versions(before, after, edit tx)
     rules_on_accepted(before, after, edit tx)
@@ -134,15 +135,16 @@ inline fn rules_on_withdrawals(before: State, after: State, edit tx: Tx) {
 
 inline fn rules_on_former_books(before: State, after: State, edit tx: Tx) {
   is_recorded = after.accepted.all_changes(before.accepted, ((season, game), _, _) => {
-    after.retired.has(before.counted_fingerprint(season, game) else return true)
+    after.former_books.has(before.counted_fingerprint(season, game) else return true)
   })
 
   // This is only guarded, since the prover can't follow the fingerprints through the loop over a
   // whole upload. That such a loop leaves a stale scorebook stale is proved.
-  tx.guard_rule("a scorebook that stops counting is retired", is_recorded)
+  tx.guard_rule("a scorebook that stops counting is recorded", is_recorded)
 
-  is_remembered = after.retired.all_changes(before.retired, (_, _, now) => now is not none)
-  kept_remembered = tx.keeps_rule("a retired scorebook is never forgotten", is_remembered)
+  is_remembered =
+    after.former_books.all_changes(before.former_books, (_, _, now) => now is not none)
+  kept_remembered = tx.keeps_rule("a former scorebook is never forgotten", is_remembered)
   proved require kept_remembered
 }
 
