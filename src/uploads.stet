@@ -105,12 +105,12 @@ fn discard(caller: SignedIn<Text>, request: Request, id: Str) -> Response {
     upload = error.found(state.uploads.get(id))
     if not upload.may_be_discarded_in(tx) { fail error.forbidden("it's another scorer's upload") }
 
-    for key in state.versions.keys_in(:under(id)) {
-      if state.versions.read(key, version => state.is_accepted(key.0, key.1, version)) == true {
+    for (_, game) in state.versions.keys_in(:under(id)) {
+      if state.versions.read((id, game), version => state.is_accepted(id, game, version)) == true {
         fail error.conflict("it has a game that's accepted", code: "has_accepted_games")
       }
 
-      state.versions.remove(key)
+      state.versions.remove((id, game))
     }
 
     state.uploads.remove(id)

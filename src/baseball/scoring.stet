@@ -234,6 +234,11 @@ fn Scoresheet.follow_runners(edit self, play: Play, advances: Advances, pitcher:
 // base as before. So those who are safe take the charges in order, and it's the latest that's
 // dropped (Rule 9.16(g)). An error isn't passed on, since it's about how one man reached base.
 fn pass_on_charges(edit runners: List<Runner>, moves: [Move]) {
+  // No other pitcher is brought into it.
+  claim every runner in runners {
+    any earlier in old runners { earlier.charged_to == runner.charged_to }
+  }
+
   // Going from the batter forward reads each charge before it's replaced.
   for index, move in reverse moves {
     safe_ahead = moves[..index].count(it => not it.is_out)
