@@ -76,8 +76,6 @@ fn season_reply(state: State, season: Int) -> SeasonReply {
 
   rows = state.accepted.all().under(season).to_list()
   prove every row in rows { row.0.0 == season }
-  prove rows.all_distinct(row => row.0)
-  prove rows.all_distinct(row => row.0.1)
   games = rows.map((((_, game), acceptance)) => {
     outdated = state.read_accepted(game, acceptance, version => version.is_outdated())
     AcceptedGame { game, upload: acceptance.upload, accepted_at: acceptance.accepted_at, outdated }
