@@ -16,10 +16,27 @@
 
 ## Other rules
 ### Requests
-- An upload whose JSON has the wrong shape, or that has the same game twice, is refused whole with 400. A line that can't be read only makes its own game unsound.
-- A move's `date` or `number` can't be null. That gets 400, as it does in an upload.
-- Only a roster's `PUT` gets 400 for a bad year or team code. `GET` and `DELETE` find no roster there, and give 404.
-- A disabled scorer's uploads stay, and can still be accepted or discarded.
+- An upload that has the same game twice is refused whole with 400. A line that can't be read only makes its own game unsound.
+- A whole upload's games are accepted in the order of their ids. Of two that clash, the first counts, even if it's the misspelled one.
+- A withdrawal and a stale scorebook are remembered even after their upload is discarded.
+- Two scorebooks are the same if they're equal in every field, with defaults filled in, whatever the order of their JSON keys. A copy that differs even by a space isn't stale, and a move never is.
+- A move's `date` or `number` stays as it was if it's left out, and gets 400 if it's null. Moving a game to its own id gets `id_taken`, and the quota is the last thing to refuse a move.
+- After a move, accepting an older version by its own route makes it count beside the moved game. That's how to part a doubleheader that was entered under one id.
+- The uploads of a disabled scorer or a former head statistician stay, and can still be accepted or discarded. A start that makes no account changes none.
+
+### Rosters
+- A team may have a roster for each season from 1899 to 2999, with 1 to 200 men, in 2 MB. Each has his own `code`, a `name` of 1 to 100 bytes and up to 10 other codes, with no repeats. His days lie within the season, and default to its ends. A `PUT` that breaks any of this gets 400, with the `field` and the reason.
+- A roster reads back as it was put, with no defaults filled in. `GET` and `DELETE` give 404 for a bad year or team code.
+- A report's `roster_problems` go by the rosters as they now stand. They're `{team, player, kind}`, by team and then player, where `kind` is `not_on_roster` or `same_player`. A game with an impossible play has none, and rosters never change a game's verdict or its own figures.
+- The `problems` of a refused move or roster also have the `game`. A move's have its new id. A roster's have each player and kind once, in that order, with the lowest id of such a game, even an outdated one.
+- In the totals, a rostered team has a line for each man who has played, with his `code` as `player`, and his `name`.
+
+### Data from older releases
+- A game keeps the verdict and figures that it got when it was uploaded. Another line or reason for the same verdict doesn't make it outdated.
+- A stored game keeps a date that would now be refused, but can only be moved to an allowed one. If it's outdated too, upload it with the right date and withdraw the old one.
+- Games that an older release let clash keep counting, and can still be replaced.
+- A game that stopped counting before there were records of that isn't passed over as withdrawn or stale.
+- If an older release left several head statisticians, they all keep their rights until a start makes a new one.
 
 ### Box scores and players
 - Totals are compared only if every play is possible.
@@ -28,6 +45,7 @@
 - A player is his team and his code, so one who changes teams has a line of totals for each.
 
 ### What's possible
+- A man who is put out has reached the base before the one where he's out, and a batter also any base that his result gives him. A runner ahead who scores or is put out blocks nobody, since a line doesn't say in which order things happened.
 - A run doesn't count if the third out is a force, the batter before he reaches first, or a runner ahead of the one who scores. If a play has several outs, the run stands when at least one of them is of another kind.
 - A forced runner who is out at his own base or the next, as in `1X1` or `1X2`, is forced out unless he's marked `(TAG)`.
 - Nothing can follow a strikeout that's the third out.
