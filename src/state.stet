@@ -69,7 +69,7 @@ pub type State {
 // The table keeps the name that earlier releases saved it under.
 pub State is store.Tables { former_books as "retired" }
 
-// Reads the version that an acceptance names, without copying it.
+// Reads the version that an acceptance names. It's copied only if `use` returns it.
 pub fn State.read_accepted<R: Owned>(
   self,
   game: Str,
